@@ -1,0 +1,163 @@
+// Every version of every figure. An update adds a report, which holds from its own time on. A
+// correction adds a version to a report, and takes the place of what that report said all along.
+import json { Json }
+import ./quantity { Quantity }
+
+pub const name_letters = ascii_set("abcdefghijklmnopqrstuvwxyz0123456789_")
+
+pub type Name = Text where is_name(it), "has to begin with a-z, and have only a-z, 0-9 and _"
+
+pub fn is_name(text: Str) -> Bool {
+  text.get(0) is some('a'..='z') and text.skip(0, name_letters) == text.size
+}
+
+// A figure's value, as an editor typed it.
+pub type Amount { pub readonly written: Text, pub readonly quantity: Quantity }
+
+pub Amount is Shown, FromText {
+  misfit = "must be a number, such as 1,200 or $4.5m or 95%"
+
+  fn text(self) -> Text { @written }
+
+  fn read(text: Str) -> Amount? {
+    Amount { written: text.words().list().join(" "), quantity: try quantity.parse(text) }
+  }
+}
+
+// Who did something, and when.
+pub data Stamp { by: Text, at: Moment }
+pub data Version { amount: Amount, as_of: Moment, source: Text, logged: Stamp }
+
+pub data Report {
+  serial: Size,  // How many reports, of any figure, were logged before this one.
+  original: Version,
+  corrections: List<Version> = [],
+}
+
+pub fn Report.current(self) -> read Version {
+  if @corrections.is_empty() { @original } else { @corrections[@corrections.size - 1] }
+}
+
+// It's written v2 for a figure's second report, and v2.1 for that report's first correction.
+pub data VersionId { report: Size, corrections: Size }
+
+pub VersionId is Shown {
+  fn text(self) -> Text {
+    if @corrections == 0 { "v{@report + 1}" } else { "v{@report + 1}.{@corrections}" }
+  }
+}
+
+// The point in the story that some copy speaks of.
+pub type Timing =
+  | stated(Moment)  // The copy gives this time.
+  | logged(Size)    // It gives none, and was published when this many reports had been logged.
+  | latest
+
+pub fn Timing.covers(self, report: Report) -> Bool {
+  match self {
+    :stated(time) => report.current().as_of <= time
+    :logged(count) => report.serial < count
+    :latest => true
+  }
+}
+
+// Returns the position of the report that holds at that point.
+pub fn in_force(reports: [Report], timing: Timing) -> Size? {
+  claim (result is none) == every report in reports { not timing.covers(report) }
+  claim if result is some(chosen) {
+    chosen < reports.size and timing.covers(reports[chosen]) and every at, report in reports {
+      if timing.covers(report) and at != chosen {
+        report.current().as_of < reports[chosen].current().as_of
+          or (report.current().as_of == reports[chosen].current().as_of and at < chosen)
+      }
+    }
+  }
+
+  var best: Size? = none
+  for at, report in reports {
+    if not timing.covers(report) { continue }
+    if best is some(rival) and report.current().as_of < reports[rival].current().as_of { continue }
+    best = at
+  }
+
+  best
+}
+
+// A figure as the copy names it. With a pin, as in roads@2, it means that report at any time.
+pub data Reference { name: Text, pin: Size? = none }
+
+pub type Ledger {
+  pub readonly figures: Map<Text, List<Report>> = Map(),
+  pub readonly report_count: Size = 0,
+}
+
+pub Ledger is Json
+pub Stamp is Json
+pub Timing is Json
+pub VersionId is Json
+
+pub fn Ledger.new() -> Ledger { Ledger {} }
+
+pub fn Ledger.version_of(self, reference: Reference, timing: Timing) -> VersionId? {
+  reports = try @figures.get(reference.name)
+  at = reference.pin else try in_force(reports, timing)
+  VersionId { report: at, corrections: (try reports.get(at)).corrections.size }
+}
+
+pub fn Ledger.version(self, name: Str, id: VersionId) -> read Version? {
+  report = try (try @figures.get(name)).get(id.report)
+  if id.corrections == 0 { report.original } else { report.corrections.get(id.corrections - 1) }
+}
+
+pub type Refusal =
+  | name_taken(Text)
+  | no_figure(Text)
+  | no_report(Text, Size)
+  | same_time(Text, Size)
+  | in_future
+
+pub Refusal is Shown {
+  fn text(self) -> Text {
+    match self {
+      :name_taken(name) => "{name} is logged already, so update it or correct it"
+      :no_figure(name) => "there's no figure called {name}"
+      :no_report(name, at) => "{name} has no v{at + 1}"
+      :same_time(name, at) => "{name} v{at + 1} is for that very time, so correct that version"
+      :in_future => "a figure can't be as of a time that's still to come"
+    }
+  }
+}
+
+pub fn Ledger.add(edit self, name: Name, take version: Version) {
+  if @figures.has(name) { fail Refusal.name_taken(name) }
+  check_time(name, [], none, version)
+  @figures[name] = [Report { serial: @report_count, original: version }]
+  @report_count += 1
+}
+
+pub fn Ledger.update(edit self, name: Str, take version: Version) -> VersionId {
+  edit reports = @figures.get(name) else fail Refusal.no_figure(name)
+  check_time(name, reports, none, version)
+  reports.push(Report { serial: @report_count, original: version })
+  id = VersionId { report: reports.size - 1, corrections: 0 }
+  @report_count += 1
+  id
+}
+
+pub fn Ledger.correct(edit self, name: Str, report: Size, take version: Version) -> VersionId {
+  edit reports = @figures.get(name) else fail Refusal.no_figure(name)
+  if report >= reports.size { fail Refusal.no_report(name, report) }
+  check_time(name, reports, report, version)
+  reports[report].corrections.push(version)
+  VersionId { report, corrections: reports[report].corrections.size }
+}
+
+// Two values for one moment can't both be right, so the second would be a correction in disguise.
+fn check_time(name: Str, reports: [Report], corrected: Size?, version: Version) {
+  if version.as_of > version.logged.at { fail Refusal.in_future }
+  for at, report in reports {
+    if at != corrected and report.current().as_of == version.as_of {
+      fail Refusal.same_time(name, at)
+    }
+  }
+}
