@@ -1,0 +1,45 @@
+// Times as the newsroom's clocks show them.
+import time
+import zone { LocalTime, Zone }
+
+pub type BadTime = unreadable(Text) | ambiguous(Text) | skipped(Text)
+
+pub BadTime is Shown {
+  fn text(self) -> Text {
+    match self {
+      :unreadable(text) => "\"{text}\" isn't a time, such as 14:00, \"2027-01-09 14:00\" or now"
+      :ambiguous(text) => "the clocks showed {text} twice, so give the date and an offset too"
+      :skipped(text) => "the clocks skipped {text}"
+    }
+  }
+}
+
+// A time with no date is today's. A date with no time is refused, and not taken to be midnight.
+pub fn parse(text: Str, local: Zone, now: Moment) -> Moment {
+  if text == "now" { return now }
+  if not text.has(':') { fail BadTime.unreadable(text) }
+  padded = if text.find(':') == 1 { "0{text}" } else { "{text}" }
+  found = if time.TimeOfDay.parse(padded) is some(time_of_day) {
+    local.to_moment(LocalTime { date: local.to_local(now).date, time: time_of_day })
+  } else {
+    (zone.parse_iso8601(text) else fail BadTime.unreadable(text)).moment_in(local)
+  }
+
+  match found {
+    :unique(moment) => if time.parse(time.format(moment)) == moment {
+      moment
+    } else {
+      fail BadTime.unreadable(text)  // It's outside the years that can be saved.
+    }
+    :ambiguous(_, _) => fail BadTime.ambiguous(text)
+    :skipped(_, _) => fail BadTime.skipped(text)
+  }
+}
+
+// This rounds up to a second, so that copy which states the time shown for a report is covered by
+// that report.
+pub fn format(moment: Moment, local: Zone) -> Text {
+  seconds = moment.micros().ceil_div(1_000_000)
+  pattern = if seconds % 60 == 0 { "%Y-%m-%d %H:%M" } else { "%Y-%m-%d %H:%M:%S" }
+  local.format(pattern, Moment.from_seconds(seconds))
+}
