@@ -10,8 +10,8 @@ pub type Margin = Percent where 0 <= it <= 100, "has to be a percentage from 0 t
 pub data Rules {
   about: Margin = 10,
   nearly: Margin = 10,
-  just: Margin = 5,  // for "just over" and "just under"
-  rounded: Margin = 5,  // for a bare round number, such as "2 million" or "half"
+  just: Margin = 5,        // for "just over" and "just under"
+  rounded: Margin = 5,     // for a bare round number, such as "2 million" or "half"
   beyond: Margin? = none,  // for "more than", "less than", "at least" and "at most"
 }
 

@@ -1,0 +1,60 @@
+// What each command does to the story, and what it says about that.
+import zone { Zone }
+import ./ledger { Amount, Name, Stamp, Version, VersionId }
+import ./options { Correcting, Sourcing }
+import ./story { Story }
+import ./times
+import ./views
+
+// Who is making a change, when, and in which time zone.
+pub data Session { stamp: Stamp, zone: Zone }
+
+fn Session.time(self, typed: Text?) -> Moment? { times.parse(try typed, @zone, @stamp.at) }
+
+fn Session.version(self, amount: Amount, sourcing: Sourcing) -> Version {
+  as_of = @time(sourcing.as_of) else @stamp.at
+  Version { amount, as_of, source: sourcing.source, logged: @stamp }
+}
+
+pub fn Session.add(
+  self,
+  edit story: Story,
+  name: Name,
+  amount: Amount,
+  sourcing: Sourcing,
+) -> Text {
+  story.add_figure(name, @version(amount, sourcing))
+  views.logged(story, name, VersionId { report: 0, corrections: 0 }, @zone)
+}
+
+pub fn Session.update(
+  self,
+  edit story: Story,
+  name: Str,
+  amount: Amount,
+  sourcing: Sourcing,
+) -> Text {
+  id = story.update_figure(name, @version(amount, sourcing))
+  views.logged(story, name, id, @zone)
+}
+
+pub fn Session.correct(
+  self,
+  edit story: Story,
+  name: Str,
+  amount: Amount,
+  correcting: Correcting,
+) -> Text {
+  reports = story.ledger.figures.get(name) else fail ledger.Refusal.no_figure(name)
+  at = if correcting.version is some(number) {
+    number - 1
+  } else {
+    ledger.in_force(reports, :latest) else panic("a figure has a report")
+  }
+
+  report = reports.get(at) else fail ledger.Refusal.no_report(name, at)
+  as_of = @time(correcting.as_of) else report.current().as_of
+  version = Version { amount, as_of, source: correcting.source, logged: @stamp }
+  id = story.correct_figure(name, at, version)
+  views.logged(story, name, id, @zone)
+}

@@ -1,0 +1,39 @@
+// The command line. The comments here are its --help.
+import cli
+import unicode
+import ./ledger { Amount, Name }
+
+// Tracks a running story's figures, and the copy that uses them.
+pub data Options {
+  story: cli.File?,  // the story's file, if it isn't figures.json
+  by: Words?,        // your name, if it isn't $USER
+  command: Command,
+}
+
+pub type Command =
+  | add(figure: Name, value: Amount, Sourcing)        // log a new figure
+  | update(figure: Text, value: Amount, Sourcing)     // log that a figure has moved on
+  | correct(figure: Text, value: Amount, Correcting)  // log that an earlier value was wrong
+  | list                                              // print each figure's latest value
+  | history(figure: Text)                             // print a figure's versions
+
+pub data Sourcing {
+  source: Words,  // who gave the figure
+  as_of: Text?,   // the time that it's true of, if that isn't now
+}
+
+pub data Correcting {
+  source: Words,           // who gave the right figure
+  version: ReportNumber?,  // the version that was wrong, such as 2, if it isn't the latest
+  as_of: Text?,            // the right time for that version, if its time was wrong
+}
+
+pub type Words = Text where not unicode.trim(it).is_empty(), "can't be blank"
+pub type ReportNumber = Size where it >= 1
+
+pub Options is cli.Cli {
+  story as "--story FILE", by as "--by NAME", command as "COMMAND"
+}
+
+pub Sourcing is cli.Cli { as_of as "--as-of TIME" }
+pub Correcting is cli.Cli { as_of as "--as-of TIME" }
