@@ -1,11 +1,13 @@
 // figures: tracks a running story's figures, and the copy that uses them. README.md has the guide.
 import cli
+import error
 import io
 import printf
 import system
 import zone { Zone }
 import ./commands { Session }
 import ./ledger { Stamp }
+import ./markup { Markup }
 import ./options { Options }
 import ./storage
 import ./story { Story }
@@ -34,6 +36,12 @@ fn Desk.change<E>(
   })
 }
 
+fn read_copy(file: cli.FileOrDash) -> Markup {
+  input = io.reader_or_stdin(file.path())
+  bytes = input.read_all()
+  markup.parse(bytes.utf8() else fail error.other("the copy isn't UTF-8 text"))
+}
+
 fn run(options: Options) -> Text {
   desk = Desk {
     path: options.story?.path() else "figures.json",
@@ -52,6 +60,7 @@ fn run(options: Options) -> Text {
     })
     :list => views.figures(storage.load(desk.path), desk.zone)
     :history(name) => views.history(storage.load(desk.path), name, desk.zone)
+    :plain(file) => read_copy(file).plain
   }
 }
 
@@ -67,7 +76,9 @@ fn main() -> u8 {
     return if e is ledger.Refusal(_) { 1 } else { 2 }
   }
 
-  io.write_stdout(printable(output)) catch e {
+  // Plain copy is on its way to be published, so it keeps its tabs and line endings.
+  shown = if options.command is :plain(_) { output } else { printable(output) }
+  io.write_stdout(shown) catch e {
     return io.report(3, "figures: the command was carried out, but its output was lost: {e}")
   }
 

@@ -83,6 +83,16 @@ test "a source can't drive the terminal" with scenarios {
   })
 }
 
+test "plain takes the tags out of copy, and nothing else" with scenarios {
+  in_newsroom(() => {
+    write_file("copy.txt", "\t[[Twelve|roads]] roads\r\n")
+    expect ok("plain copy.txt") == "\tTwelve roads\r\n"
+    expect refused(2, "plain -", input: "\n[[12|roads") == "line 2: this [[ has no ]] after it"
+    write_file("copy.txt", [0xff])
+    expect refused(2, "plain copy.txt") == "the copy isn't UTF-8 text"
+  })
+}
+
 table Concurrent | arguments: Str {
   add            | "add homes 100 --source x --as-of 10:00"
   update         | "update roads 15 --source x --as-of 12:00"

@@ -16,6 +16,7 @@ pub type Command =
   | correct(figure: Text, value: Amount, Correcting)  // log that an earlier value was wrong
   | list                                              // print each figure's latest value
   | history(figure: Text)                             // print a figure's versions
+  | plain(file: cli.FileOrDash)                       // print copy without its tags
 
 pub data Sourcing {
   source: Words,  // who gave the figure

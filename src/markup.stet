@@ -1,0 +1,83 @@
+// Reporters' copy, in which each figure is tagged as in [[more than 1,200|north + south]].
+import ./formula { Formula }
+import ./wording { Wording }
+
+pub data Tag {
+  wording: Wording,
+  formula: Formula,
+  line: Size,
+  excerpt: Text,  // The wording in square brackets, with the words around it.
+}
+
+// `plain` is the copy as readers see it.
+pub data Markup { plain: Text, tags: List<Tag> }
+
+pub data BadTag { line: Size, reason: Text }
+
+pub BadTag is Shown {
+  fn text(self) -> Text { "line {@line}: {@reason}" }
+}
+
+// A tag that's mistyped is refused, since its figure would otherwise go out untracked.
+pub fn parse(text: Str) -> Markup {
+  var plain = "", line = 1, rest = text
+  var tags = List<Tag>(), spans = List<(Size, Size)>()
+  loop {
+    (prose, opened) = rest.cut_text("[[")
+    if prose.cut_text("]]") is (before, some(_)) {
+      fail BadTag { line: line + before.count("\n"), reason: "this ]] has no [[ before it" }
+    }
+
+    plain.add(prose)
+    line += prose.count("\n")
+    (inside, closed) = (opened else break).cut_text("]]")
+    if inside.contains("[[") { fail unclosed(line) }
+    rest = closed else fail unclosed(line)
+
+    tag = parse_tag(inside, line)
+    spans.push((plain.size, plain.size + tag.wording.written.size))
+    plain.add(tag.wording.written)
+    tags.push(tag)
+    line += inside.count("\n")
+  }
+
+  for at, (start, end) in spans {
+    tags[at].excerpt = "{lead_in(plain[..start])}[{plain[start..end]}]{lead_out(plain[end..])}"
+  }
+
+  Markup { plain, tags }
+}
+
+fn unclosed(line: Size) -> BadTag { BadTag { line, reason: "this [[ has no ]] after it" } }
+
+fn parse_tag(inside: Str, line: Size) -> Tag {
+  (words, some(source)) = inside.cut('|')
+    else fail BadTag { line, reason: "a tag has wording, a bar and a figure, as in [[12|roads]]" }
+
+  wording = Wording.read(words) else fail BadTag {
+    line,
+    reason: "can't read \"{words.trim()}\": tag just the number and any word such as nearly",
+  }
+
+  parsed = formula.parse(source) catch e {
+    fail BadTag { line, reason: "can't read \"{source.trim()}\": {e.reason}" }
+  }
+
+  Tag { wording, formula: parsed, line, excerpt: "" }
+}
+
+// An excerpt has about this much on each side of its wording, and stays within one line.
+const context_bytes = 40
+
+fn lead_in(before: Str) -> Text {
+  near = before.last_bytes(context_bytes)
+  if near.cut_last('\n') is (_, some(line)) { return line.trim_start() }
+  if near.size == before.size { return near.trim_start() }
+  "…{near.cut(' ').1 else near}"
+}
+
+fn lead_out(after: Str) -> Text {
+  near = after.first_bytes(context_bytes)
+  if near.has('\n') or near.size == after.size { return near.cut('\n').0.trim_end() }
+  "{near.cut_last(' ').0}…"
+}

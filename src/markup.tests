@@ -1,0 +1,35 @@
+test "tags are found, with their lines and the words around them" {
+  markup =
+    parse("Flood latest\r\n\r\n[[Nearly\n 40%|shut / all]] are shut, or [[12 | shut]].\r\nEnd")
+  expect markup.plain == "Flood latest\r\n\r\nNearly 40% are shut, or 12.\r\nEnd"
+  expect markup.tags.map(tag => "{tag.line} {tag.formula}: {tag.excerpt}")
+    == ["3 shut / all: [Nearly 40%] are shut, or 12.", "4 shut: Nearly 40% are shut, or [12]."]
+}
+
+test "a long line is cut between words" {
+  words = "après l'été ".repeat(20)
+  expect parse("{words}[[12|roads]] {words}").tags[0].excerpt
+    == "…l'été après l'été après l'été [12] après l'été après l'été après…"
+}
+
+expect parse("No figures [here].") == Markup { plain: "No figures [here].", tags: [] }
+
+test "a mistyped tag is refused, with its line" {
+  tag = each("[[12|a", "[12|a]]", "[[12|a] [[5|b]]", "[[12]]", "[[12 roads|a]]", "[[12|a +]]")
+  expect parse("[[1|a]]\n{tag}\n") fails BadTag { line: 2, .. }
+}
+
+table Piece | text: Str {
+  tag       | "[[1|a]]"
+  open      | "[["
+  close     | "]]"
+  bar       | "|"
+  word      | "é "
+  newline   | "\n"
+}
+
+test "no brackets are left in copy that's accepted" (pieces: List<Piece>) {
+  markup = parse(pieces.map(piece => piece.text).join("")) catch _ { return }
+  expect not markup.plain.contains("[[") and not markup.plain.contains("]]")
+  expect markup.tags.size == pieces.count(piece => piece is :tag)
+}
