@@ -1,6 +1,7 @@
 // Every version of every figure. An update adds a report, which holds from its own time on. A
 // correction adds a version to a report, and takes the place of what that report said all along.
 import json { Json }
+import ./fraction { Fraction }
 import ./quantity { Quantity }
 
 pub const name_letters = ascii_set("abcdefghijklmnopqrstuvwxyz0123456789_")
@@ -107,6 +108,11 @@ pub fn Ledger.version_of(self, reference: Reference, timing: Timing) -> VersionI
 pub fn Ledger.version(self, name: Str, id: VersionId) -> read Version? {
   report = try (try @figures.get(name)).get(id.report)
   if id.corrections == 0 { report.original } else { report.corrections.get(id.corrections - 1) }
+}
+
+pub fn Ledger.value_of(self, reference: Reference, timing: Timing) -> Fraction? {
+  id = try @version_of(reference, timing)
+  (try @version(reference.name, id)).amount.quantity.value()
 }
 
 pub type Refusal =
