@@ -1,8 +1,16 @@
 // All that's known about one running story.
 import json { Json }
+import ./edition { Article, Filing }
+import ./house { Rules }
 import ./ledger { Ledger, Name, Version, VersionId }
+import ./passage { Passage }
 
-pub type Story { pub readonly ledger: Ledger }
+pub type Story {
+  pub readonly ledger: Ledger,
+  pub readonly rules: Rules = Rules {},
+  pub readonly articles: Map<Text, Article> = Map(),
+  pub readonly passages: List<Passage> = [],  // These are only added to, so their numbers last.
+}
 
 pub Story is Json { is_saved = true }
 
@@ -16,4 +24,33 @@ pub fn Story.update_figure(edit self, name: Str, version: Version) -> VersionId 
 
 pub fn Story.correct_figure(edit self, name: Str, report: Size, version: Version) -> VersionId {
   @ledger.correct(name, report, version)
+}
+
+// Takes in a draft or published copy, in place of the article's last edition.
+pub fn Story.file(edit self, filing: Filing) {
+  article = filing.applied_to(@articles.get(filing.article), @ledger)
+  entries = filing.entries(article, @passages, @ledger, @rules)
+  for edit passage in @passages {
+    if passage.article == filing.article { passage.take_out() }
+  }
+
+  for entry in entries {
+    if entry.continues is some(at) {
+      @passages[at].carry_over(article.status.place, entry.tag)
+    } else {
+      @passages.push(Passage.new(filing.article, entry.usage, article.status.place, entry.tag))
+    }
+  }
+
+  @articles[filing.article] = article
+}
+
+// Stops following events for a live page, or for a draft that won't run.
+pub fn Story.close(edit self, name: Str) {
+  edit article = @articles.get(name) else fail edition.Refusal.no_article(name)
+  if article.status is :fixed { fail edition.Refusal.not_open(name) }
+  if article.status is :live { article.status = :fixed }
+  for edit passage in @passages {
+    if passage.article == name { passage.close() }
+  }
 }

@@ -1,0 +1,122 @@
+// Works out how a new edition of an article relates to the one before it.
+import json { Json }
+import ./house { Rules }
+import ./ledger { Ledger, Reference, Stamp, Timing, VersionId }
+import ./markup { Tag }
+import ./passage { Passage }
+import ./usage { Place, Usage }
+
+pub table Status | place: Place {
+  draft          | :draft
+  live           | :live
+  fixed          | :fixed
+}
+
+pub data Article { status: Status, timing: Timing }
+
+pub Article is Json
+
+// Copy that's being handed in.
+pub data Filing {
+  article: Text,
+  tags: List<Tag>,
+  status: Status,
+  stated: Moment? = none,
+  allows_untrue: Bool = false,
+  stamp: Stamp,
+}
+
+pub type Refusal =
+  | no_article(Text)
+  | published(Text)
+  | not_open(Text)
+  | in_future
+  | no_version(line: Size, reference: Reference)
+  | untrue(List<(Tag, Usage)>)
+
+// Returns the article as it stands once this is filed.
+pub fn Filing.applied_to(self, earlier: Article?, ledger: Ledger) -> Article {
+  if @stated is some(time) and time > @stamp.at { fail Refusal.in_future }
+  was = earlier?.status else :draft
+  if @status is :draft and was is not :draft { fail Refusal.published(@article) }
+
+  // A page stays live until it's closed, so that a forgotten option can't stop its updates.
+  status = if was is :live { was } else { @status }
+  timing: Timing = if @stated is some(time) {
+    :stated(time)
+  } else if earlier is some(article) and was is :fixed and status is :fixed {
+    article.timing  // Mending an article doesn't change the time that it speaks of.
+  } else if status is :draft {
+    :latest
+  } else {
+    :logged(ledger.report_count)
+  }
+
+  Article { status, timing }
+}
+
+// One tag of the new edition, and the position of the passage that it continues, if any.
+pub data Entry { tag: Tag, usage: Usage, continues: Size? }
+
+pub fn Filing.entries(
+  self,
+  article: Article,
+  passages: [Passage],
+  ledger: Ledger,
+  rules: Rules,
+) -> List<Entry> {
+  var standing = Map<(Text, Text), Deque<Size>>()
+  for at, passage in passages {
+    if passage.article == @article
+        and passage.place.is_in_copy
+        and passage.place.is_published == article.status.place.is_published {
+      standing.get_or_insert(key(passage.usage), Deque()).push_back(at)
+    }
+  }
+
+  var entries = List<Entry>(), untrue = List<(Tag, Usage)>()
+  for tag in @tags {
+    usage = Usage {
+      wording: tag.wording,
+      formula: tag.formula,
+      timing: article.timing,
+      versions: versions_for(tag, article.timing, ledger),
+      rules,
+      filed: @stamp,
+    }
+
+    is_true = usage.was_right(ledger)
+    var continues: Size? = none
+    if edit standing.get(key(usage)) is some(twins) and twins.pop_front() is some(at) {
+      if is_same_use(passages[at].usage, usage, is_true) { continues = at }
+    }
+
+    if continues is none and not is_true { untrue.push((tag, usage)) }
+    entries.push(Entry { tag, usage, continues })
+  }
+
+  if not untrue.is_empty() and article.status is not :draft and not @allows_untrue {
+    fail Refusal.untrue(untrue)
+  }
+
+  entries
+}
+
+fn key(usage: Usage) -> (Text, Text) { (usage.wording.written, usage.formula.written) }
+
+fn versions_for(tag: Tag, timing: Timing, ledger: Ledger) -> List<VersionId> {
+  tag.formula.references.map(reference => {
+    ledger.version_of(reference, timing) else fail Refusal.no_version(tag.line, reference)
+  })
+}
+
+// Whether an unchanged tag is the same use as before, or a new one that rests on something else.
+fn is_same_use(before: Usage, now: Usage, is_true_now: Bool) -> Bool {
+  if before.timing == now.timing { return true }
+  if now.timing is :stated(_) { return false }
+
+  // Wording that was overtaken and has been left alone mustn't turn into a mistake.
+  if not is_true_now { return true }
+  before.timing is :logged(_)
+    and before.versions.map(id => id.report) == now.versions.map(id => id.report)
+}

@@ -1,0 +1,84 @@
+import ./edition { Status }
+import ./markup
+import ./samples { hour, stamp, version }
+
+// 12 roads were closed at 09:00.
+fn flood() -> Story {
+  var story = Story.new()
+  story.add_figure("roads", version("12", 9))
+  story
+}
+
+fn filing(status: Status, text: Str, stated: Moment? = none) -> Filing {
+  Filing { article: "a", tags: markup.parse(text).tags, status, stated, stamp: stamp() }
+}
+
+fn Story.uses(self) -> List<Text> {
+  @passages.map(passage => {
+    versions = passage.usage.versions.map(id => "{id}").join(" ")
+    "{passage.usage.wording} {versions} {passage.place.name}"
+  })
+}
+
+test "a draft's passages give way to the published ones" {
+  var story = flood()
+  story.file(filing(:draft, "[[over 10|roads]]"))
+  _ = story.update_figure("roads", version("15", 12))
+  story.file(filing(:fixed, "[[over 10|roads]], up [[3|roads - roads@1]]"))
+  expect story.uses() == ["over 10 v1 discarded", "over 10 v2 fixed", "3 v2 v1 fixed"]
+  expect story.file(filing(:draft, "")) fails :published(_)
+}
+
+test "an article that's mended later still speaks of its own time" {
+  var story = flood()
+  story.file(filing(:fixed, "[[12|roads]] rods"))
+  _ = story.update_figure("roads", version("15", 12))
+  story.file(filing(:fixed, "Flood\n[[12|roads]] roads, or [[a dozen|roads]]"))
+  expect story.uses() == ["12 v1 fixed", "a dozen v1 fixed"]
+  expect story.passages[0].line == 2
+
+  expect story.file(filing(:fixed, "[[15|roads]]")) fails :untrue(_)
+  story.file(filing(:fixed, "[[15|roads]]", stated: hour(13)))
+  expect story.uses() == ["12 v1 replaced", "a dozen v1 replaced", "15 v2 fixed"]
+}
+
+test "each version that a live page has used is remembered once" {
+  var story = flood()
+  page = "[[over 10|roads]] [[12|roads]]"
+  story.file(filing(:live, page))
+  story.add_figure("homes", version("1", 9))
+  story.file(filing(:fixed, page))
+  expect story.uses() == ["over 10 v1 live", "12 v1 live"]
+
+  _ = story.update_figure("roads", version("15", 12))
+  story.file(filing(:live, page))
+  expect story.uses() == ["over 10 v1 replaced", "12 v1 live", "over 10 v2 live"]
+
+  story.close("a")
+  expect story.uses() == ["over 10 v1 replaced", "12 v1 fixed", "over 10 v2 fixed"]
+  expect story.close("a") fails :not_open(_)
+}
+
+test "a tag that's used twice is two passages" {
+  var story = flood()
+  story.file(filing(:fixed, "[[12|roads]] [[12|roads]]"))
+  story.file(filing(:fixed, "[[12|roads]]"))
+  expect story.uses() == ["12 v1 fixed", "12 v1 replaced"]
+}
+
+test "copy that's refused changes nothing" {
+  var story = flood()
+  expect story.file(filing(:draft, "[[1|homes]]")) fails :no_version(1, _)
+  expect story.file(filing(:draft, "[[12|roads@2]]")) fails :no_version(1, _)
+  expect story.file(filing(:fixed, "[[12|roads]]", stated: hour(8))) fails :no_version(1, _)
+  expect story.file(filing(:fixed, "[[12|roads]]", stated: hour(101))) fails :in_future
+  expect story.file(filing(:live, "[[12|roads]] [[11|roads]]")) fails :untrue([_])
+  expect story == flood()
+}
+
+test "untrue copy can be drafted, or recorded as published on purpose" {
+  var story = flood()
+  story.file(filing(:draft, "[[11|roads]]"))
+  story.file(Filing { ..filing(:fixed, "[[11|roads]]"), allows_untrue: true })
+  expect story.uses() == ["11 v1 discarded", "11 v1 fixed"]
+}
