@@ -1,7 +1,9 @@
 // What each command does to the story, and what it says about that.
 import zone { Zone }
+import ./edition { Filing }
 import ./ledger { Amount, Name, Stamp, Version, VersionId }
-import ./options { Correcting, Sourcing }
+import ./markup { Tag }
+import ./options { Correcting, Drafting, Publishing, Sourcing }
 import ./story { Story }
 import ./times
 import ./views
@@ -57,4 +59,65 @@ pub fn Session.correct(
   version = Version { amount, as_of, source: correcting.source, logged: @stamp }
   id = story.correct_figure(name, at, version)
   views.logged(story, name, id, @zone)
+}
+
+// A command that the story turned down, and the reason in words.
+pub data Refused { message: Text }
+
+pub Refused is Shown {
+  fn text(self) -> Text { @message }
+}
+
+pub fn Session.draft(
+  self,
+  edit story: Story,
+  article: Str,
+  tags: [Tag],
+  drafting: Drafting,
+) -> Text {
+  @file(edit story, Filing {
+    article,
+    tags,
+    status: :draft,
+    stated: @time(drafting.as_of),
+    stamp: @stamp,
+  })
+}
+
+pub fn Session.publish(
+  self,
+  edit story: Story,
+  article: Str,
+  tags: [Tag],
+  publishing: Publishing,
+) -> Text {
+  filing = Filing {
+    article,
+    tags,
+    status: if publishing.live { :live } else { :fixed },
+    stated: @time(publishing.as_of),
+    allows_untrue: publishing.anyway,
+    stamp: @stamp,
+  }
+
+  @file(edit story, filing)
+}
+
+fn Session.file(self, edit story: Story, filing: Filing) -> Text {
+  story.file(filing) catch e { fail Refused { message: views.refusal(story, e) } }
+  views.heading(story, filing.article, @zone)
+}
+
+pub fn close(edit story: Story, article: Str) -> Text {
+  story.close(article) catch e { fail Refused { message: views.refusal(story, e) } }
+  "{article} is closed.\n"
+}
+
+pub fn show(story: Story, article: Text?, local: Zone) -> Text {
+  name = article else return views.articles(story, local)
+  if not story.articles.has(name) {
+    fail Refused { message: views.refusal(story, :no_article(name)) }
+  }
+
+  views.article(story, name, local)
 }

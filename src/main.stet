@@ -60,6 +60,16 @@ fn run(options: Options) -> Text {
     })
     :list => views.figures(storage.load(desk.path), desk.zone)
     :history(name) => views.history(storage.load(desk.path), name, desk.zone)
+    :draft(article, file, drafting) => {
+      tags = read_copy(file).tags
+      desk.change((session, edit story) => session.draft(edit story, article, tags, drafting))
+    }
+    :publish(article, file, publishing) => {
+      tags = read_copy(file).tags
+      desk.change((session, edit story) => session.publish(edit story, article, tags, publishing))
+    }
+    :close(article) => desk.change((_, edit story) => commands.close(edit story, article))
+    :show(article) => commands.show(storage.load(desk.path), article, desk.zone)
     :plain(file) => read_copy(file).plain
   }
 }
@@ -73,7 +83,7 @@ fn main() -> u8 {
   options = cli.read<Options>("figures") catch e { return cli.report(e) }
   output = run(options) catch e {
     io.print_error("figures: {e}")
-    return if e is ledger.Refusal(_) { 1 } else { 2 }
+    return if e is ledger.Refusal(_) | commands.Refused(_) { 1 } else { 2 }
   }
 
   // Plain copy is on its way to be published, so it keeps its tabs and line endings.

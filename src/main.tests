@@ -93,6 +93,53 @@ test "plain takes the tags out of copy, and nothing else" with scenarios {
   })
 }
 
+test "the story remembers which copy used which version" with scenarios {
+  in_newsroom(() => {
+    _ = ok("update roads 15 --source police --as-of 12:00")
+    expect ok("publish morning - --as-of 10:00", input: "[[Twelve|roads]] are shut.")
+      == "morning is published, as of 2027-01-09 10:00, with 1 tagged passage.\n"
+    _ = ok("publish latest - --live", input: "Up [[25%|roads / roads@1 - 1]].")
+    _ = ok("draft evening -", input: "[[15|roads]] are shut.")
+    expect ok("history roads").lines().filter(line => not line.contains("logged")) == [
+      "v1: 12 as of 2027-01-09 09:00 (first report)",
+      "  used by morning, line 1: Twelve",
+      "  used by latest, line 1 (live): 25%",
+      "v2: 15 as of 2027-01-09 12:00 (update)",
+      "  used by latest, line 1 (live): 25%",
+    ]
+    expect ok("show latest") == """
+      latest is a live page, with 1 tagged passage.
+
+      latest, line 1 (live): Up [25%].
+        used:  roads / roads@1 - 1 = 25%, with roads v2 = 15 (police), roads v1 = 12 (council)
+        filed: by ed at 2027-01-09 18:00:01
+
+      """
+    expect ok("close latest") == "latest is closed.\n"
+    expect ok("show") == """
+      morning  published, as of 2027-01-09 10:00
+      latest   published
+      evening  a draft
+
+      """
+  })
+}
+
+test "copy that's refused says why" with scenarios {
+  in_newsroom(() => {
+    expect refused(1, "publish a -", input: "[[Nearly 12|roads]] are shut.") == """
+      this copy isn't true of the time that it speaks of:
+        line 1: [Nearly 12] are shut.
+          but roads v1 = 12 (council)
+      Mend it, give its time with --as-of, or add --anyway if it has gone out like this.
+      """
+    expect refused(1, "draft a -", input: "[[1|homes]]") == "line 1: there's no figure called homes"
+    expect refused(1, "draft a -", input: "[[1|roads@2]]") == "line 1: roads has no v2"
+    expect refused(1, "draft a - --as-of 08:00", input: "[[1|roads]]").contains("has no report")
+    expect refused(1, each("show a", "close a")) == "there's no article called a"
+  })
+}
+
 table Concurrent | arguments: Str {
   add            | "add homes 100 --source x --as-of 10:00"
   update         | "update roads 15 --source x --as-of 12:00"

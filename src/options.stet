@@ -11,12 +11,16 @@ pub data Options {
 }
 
 pub type Command =
-  | add(figure: Name, value: Amount, Sourcing)        // log a new figure
-  | update(figure: Text, value: Amount, Sourcing)     // log that a figure has moved on
+  | add(figure: Name, value: Amount, Sourcing)  // log a new figure
+  | update(figure: Text, value: Amount, Sourcing)  // log that a figure has moved on
   | correct(figure: Text, value: Amount, Correcting)  // log that an earlier value was wrong
-  | list                                              // print each figure's latest value
-  | history(figure: Text)                             // print a figure's versions
-  | plain(file: cli.FileOrDash)                       // print copy without its tags
+  | list  // print each figure's latest value
+  | history(figure: Text)  // print a figure's versions, and the published copy that used each
+  | draft(article: Words, file: cli.FileOrDash, Drafting)  // file a draft
+  | publish(article: Words, file: cli.FileOrDash, Publishing)  // record copy as published
+  | close(article: Text)  // stop following events for a live page or a draft
+  | show(article: Text?)  // print an article's passages, or list the articles
+  | plain(file: cli.FileOrDash)  // print copy without its tags
 
 pub data Sourcing {
   source: Words,  // who gave the figure
@@ -29,6 +33,16 @@ pub data Correcting {
   as_of: Text?,            // the right time for that version, if its time was wrong
 }
 
+pub data Drafting {
+  as_of: Text?,  // the time that the copy states, if it states one
+}
+
+pub data Publishing {
+  as_of: Text?,  // the time that the copy states, if it states one
+  live: Bool,    // it's a page that has to keep up with events
+  anyway: Bool,  // record it even if a figure in it is wrong
+}
+
 pub type Words = Text where not unicode.trim(it).is_empty(), "can't be blank"
 pub type ReportNumber = Size where it >= 1
 
@@ -38,3 +52,7 @@ pub Options is cli.Cli {
 
 pub Sourcing is cli.Cli { as_of as "--as-of TIME" }
 pub Correcting is cli.Cli { as_of as "--as-of TIME" }
+
+pub Drafting is cli.Cli { as_of as "--as-of TIME" }
+
+pub Publishing is cli.Cli { as_of as "--as-of TIME" }

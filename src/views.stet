@@ -1,9 +1,13 @@
 // What the commands print.
 import unicode
 import zone { Zone }
-import ./ledger { Reference, Version, VersionId }
+import ./edition
+import ./ledger { Reference, Timing, Version, VersionId }
+import ./passage { Passage }
 import ./story { Story }
 import ./times
+import ./usage { Usage }
+import ./fraction
 
 fn version(story: Story, name: Str, id: VersionId) -> read Version {
   story.ledger.version(name, id) else panic("the ledger never loses a version")
@@ -31,6 +35,7 @@ pub fn figures(story: Story, local: Zone) -> Text {
 
 pub fn history(story: Story, name: Str, local: Zone) -> Text {
   reports = story.ledger.figures.get(name) else fail ledger.Refusal.no_figure(name)
+  users = users_by_version(story, name)
   var text = ""
   for at, report in reports {
     for corrections in 0..=report.corrections.size {
@@ -40,12 +45,136 @@ pub fn history(story: Story, name: Str, local: Zone) -> Text {
       mark = if corrections < report.corrections.size { ", since corrected" } else { "" }
       text.add("{id}: {entry.amount} as of {times.format(entry.as_of, local)} ({kind}{mark})\n")
       text.add("  from {entry.source}, logged by {signature(entry.logged, local)}\n")
+      if users.get(id) is some(lines) { text.add(lines) }
     }
   }
 
   text
 }
 
+// Returns a line for each published use of a figure.
+fn users_by_version(story: Story, name: Str) -> Map<VersionId, Text> {
+  var users = Map<VersionId, Text>()
+  for passage in story.passages {
+    if not passage.place.is_published { continue }
+    var ids = Set<VersionId>()
+    for at, reference in passage.usage.formula.references {
+      if reference.name == name { ids.add(passage.usage.versions[at]) }
+    }
+
+    for id in ids {
+      users.get_or_insert(id, "").add("  used by {location(passage)}: {passage.usage.wording}\n")
+    }
+  }
+
+  users
+}
+
 fn signature(stamp: ledger.Stamp, local: Zone) -> Text {
   "{stamp.by} at {times.format(stamp.at, local)}"
+}
+
+pub fn location(passage: Passage) -> Text {
+  state = match passage.place {
+    :draft => " (draft)"
+    :live => " (live)"
+    :fixed => ""
+    :replaced | :discarded => " (since taken out)"
+  }
+
+  "{passage.article}, line {passage.line}{state}"
+}
+
+// Shows how a passage's number follows from these versions of its figures.
+fn working(story: Story, usage: Usage, ids: [VersionId?]) -> Text {
+  var parts = List<Text>(), values = List<fraction.Fraction?>()
+  for at, reference in usage.formula.references {
+    id = ids[at] else return "{reference.name} has no report for that time"
+    used = version(story, reference.name, id)
+    parts.push("{reference.name} {id} = {used.amount} ({used.source})")
+    values.push(used.amount.quantity.value())
+  }
+
+  if usage.formula.is_one_figure() { return parts[0] }
+  value = usage.formula.evaluate(values)
+  outcome = if value is some(known) {
+    "= {usage.wording.quantity.format_alike(known)}"
+  } else {
+    "divides by zero"
+  }
+
+  "{usage.formula} {outcome}, with {parts.join(", ")}"
+}
+
+pub fn working_as_filed(story: Story, usage: Usage) -> Text {
+  working(story, usage, usage.versions.map(id => some(id)))
+}
+
+pub fn working_at(story: Story, usage: Usage, timing: Timing) -> Text {
+  working(
+    story,
+    usage,
+    usage.formula.references.map(reference => story.ledger.version_of(reference, timing)),
+  )
+}
+
+pub fn stated_time(timing: Timing, local: Zone) -> Text {
+  if timing is :stated(time) { ", as of {times.format(time, local)}" } else { "" }
+}
+
+pub fn heading(story: Story, name: Str, local: Zone) -> Text {
+  count = story.passages.count(passage => passage.article == name and passage.place.is_in_copy)
+  entry = story.articles.get(name) else panic("the caller has looked the article up")
+  "{name} is {status(entry, local)}, with {count.with_noun("tagged passage", "tagged passages")}.\n"
+}
+
+fn status(entry: edition.Article, local: Zone) -> Text {
+  kind = match entry.status {
+    :draft => "a draft"
+    :live => "a live page"
+    :fixed => "published"
+  }
+
+  kind + stated_time(entry.timing, local)
+}
+
+pub fn articles(story: Story, local: Zone) -> Text {
+  unicode.format_table(story.articles.map((name, entry) => [name, status(entry, local)]), [])
+}
+
+pub fn article(story: Story, name: Str, local: Zone) -> Text {
+  var text = heading(story, name, local)
+  for passage in story.passages {
+    if passage.article != name or passage.place is :discarded { continue }
+    text.add("\n{location(passage)}: {passage.excerpt}\n")
+    text.add("  used:  {working_as_filed(story, passage.usage)}\n")
+    text.add("  filed: by {signature(passage.usage.filed, local)}\n")
+  }
+
+  text
+}
+
+pub fn refusal(story: Story, reason: edition.Refusal) -> Text {
+  match reason {
+    :no_article(name) => "there's no article called {name}"
+    :published(name) => "{name} has been published, so give the draft another name"
+    :not_open(name) => "{name} isn't a live page or a draft"
+    :in_future => "copy can't be as of a time that's still to come"
+    :no_version(line, reference) => "line {line}: "
+      + if not story.ledger.figures.has(reference.name) {
+        "{ledger.Refusal.no_figure(reference.name)}"
+      } else if reference.pin is some(pin) {
+        "{ledger.Refusal.no_report(reference.name, pin)}"
+      } else {
+        "{reference.name} has no report for the time that this copy speaks of, which --as-of sets"
+      }
+    :untrue(passages) => {
+      lines = passages.map(((tag, usage)) => {
+        "  line {tag.line}: {tag.excerpt}\n    but {working_as_filed(story, usage)}\n"
+      })
+
+      "this copy isn't true of the time that it speaks of:\n{lines.join("")}"
+        + "Mend it, give its time with --as-of, or add --anyway if it has gone out like this."
+    }
+  }
 }
