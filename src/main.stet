@@ -7,6 +7,7 @@ import system
 import zone { Zone }
 import ./commands { Session }
 import ./ledger { Stamp }
+import ./lists
 import ./markup { Markup }
 import ./options { Options }
 import ./storage
@@ -32,7 +33,9 @@ fn Desk.change<E>(
   // The clock is read during this run's turn, so that changes are stamped in the order they're
   // made.
   storage.change(@path, may_create, (edit story) => {
-    apply(Session { stamp: Stamp { by, at: Clock.now() }, zone: @zone }, edit story)
+    already = story.listed()
+    message = apply(Session { stamp: Stamp { by, at: Clock.now() }, zone: @zone }, edit story)
+    message + lists.additions(story, already, @zone)
   })
 }
 
@@ -70,6 +73,7 @@ fn run(options: Options) -> Text {
     }
     :close(article) => desk.change((_, edit story) => commands.close(edit story, article))
     :show(article) => commands.show(storage.load(desk.path), article, desk.zone)
+    :report(reporting) => lists.report(storage.load(desk.path), reporting.overtaken, desk.zone)
     :plain(file) => read_copy(file).plain
   }
 }

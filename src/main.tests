@@ -140,6 +140,85 @@ test "copy that's refused says why" with scenarios {
   })
 }
 
+// Files the same copy as an article, a live page and a draft.
+fn file_everywhere(text: Str) {
+  _ = ok("publish morning - --as-of 10:00", input: text)
+  _ = ok("publish latest - --live", input: text)
+  _ = ok("draft evening -", input: text)
+}
+
+// Returns the ids on the lists.
+fn listed() -> Text {
+  ok("report")
+    .lines()
+    .filter(line => line.get(1) is some('0'..='9'))
+    .map(line => line.cut(' ').0)
+    .join(" ")
+}
+
+test "an update lists the live page and the draft, and only overtakes the article" with scenarios {
+  in_newsroom(() => {
+    file_everywhere("[[12|roads]] are shut.\n[[More than 10|roads]] are shut.")
+    expect ok("update roads 15 --source police") == """
+      roads v2 is 15 as of 2027-01-09 18:00:01.
+
+      New live updates needed: 1
+      U3  latest, line 1 (live): [12] are shut.
+          used:  roads v1 = 12 (council)
+          now:   roads v2 = 15 (police)
+
+      New stale drafts: 1
+      D5  evening, line 1 (draft): [12] are shut.
+          used:  roads v1 = 12 (council)
+          now:   roads v2 = 15 (police)
+
+      """
+    expect listed() == "U3 D5"
+    expect ok("report").starts_with("Corrections needed: 0\n")
+    expect ok("report").ends_with("no action needed: 1 (--overtaken lists them)\n")
+    expect ok("report --overtaken").ends_with("""
+      Overtaken by events, no action needed: 1
+      -   morning, line 1: [12] are shut.
+          used:  roads v1 = 12 (council), as of 2027-01-09 10:00
+          now:   roads v2 = 15 (police)
+
+      """)
+  })
+}
+
+test "a correction is followed through a sum, even after events have moved on" with scenarios {
+  in_newsroom(() => {
+    _ = ok("add lanes 7 --source council --as-of 09:00")
+    _ = ok("publish morning -", input: "[[Nearly 20|roads + lanes]], or [[over 15|roads + lanes]]")
+    _ = ok("update roads 30 --source police")
+    expect ok("correct roads 10 --version 1 --source mayor") == """
+      roads v1.1 is 10 as of 2027-01-09 09:00, correcting 12.
+
+      New corrections needed: 1
+      C1  morning, line 1: [Nearly 20], or over 15
+          used:  roads + lanes = 19, with roads v1 = 12 (council), lanes v1 = 7 (council)
+          right: roads + lanes = 17, with roads v1.1 = 10 (mayor), lanes v1 = 7 (council)
+
+      """
+  })
+}
+
+test "a passage stays listed if it comes true again, is taken out or is closed" with scenarios {
+  in_newsroom(() => {
+    file_everywhere("[[12|roads]]")
+    _ = ok("update roads 15 --source police")
+    _ = ok("correct roads 10 --version 1 --source mayor")
+    expect listed() == "C1 C2 U2 D3"
+    _ = ok("correct roads 12 --version 1 --source mayor")
+    _ = ok("update roads 12 --source police")
+    expect ok("report").count("The wording is true now") == 4
+    _ = ok("publish morning -", input: "No figures.")
+    _ = ok("close latest")
+    _ = ok("close evening")
+    expect listed() == "C1 C2 U2 D3"
+  })
+}
+
 table Concurrent | arguments: Str {
   add            | "add homes 100 --source x --as-of 10:00"
   update         | "update roads 15 --source x --as-of 12:00"

@@ -20,6 +20,7 @@ pub type Command =
   | publish(article: Words, file: cli.FileOrDash, Publishing)  // record copy as published
   | close(article: Text)  // stop following events for a live page or a draft
   | show(article: Text?)  // print an article's passages, or list the articles
+  | report(Reporting)  // list corrections, live pages to update and stale drafts
   | plain(file: cli.FileOrDash)  // print copy without its tags
 
 pub data Sourcing {
@@ -43,6 +44,10 @@ pub data Publishing {
   anyway: Bool,  // record it even if a figure in it is wrong
 }
 
+pub data Reporting {
+  overtaken: Bool,  // also list the articles that were right, and have been overtaken
+}
+
 pub type Words = Text where not unicode.trim(it).is_empty(), "can't be blank"
 pub type ReportNumber = Size where it >= 1
 
@@ -56,3 +61,5 @@ pub Correcting is cli.Cli { as_of as "--as-of TIME" }
 pub Drafting is cli.Cli { as_of as "--as-of TIME" }
 
 pub Publishing is cli.Cli { as_of as "--as-of TIME" }
+
+pub Reporting is cli.Cli

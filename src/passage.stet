@@ -1,7 +1,12 @@
 // A tagged passage of an article, which is remembered even after it's taken out of the copy.
 import json { Json }
+import ./house { Rules }
+import ./ledger { Ledger }
 import ./markup { Tag }
-import ./usage { Place, Usage }
+import ./usage { Need, Place, Usage }
+
+// A passage's entry on one of the lists.
+pub data Flag { need: Need, since: Moment }
 
 pub type Passage {
   pub readonly article: Text,
@@ -9,6 +14,7 @@ pub type Passage {
   pub readonly place: Place,
   pub readonly line: Size,
   pub readonly excerpt: Text,
+  pub readonly flags: List<Flag> = [],
 }
 
 pub Passage is Json
@@ -34,5 +40,16 @@ pub fn Passage.close(edit self) {
     :live => @place = :fixed
     :draft => @place = :discarded
     :fixed | :replaced | :discarded => {}
+  }
+}
+
+pub fn Passage.is_listed(self, need: Need) -> Bool { @flags.any(flag => flag.need == need) }
+
+// Puts the passage on each list that it belongs on. It never takes it off one.
+pub fn Passage.review(edit self, ledger: Ledger, rules: Rules, now: Moment) {
+  for need in Need.all {
+    if not @is_listed(need) and @usage.needs(need, @place, ledger, rules) {
+      @flags.push(Flag { need, since: now })
+    }
   }
 }

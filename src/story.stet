@@ -4,6 +4,7 @@ import ./edition { Article, Filing }
 import ./house { Rules }
 import ./ledger { Ledger, Name, Version, VersionId }
 import ./passage { Passage }
+import ./usage { Need }
 
 pub type Story {
   pub readonly ledger: Ledger,
@@ -19,11 +20,15 @@ pub fn Story.new() -> Story { Story { ledger: Ledger.new() } }
 pub fn Story.add_figure(edit self, name: Name, version: Version) { @ledger.add(name, version) }
 
 pub fn Story.update_figure(edit self, name: Str, version: Version) -> VersionId {
-  @ledger.update(name, version)
+  id = @ledger.update(name, version)
+  @review(version.logged.at)
+  id
 }
 
 pub fn Story.correct_figure(edit self, name: Str, report: Size, version: Version) -> VersionId {
-  @ledger.correct(name, report, version)
+  id = @ledger.correct(name, report, version)
+  @review(version.logged.at)
+  id
 }
 
 // Takes in a draft or published copy, in place of the article's last edition.
@@ -43,6 +48,7 @@ pub fn Story.file(edit self, filing: Filing) {
   }
 
   @articles[filing.article] = article
+  @review(filing.stamp.at)
 }
 
 // Stops following events for a live page, or for a draft that won't run.
@@ -53,4 +59,25 @@ pub fn Story.close(edit self, name: Str) {
   for edit passage in @passages {
     if passage.article == name { passage.close() }
   }
+}
+
+// Every change that could make wording untrue ends with this.
+fn Story.review(edit self, now: Moment) {
+  for edit passage in @passages { passage.review(@ledger, @rules, now) }
+}
+
+// An entry on a list. It's written C7 for the correction that the seventh passage needs.
+pub data Item { need: Need, passage: Size }
+
+pub Item is Shown {
+  fn text(self) -> Text { "{@need.letter}{@passage + 1}" }
+}
+
+pub fn Story.listed(self) -> List<Item> {
+  var items = List<Item>()
+  for at, passage in @passages {
+    for flag in passage.flags { items.push(Item { need: flag.need, passage: at }) }
+  }
+
+  items
 }

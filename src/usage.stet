@@ -67,6 +67,11 @@ pub table Need | letter: Str {
 pub Place is Json
 pub Need is Json
 
+// The point in the story whose figures decide whether the wording has this need.
+pub fn Usage.timing_for(self, need: Need) -> Timing {
+  if need is :update { :latest } else { @timing }
+}
+
 pub fn Usage.needs(self, need: Need, place: Place, ledger: Ledger, rules: Rules) -> Bool {
   // A correction is due exactly when published wording was wrong at its stated time.
   claim if need is :correction { result == (place.is_published and not @was_right(ledger)) }

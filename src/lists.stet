@@ -1,0 +1,76 @@
+// Prints the lists of passages that need an editor.
+import zone { Zone }
+import ./ledger { Timing }
+import ./passage { Passage }
+import ./story { Item, Story }
+import ./usage { Need }
+import ./views
+
+table title(need: Need) -> Str {
+  :correction => "Corrections needed"
+  :update     => "Live updates needed"
+  :redraft    => "Stale drafts"
+}
+
+pub fn report(story: Story, lists_overtaken: Bool, local: Zone) -> Text {
+  listed = story.listed()
+  var text = ""
+  for need in Need.all {
+    text.add(section(story, title(need), listed.filter(item => item.need == need), local) + "\n")
+  }
+
+  overtaken = story.passages.filter(passage => is_merely_overtaken(story, passage))
+  text.add("Overtaken by events, no action needed: {overtaken.size}")
+  if not lists_overtaken and not overtaken.is_empty() {
+    return text + " (--overtaken lists them)\n"
+  }
+
+  text.add("\n")
+  for passage in overtaken { text.add(entry(story, "-", passage, :latest, local)) }
+  text
+}
+
+fn is_merely_overtaken(story: Story, passage: Passage) -> Bool {
+  passage.place is :fixed
+    and passage.flags.is_empty()
+    and passage.usage.was_right(story.ledger)
+    and passage.usage.is_overtaken(story.ledger, passage.usage.rules)
+}
+
+// What's listed now, and wasn't already.
+pub fn additions(story: Story, already: [Item], local: Zone) -> Text {
+  known = Set.of(already)
+  added = story.listed().filter(item => not known.has(item))
+  var text = ""
+  for need in Need.all {
+    items = added.filter(item => item.need == need)
+    if items.is_empty() { continue }
+    text.add("\n" + section(story, "New {title(need).lower_ascii()}", items, local))
+  }
+
+  text
+}
+
+fn section(story: Story, heading: Str, items: [Item], local: Zone) -> Text {
+  var text = "{heading}: {items.size}\n"
+  for item in items {
+    passage = story.passages[item.passage]
+    timing = passage.usage.timing_for(item.need)
+    text.add(entry(story, "{item}", passage, timing, local))
+    rules = if item.need is :correction { passage.usage.rules } else { story.rules }
+    if passage.usage.is_true_at(story.ledger, timing, rules) {
+      text.add("    The wording is true now, but it stays listed until it's resolved.\n")
+    }
+  }
+
+  text
+}
+
+// Sets what a passage used beside the figures for that point in the story.
+fn entry(story: Story, id: Str, passage: Passage, timing: Timing, local: Zone) -> Text {
+  usage = passage.usage
+  label = if timing is :latest { "now:  " } else { "right:" }
+  "{id.pad_end(3)} {views.location(passage)}: {passage.excerpt}\n"
+    + "    used:  {views.working_as_filed(story, usage)}{views.stated_time(usage.timing, local)}\n"
+    + "    {label} {views.working_at(story, usage, timing)}\n"
+}
