@@ -3,8 +3,9 @@ import zone { Zone }
 import ./edition { Filing }
 import ./ledger { Amount, Name, Stamp, Version, VersionId }
 import ./markup { Tag }
-import ./options { Correcting, Drafting, Publishing, Sourcing }
-import ./story { Story }
+import ./options { Correcting, Drafting, Publishing, Resolving, Sourcing }
+import ./passage { Decision }
+import ./story { Item, Story }
 import ./times
 import ./views
 
@@ -106,6 +107,25 @@ pub fn Session.publish(
 fn Session.file(self, edit story: Story, filing: Filing) -> Text {
   story.file(filing) catch e { fail Refused { message: views.refusal(story, e) } }
   views.heading(story, filing.article, @zone)
+}
+
+pub fn Session.resolve(self, edit story: Story, items: [Item], resolving: Resolving) -> Text {
+  decision = Decision { stamp: @stamp, note: resolving.note, keeps_wording: resolving.keep }
+  var text = ""
+  for item in Set.of(items) {
+    story.resolve(item, decision) catch e {
+      fail Refused {
+        message: match e {
+          :not_listed => "{item} isn't listed"
+          :still_untrue => "{item} is still untrue: file the mended copy first, or add --keep"
+        },
+      }
+    }
+
+    text.add("{item} is resolved.\n")
+  }
+
+  text
 }
 
 pub fn close(edit story: Story, article: Str) -> Text {

@@ -74,6 +74,8 @@ fn run(options: Options) -> Text {
     :close(article) => desk.change((_, edit story) => commands.close(edit story, article))
     :show(article) => commands.show(storage.load(desk.path), article, desk.zone)
     :report(reporting) => lists.report(storage.load(desk.path), reporting.overtaken, desk.zone)
+    :resolve(items, resolving) =>
+      desk.change((session, edit story) => { session.resolve(edit story, items, resolving) })
     :plain(file) => read_copy(file).plain
   }
 }

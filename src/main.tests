@@ -219,10 +219,57 @@ test "a passage stays listed if it comes true again, is taken out or is closed" 
   })
 }
 
+test "a passage is resolved once its copy is mended" with scenarios {
+  in_newsroom(() => {
+    file_everywhere("[[12|roads]]")
+    _ = ok("correct roads 10 --source mayor")
+    expect listed() == "C1 C2 D3"
+    _ = ok("publish morning -", input: "[[10|roads]]")
+    expect refused(1, "resolve C1 C2 --note mended").starts_with("C2 is still untrue")
+    expect refused(1, "resolve {each("U1", "C4", "C99")} --note mended").ends_with("isn't listed")
+    expect refused(2, "resolve {each("7", "C0", "C")} --note mended").contains("such as C7")
+    expect ok("resolve c1 --note 'note added' --by Sam") == "C1 is resolved.\n"
+    expect ok("show morning").contains("C1 resolved by Sam at 2027-01-09 18:00:01: note added\n")
+    _ = ok("update roads 10 --source police")
+    expect listed() == "C2 D3"
+  })
+}
+
+test "wording that's kept is listed again only when its value changes again" with scenarios {
+  in_newsroom(() => {
+    _ = ok("publish print -", input: "[[12|roads]]")
+    _ = ok("correct roads 10 --source mayor")
+    _ = ok("resolve C1 --keep --note 'ran on page 2'")
+    _ = ok("update roads 20 --source police")
+    _ = ok("correct roads ten --version 1 --source council")
+    expect listed() == ""
+    _ = ok("correct roads 11 --version 1 --source council")
+    expect listed() == "C1"
+
+    // The last correction that ran says 11, so it's wrong even though 10 was accepted before.
+    _ = ok("resolve C1 --keep --note 'ran on page 2 again'")
+    _ = ok("correct roads 10 --version 1 --source mayor")
+    expect listed() == "C1"
+  })
+}
+
+const reads: List<Text> = ["list", "show", "report"]
+
+fn with_correction_listed(scene: fn()) {
+  in_newsroom(() => {
+    write_file("copy.txt", "[[12|roads]]")
+    _ = ok("publish a - --live --anyway", input: "[[11|roads]] [[12|roads]]")
+    scene()
+  })
+}
+
 table Concurrent | arguments: Str {
   add            | "add homes 100 --source x --as-of 10:00"
   update         | "update roads 15 --source x --as-of 12:00"
   correct        | "correct roads 10 --source x"
+  publish        | "publish b copy.txt --as-of 10:00"
+  resolve        | "resolve C1 --keep --note x"
+  report         | "report"
   list           | "list"
 }
 
@@ -230,11 +277,10 @@ test "two commands at once act as if one ran after the other" (
   first: Concurrent,
   second: Concurrent,
 ) with scenarios {
-  in_newsroom(() => check_concurrent(first.arguments, second.arguments, reads: ["list"]))
+  with_correction_listed(() => check_concurrent(first.arguments, second.arguments, reads: reads))
 }
 
 test "whatever fails, the story is the old one or the new one" with scenarios {
-  in_newsroom(() => check_all_or_nothing("update roads 15 --source x --as-of 12:00", reads: [
-    "list",
-  ]))
+  command = each(Concurrent.correct, Concurrent.publish, Concurrent.resolve).arguments
+  with_correction_listed(() => check_all_or_nothing(command, reads: reads))
 }

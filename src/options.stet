@@ -2,6 +2,7 @@
 import cli
 import unicode
 import ./ledger { Amount, Name }
+import ./story { Item }
 
 // Tracks a running story's figures, and the copy that uses them.
 pub data Options {
@@ -21,6 +22,7 @@ pub type Command =
   | close(article: Text)  // stop following events for a live page or a draft
   | show(article: Text?)  // print an article's passages, or list the articles
   | report(Reporting)  // list corrections, live pages to update and stale drafts
+  | resolve(ids: Items, Resolving)  // take passages off the lists
   | plain(file: cli.FileOrDash)  // print copy without its tags
 
 pub data Sourcing {
@@ -48,6 +50,12 @@ pub data Reporting {
   overtaken: Bool,  // also list the articles that were right, and have been overtaken
 }
 
+pub data Resolving {
+  note: Words,  // what was done about them
+  keep: Bool,   // leave the wording as it is, though it's untrue
+}
+
+pub type Items = List<Item> where it.size > 0
 pub type Words = Text where not unicode.trim(it).is_empty(), "can't be blank"
 pub type ReportNumber = Size where it >= 1
 
@@ -63,3 +71,5 @@ pub Drafting is cli.Cli { as_of as "--as-of TIME" }
 pub Publishing is cli.Cli { as_of as "--as-of TIME" }
 
 pub Reporting is cli.Cli
+
+pub Resolving is cli.Cli

@@ -1,12 +1,18 @@
 // A tagged passage of an article, which is remembered even after it's taken out of the copy.
 import json { Json }
+import ./fraction { Fraction }
 import ./house { Rules }
-import ./ledger { Ledger }
+import ./ledger { Ledger, Stamp }
 import ./markup { Tag }
-import ./usage { Need, Place, Usage }
+import ./usage { Need, Place, Usage, same_value }
 
 // A passage's entry on one of the lists.
 pub data Flag { need: Need, since: Moment }
+
+// The value that made the wording untrue, which is none if it couldn't be worked out.
+pub data Discrepancy { value: Fraction? }
+
+pub data Resolution { flag: Flag, stamp: Stamp, note: Text, accepted: Discrepancy? }
 
 pub type Passage {
   pub readonly article: Text,
@@ -15,6 +21,7 @@ pub type Passage {
   pub readonly line: Size,
   pub readonly excerpt: Text,
   pub readonly flags: List<Flag> = [],
+  pub readonly resolutions: List<Resolution> = [],
 }
 
 pub Passage is Json
@@ -45,11 +52,45 @@ pub fn Passage.close(edit self) {
 
 pub fn Passage.is_listed(self, need: Need) -> Bool { @flags.any(flag => flag.need == need) }
 
+fn Passage.discrepancy(self, need: Need, ledger: Ledger, rules: Rules) -> Discrepancy? {
+  if not @usage.needs(need, @place, ledger, rules) { return none }
+  Discrepancy { value: @usage.value_at(ledger, @usage.timing_for(need)) }
+}
+
+// An editor's decision covers the value that it was made for, and no other.
+pub fn Passage.is_settled(self, need: Need, ledger: Ledger) -> Bool {
+  last = @resolutions.last_where(resolution => resolution.flag.need == need) else return false
+  last.accepted is some(accepted)
+    and same_value(accepted.value, @usage.value_at(ledger, @usage.timing_for(need)))
+}
+
+pub fn Passage.needs_editor(self, need: Need, ledger: Ledger, rules: Rules) -> Bool {
+  @usage.needs(need, @place, ledger, rules) and not @is_settled(need, ledger)
+}
+
 // Puts the passage on each list that it belongs on. It never takes it off one.
 pub fn Passage.review(edit self, ledger: Ledger, rules: Rules, now: Moment) {
   for need in Need.all {
-    if not @is_listed(need) and @usage.needs(need, @place, ledger, rules) {
+    if not @is_listed(need) and @needs_editor(need, ledger, rules) {
       @flags.push(Flag { need, since: now })
     }
   }
+}
+
+// `keeps_wording` says that the editor knows the copy is still untrue, and is leaving it so.
+pub data Decision { stamp: Stamp, note: Text, keeps_wording: Bool }
+
+pub type Unresolved = not_listed | still_untrue
+
+pub fn Passage.resolve(edit self, need: Need, decision: Decision, ledger: Ledger, rules: Rules) {
+  flag = @flags.first_where(listed => listed.need == need) else fail Unresolved.not_listed
+  accepted = @discrepancy(need, ledger, rules)
+
+  // If a page were mended and not filed again, we would go on checking wording that isn't there.
+  if accepted is not none and @place.is_in_copy and not decision.keeps_wording {
+    fail Unresolved.still_untrue
+  }
+
+  @resolutions.push(Resolution { flag, stamp: decision.stamp, note: decision.note, accepted })
+  @flags.retain(listed => listed.need != need)
 }

@@ -3,7 +3,7 @@ import json { Json }
 import ./edition { Article, Filing }
 import ./house { Rules }
 import ./ledger { Ledger, Name, Version, VersionId }
-import ./passage { Passage }
+import ./passage { Decision, Passage, Unresolved }
 import ./usage { Need }
 
 pub type Story {
@@ -69,8 +69,17 @@ fn Story.review(edit self, now: Moment) {
 // An entry on a list. It's written C7 for the correction that the seventh passage needs.
 pub data Item { need: Need, passage: Size }
 
-pub Item is Shown {
+pub Item is Shown, FromText {
+  misfit = "must be an id from the report, such as C7"
+
   fn text(self) -> Text { "{@need.letter}{@passage + 1}" }
+
+  fn read(text: Str) -> Item? {
+    upper = text.upper_ascii()
+    need = try Need.all.first_where(each_need => upper.starts_with(each_need.letter))
+    number = try Size.of(try upper[1..].parse_digits(10))
+    Item { need, passage: try Size.of(number - 1) }
+  }
 }
 
 pub fn Story.listed(self) -> List<Item> {
@@ -80,4 +89,9 @@ pub fn Story.listed(self) -> List<Item> {
   }
 
   items
+}
+
+pub fn Story.resolve(edit self, item: Item, decision: Decision) {
+  if item.passage >= @passages.size { fail Unresolved.not_listed }
+  @passages[item.passage].resolve(item.need, decision, @ledger, @rules)
 }

@@ -4,7 +4,7 @@ import zone { Zone }
 import ./edition
 import ./ledger { Reference, Timing, Version, VersionId }
 import ./passage { Passage }
-import ./story { Story }
+import ./story { Item, Story }
 import ./times
 import ./usage { Usage }
 import ./fraction
@@ -144,11 +144,22 @@ pub fn articles(story: Story, local: Zone) -> Text {
 
 pub fn article(story: Story, name: Str, local: Zone) -> Text {
   var text = heading(story, name, local)
-  for passage in story.passages {
-    if passage.article != name or passage.place is :discarded { continue }
+  for at, passage in story.passages {
+    if passage.article != name { continue }
+    was_listed = not passage.flags.is_empty() or not passage.resolutions.is_empty()
+    if passage.place is :discarded and not was_listed { continue }
     text.add("\n{location(passage)}: {passage.excerpt}\n")
     text.add("  used:  {working_as_filed(story, passage.usage)}\n")
     text.add("  filed: by {signature(passage.usage.filed, local)}\n")
+    for resolution in passage.resolutions {
+      item = Item { need: resolution.flag.need, passage: at }
+      text.add("  {item} resolved by {signature(resolution.stamp, local)}: {resolution.note}\n")
+    }
+
+    for flag in passage.flags {
+      item = Item { need: flag.need, passage: at }
+      text.add("  {item} listed since {times.format(flag.since, local)}\n")
+    }
   }
 
   text
