@@ -1,9 +1,10 @@
 // What each command does to the story, and what it says about that.
 import zone { Zone }
 import ./edition { Filing }
+import ./house { Rules }
 import ./ledger { Amount, Name, Stamp, Version, VersionId }
 import ./markup { Tag }
-import ./options { Correcting, Drafting, Publishing, Resolving, Sourcing }
+import ./options { Correcting, Drafting, Margins, Publishing, Resolving, Sourcing }
 import ./passage { Decision }
 import ./story { Item, Story }
 import ./times
@@ -126,6 +127,20 @@ pub fn Session.resolve(self, edit story: Story, items: [Item], resolving: Resolv
   }
 
   text
+}
+
+pub fn Session.set_margins(self, edit story: Story, margins: Margins) -> Text {
+  was = story.rules
+  rules = Rules {
+    about: margins.about else was.about,
+    nearly: margins.nearly else was.nearly,
+    just: margins.just else was.just,
+    rounded: margins.rounded else was.rounded,
+    beyond: if margins.any_beyond { none } else { margins.beyond else was.beyond },
+  }
+
+  story.set_rules(rules, @stamp.at)
+  views.rules(rules)
 }
 
 pub fn close(edit story: Story, article: Str) -> Text {

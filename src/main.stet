@@ -9,7 +9,7 @@ import ./commands { Session }
 import ./ledger { Stamp }
 import ./lists
 import ./markup { Markup }
-import ./options { Options }
+import ./options { Margins, Options }
 import ./storage
 import ./story { Story }
 import ./views
@@ -76,6 +76,11 @@ fn run(options: Options) -> Text {
     :report(reporting) => lists.report(storage.load(desk.path), reporting.overtaken, desk.zone)
     :resolve(items, resolving) =>
       desk.change((session, edit story) => { session.resolve(edit story, items, resolving) })
+    :rules(margins) => if margins == Margins {} {
+      views.rules(storage.load(desk.path).rules)
+    } else {
+      desk.change((session, edit story) => session.set_margins(edit story, margins))
+    }
     :plain(file) => read_copy(file).plain
   }
 }

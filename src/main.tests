@@ -253,6 +253,27 @@ test "wording that's kept is listed again only when its value changes again" wit
   })
 }
 
+test "new house rules apply to live pages and drafts, and don't reach back" with scenarios {
+  in_newsroom(() => {
+    file_everywhere("[[nearly 13|roads]] [[over 10|roads]]")
+    _ = ok("rules --nearly 2.5")
+    expect listed() == "U3 D5"
+    _ = ok("rules --beyond 15")
+    expect listed() == "U3 U4 D5 D6"
+    expect ok("rules --any-beyond") == ok("rules")
+    expect ok("rules") == """
+      about    10%   about, around, roughly
+      nearly   2.5%  nearly, almost
+      just     5%    just over, just under
+      rounded  5%    2 million, a dozen, half
+      beyond   any   more than, less than, at least, at most
+
+      """
+    expect refused(2, "rules --about 101").contains("from 0 to 100")
+    expect refused(2, "rules --beyond 5 --any-beyond").contains("only one of")
+  })
+}
+
 const reads: List<Text> = ["list", "show", "report"]
 
 fn with_correction_listed(scene: fn()) {

@@ -1,6 +1,7 @@
 // The command line. The comments here are its --help.
 import cli
 import unicode
+import ./house { Margin }
 import ./ledger { Amount, Name }
 import ./story { Item }
 
@@ -23,6 +24,7 @@ pub type Command =
   | show(article: Text?)  // print an article's passages, or list the articles
   | report(Reporting)  // list corrections, live pages to update and stale drafts
   | resolve(ids: Items, Resolving)  // take passages off the lists
+  | rules(Margins)  // print the house rules, or change their margins
   | plain(file: cli.FileOrDash)  // print copy without its tags
 
 pub data Sourcing {
@@ -55,6 +57,15 @@ pub data Resolving {
   keep: Bool,   // leave the wording as it is, though it's untrue
 }
 
+pub data Margins {
+  about: Margin? = none,     // how far off "about" may be
+  nearly: Margin? = none,    // how far short "nearly" may fall
+  just: Margin? = none,      // how far off "just over" and "just under" may be
+  rounded: Margin? = none,   // how far off "2 million" or "half" may be
+  beyond: Margin? = none,    // how far past its number "more than" or "less than" may be
+  any_beyond: Bool = false,  // let those be any distance past it
+} where beyond is none or not any_beyond, "give only one of --beyond and --any-beyond"
+
 pub type Items = List<Item> where it.size > 0
 pub type Words = Text where not unicode.trim(it).is_empty(), "can't be blank"
 pub type ReportNumber = Size where it >= 1
@@ -73,3 +84,11 @@ pub Publishing is cli.Cli { as_of as "--as-of TIME" }
 pub Reporting is cli.Cli
 
 pub Resolving is cli.Cli
+
+pub Margins is cli.Cli {
+  about as "--about PERCENT"
+  nearly as "--nearly PERCENT"
+  just as "--just PERCENT"
+  rounded as "--rounded PERCENT"
+  beyond as "--beyond PERCENT"
+}

@@ -31,6 +31,11 @@ pub fn Story.correct_figure(edit self, name: Str, report: Size, version: Version
   id
 }
 
+pub fn Story.set_rules(edit self, rules: Rules, now: Moment) {
+  @rules = rules
+  @review(now)
+}
+
 // Takes in a draft or published copy, in place of the article's last edition.
 pub fn Story.file(edit self, filing: Filing) {
   article = filing.applied_to(@articles.get(filing.article), @ledger)

@@ -2,6 +2,7 @@
 import unicode
 import zone { Zone }
 import ./edition
+import ./house { Margin, Rules }
 import ./ledger { Reference, Timing, Version, VersionId }
 import ./passage { Passage }
 import ./story { Item, Story }
@@ -163,6 +164,22 @@ pub fn article(story: Story, name: Str, local: Zone) -> Text {
   }
 
   text
+}
+
+pub fn rules(house_rules: Rules) -> Text {
+  rows: List<List<Text>> = [
+    ["about", percent(house_rules.about), "about, around, roughly"],
+    ["nearly", percent(house_rules.nearly), "nearly, almost"],
+    ["just", percent(house_rules.just), "just over, just under"],
+    ["rounded", percent(house_rules.rounded), "2 million, a dozen, half"],
+    ["beyond", percent(house_rules.beyond), "more than, less than, at least, at most"],
+  ]
+
+  unicode.format_table(rows, [])
+}
+
+fn percent(margin: Margin?) -> Text {
+  "{(margin else return "any").text().without_trailing_zeros()}%"
 }
 
 pub fn refusal(story: Story, reason: edition.Refusal) -> Text {
