@@ -23,6 +23,18 @@ pub type Passage {
   pub readonly flags: List<Flag> = [],
   pub readonly resolutions: List<Resolution> = [],
 }
+  claim every method { remembers(old self, self) }
+  claim every method except [resolve] { stays_listed(old self, self) }
+
+pub spec fn remembers(was: Passage, now: Passage) -> Bool {
+  now.article == was.article and identical(now.usage, was.usage)
+}
+
+pub spec fn stays_listed(was: Passage, now: Passage) -> Bool {
+  every need: Need {
+    if was.is_listed(need) { now.is_listed(need) }
+  }
+}
 
 pub Passage is Json
 
@@ -70,6 +82,12 @@ pub fn Passage.needs_editor(self, need: Need, ledger: Ledger, rules: Rules) -> B
 
 // Puts the passage on each list that it belongs on. It never takes it off one.
 pub fn Passage.review(edit self, ledger: Ledger, rules: Rules, now: Moment) {
+  claim every need: Need {
+    @is_listed(need) == ((old self).is_listed(need) or (old self).needs_editor(need, ledger, rules))
+  }
+
+  claim identical(self, Passage { ..old self, flags: @flags })
+
   for need in Need.all {
     if not @is_listed(need) and @needs_editor(need, ledger, rules) {
       @flags.push(Flag { need, since: now })
@@ -83,6 +101,15 @@ pub data Decision { stamp: Stamp, note: Text, keeps_wording: Bool }
 pub type Unresolved = not_listed | still_untrue
 
 pub fn Passage.resolve(edit self, need: Need, decision: Decision, ledger: Ledger, rules: Rules) {
+  claim if fails { identical(self, old self) }
+  claim every other: Need {
+    if other != need { @is_listed(other) == (old self).is_listed(other) }
+  }
+
+  claim if succeeds {
+    not @is_listed(need) and @resolutions.size == (old @resolutions).size + 1
+  }
+
   flag = @flags.first_where(listed => listed.need == need) else fail Unresolved.not_listed
   accepted = @discrepancy(need, ledger, rules)
 

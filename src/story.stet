@@ -3,7 +3,7 @@ import json { Json }
 import ./edition { Article, Filing }
 import ./house { Rules }
 import ./ledger { Ledger, Name, Version, VersionId }
-import ./passage { Decision, Passage, Unresolved }
+import ./passage { Decision, Passage, Unresolved, remembers, stays_listed }
 import ./usage { Need }
 
 pub type Story {
@@ -11,6 +11,24 @@ pub type Story {
   pub readonly rules: Rules = Rules {},
   pub readonly articles: Map<Text, Article> = Map(),
   pub readonly passages: List<Passage> = [],  // These are only added to, so their numbers last.
+}
+  // No use of a figure is forgotten, and only an editor takes a passage off a list.
+  claim every method {
+    @passages.size >= (old @passages).size
+      and every at, was in old @passages { remembers(was, @passages[at]) }
+  }
+  claim every method except [resolve] {
+    @passages.size >= (old @passages).size
+      and every at, was in old @passages { stays_listed(was, @passages[at]) }
+  }
+
+// Every passage that needs an editor is listed.
+spec fn Story.misses_nothing(self) -> Bool {
+  every passage in @passages {
+    every need: Need {
+      if passage.needs_editor(need, @ledger, @rules) { passage.is_listed(need) }
+    }
+  }
 }
 
 pub Story is Json { is_saved = true }
@@ -20,24 +38,32 @@ pub fn Story.new() -> Story { Story { ledger: Ledger.new() } }
 pub fn Story.add_figure(edit self, name: Name, version: Version) { @ledger.add(name, version) }
 
 pub fn Story.update_figure(edit self, name: Str, version: Version) -> VersionId {
+  claim if succeeds { @misses_nothing() }
+
   id = @ledger.update(name, version)
   @review(version.logged.at)
   id
 }
 
 pub fn Story.correct_figure(edit self, name: Str, report: Size, version: Version) -> VersionId {
+  claim if succeeds { @misses_nothing() }
+
   id = @ledger.correct(name, report, version)
   @review(version.logged.at)
   id
 }
 
 pub fn Story.set_rules(edit self, rules: Rules, now: Moment) {
+  claim @misses_nothing()
+
   @rules = rules
   @review(now)
 }
 
 // Takes in a draft or published copy, in place of the article's last edition.
 pub fn Story.file(edit self, filing: Filing) {
+  claim if succeeds { @misses_nothing() }
+
   article = filing.applied_to(@articles.get(filing.article), @ledger)
   entries = filing.entries(article, @passages, @ledger, @rules)
   for edit passage in @passages {
@@ -68,6 +94,8 @@ pub fn Story.close(edit self, name: Str) {
 
 // Every change that could make wording untrue ends with this.
 fn Story.review(edit self, now: Moment) {
+  claim @misses_nothing()
+
   for edit passage in @passages { passage.review(@ledger, @rules, now) }
 }
 
@@ -97,6 +125,15 @@ pub fn Story.listed(self) -> List<Item> {
 }
 
 pub fn Story.resolve(edit self, item: Item, decision: Decision) {
+  // It takes nothing else off a list.
+  claim every at, was in old @passages {
+    every need: Need {
+      if was.is_listed(need) and (at != item.passage or need != item.need) {
+        @passages[at].is_listed(need)
+      }
+    }
+  }
+
   if item.passage >= @passages.size { fail Unresolved.not_listed }
   @passages[item.passage].resolve(item.need, decision, @ledger, @rules)
 }
