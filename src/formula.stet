@@ -37,7 +37,10 @@ pub Formula is Shown, FromText {
 pub fn Formula.is_one_figure(self) -> Bool { @root is :figure(_) }
 
 // Takes the value of each reference. Returns none if one is missing, or for a division by zero.
-pub fn Formula.evaluate(self, values: [Fraction?]) -> Fraction? { @root.evaluate(values) }
+pub fn Formula.evaluate(self, values: [Fraction?]) -> Fraction? {
+  if values.any(value => value is none) { return none }
+  @root.evaluate(values)
+}
 
 fn Term.evaluate(self, values: [Fraction?]) -> Fraction? {
   match self {

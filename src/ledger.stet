@@ -141,7 +141,24 @@ pub fn Ledger.add(edit self, name: Name, take version: Version) {
   @report_count += 1
 }
 
+// Whether copy with this timing speaks of a point before an update that's about to be logged.
+pub spec fn Ledger.precedes(self, timing: Timing, update_as_of: Moment) -> Bool {
+  match timing {
+    :stated(time) => time < update_as_of
+    :logged(count) => count <= @report_count
+    :latest => false
+  }
+}
+
 pub fn Ledger.update(edit self, name: Str, take version: Version) -> VersionId {
+  // An update leaves the past as it was.
+  claim every reference: Reference, timing: Timing {
+    if (old self).precedes(timing, (old version).as_of)
+        and (old self).value_of(reference, timing) is not none {
+      @value_of(reference, timing) == (old self).value_of(reference, timing)
+    }
+  }
+
   edit reports = @figures.get(name) else fail Refusal.no_figure(name)
   check_time(name, reports, none, version)
   reports.push(Report { serial: @report_count, original: version })

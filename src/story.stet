@@ -40,7 +40,24 @@ pub fn Story.add_figure(edit self, name: Name, version: Version) { @ledger.add(n
 pub fn Story.update_figure(edit self, name: Str, version: Version) -> VersionId {
   claim if succeeds { @misses_nothing() }
 
+  // An article that was right at its stated time never gets a correction because events moved on.
+  claim every at, was in old @passages {
+    if was.usage.was_right(old @ledger)
+        and (old @ledger).precedes(was.usage.timing, version.as_of) {
+      @passages[at].is_listed(:correction) == was.is_listed(:correction)
+    }
+  }
+
   id = @ledger.update(name, version)
+  prove every was in @passages {
+    if was.usage.was_right(old @ledger)
+        and (old @ledger).precedes(was.usage.timing, version.as_of) {
+      if was.usage.was_right(@ledger) returns is_right { is_right }
+    }
+  } by {
+    usage.stays_right(was.usage, old @ledger, @ledger)
+  }
+
   @review(version.logged.at)
   id
 }
@@ -95,6 +112,13 @@ pub fn Story.close(edit self, name: Str) {
 // Every change that could make wording untrue ends with this.
 fn Story.review(edit self, now: Moment) {
   claim @misses_nothing()
+
+  // Only wording that was wrong at its stated time is put down for a correction.
+  claim every at, was in old @passages {
+    if @passages[at].is_listed(:correction) and not was.is_listed(:correction) {
+      was.usage.was_right(@ledger) returns _ and not was.usage.was_right(@ledger)
+    }
+  }
 
   for edit passage in @passages { passage.review(@ledger, @rules, now) }
 }
