@@ -91,6 +91,14 @@ pub type Ledger {
   pub readonly figures: Map<Text, List<Report>> = Map(),
   pub readonly report_count: Size = 0,
 }
+  claim every method { keeps_versions(old self, self) }
+
+// No version of a figure is changed or lost.
+pub spec fn keeps_versions(was: Ledger, now: Ledger) -> Bool {
+  every name: Text, id: VersionId {
+    if was.version(name, id) is not none { now.version(name, id) == was.version(name, id) }
+  }
+}
 
 pub Ledger is Json
 pub Stamp is Json
@@ -168,6 +176,11 @@ pub fn Ledger.update(edit self, name: Str, take version: Version) -> VersionId {
 }
 
 pub fn Ledger.correct(edit self, name: Str, report: Size, take version: Version) -> VersionId {
+  // From now on, the report says what the correction does.
+  claim if succeeds {
+    @value_of(Reference { name, pin: report }, :latest) == (old version).amount.quantity.value()
+  }
+
   edit reports = @figures.get(name) else fail Refusal.no_figure(name)
   if report >= reports.size { fail Refusal.no_report(name, report) }
   check_time(name, reports, report, version)

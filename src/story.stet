@@ -2,7 +2,7 @@
 import json { Json }
 import ./edition { Article, Filing }
 import ./house { Rules }
-import ./ledger { Ledger, Name, Version, VersionId }
+import ./ledger { Ledger, Name, Version, VersionId, keeps_versions }
 import ./passage { Decision, Passage, Unresolved, remembers, stays_listed }
 import ./usage { Need }
 
@@ -12,6 +12,8 @@ pub type Story {
   pub readonly articles: Map<Text, Article> = Map(),
   pub readonly passages: List<Passage> = [],  // These are only added to, so their numbers last.
 }
+  claim every method { keeps_versions(old @ledger, @ledger) }
+
   // No use of a figure is forgotten, and only an editor takes a passage off a list.
   claim every method {
     @passages.size >= (old @passages).size
@@ -101,6 +103,8 @@ pub fn Story.file(edit self, filing: Filing) {
 
 // Stops following events for a live page, or for a draft that won't run.
 pub fn Story.close(edit self, name: Str) {
+  claim if (old self).misses_nothing() { @misses_nothing() }
+
   edit article = @articles.get(name) else fail edition.Refusal.no_article(name)
   if article.status is :fixed { fail edition.Refusal.not_open(name) }
   if article.status is :live { article.status = :fixed }
@@ -149,6 +153,8 @@ pub fn Story.listed(self) -> List<Item> {
 }
 
 pub fn Story.resolve(edit self, item: Item, decision: Decision) {
+  claim if (old self).misses_nothing() { @misses_nothing() }
+
   // It takes nothing else off a list.
   claim every at, was in old @passages {
     every need: Need {
