@@ -113,7 +113,7 @@ fn versions_for(tag: Tag, timing: Timing, ledger: Ledger) -> List<VersionId> {
 // Whether an unchanged tag is the same use as before, or a new one that rests on something else.
 fn is_same_use(before: Usage, now: Usage, is_true_now: Bool) -> Bool {
   if before.timing == now.timing { return true }
-  if now.timing is :stated(_) { return false }
+  if now.timing is not :logged(_) { return false }
 
   // Wording that was overtaken and has been left alone mustn't turn into a mistake.
   if not is_true_now { return true }

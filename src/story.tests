@@ -82,3 +82,12 @@ test "untrue copy can be drafted, or recorded as published on purpose" {
   story.file(Filing { ..filing(:fixed, "[[11|roads]]"), allows_untrue: true })
   expect story.uses() == ["11 v1 discarded", "11 v1 fixed"]
 }
+
+test "a draft that drops its stated time is judged by the latest figures" {
+  var story = flood()
+  _ = story.update_figure("roads", version("15", 12))
+  story.file(filing(:draft, "[[12|roads]]", stated: hour(10)))
+  expect story.listed().is_empty()
+  story.file(filing(:draft, "[[12|roads]]"))
+  expect story.listed() == [Item { need: :redraft, passage: 1 }]
+}
