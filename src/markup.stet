@@ -35,14 +35,16 @@ pub fn parse(text: Str) -> Markup {
     rest = closed else fail unclosed(line)
 
     tag = parse_tag(inside, line)
-    spans.push((plain.size, plain.size + tag.wording.written.size))
-    plain.add(tag.wording.written)
+    as_typed = inside.cut('|').0.trim()
+    spans.push((plain.size, plain.size + as_typed.size))
+    plain.add(as_typed)
     tags.push(tag)
     line += inside.count("\n")
   }
 
   for at, (start, end) in spans {
-    tags[at].excerpt = "{lead_in(plain[..start])}[{plain[start..end]}]{lead_out(plain[end..])}"
+    excerpt = "{lead_in(plain[..start])}[{tags[at].wording}]{lead_out(plain[end..])}"
+    tags[at].excerpt = excerpt.replace("\t", " ")
   }
 
   Markup { plain, tags }

@@ -1,15 +1,21 @@
 test "tags are found, with their lines and the words around them" {
   markup =
     parse("Flood latest\r\n\r\n[[Nearly\n 40%|shut / all]] are shut, or [[12 | shut]].\r\nEnd")
-  expect markup.plain == "Flood latest\r\n\r\nNearly 40% are shut, or 12.\r\nEnd"
+  expect markup.plain == "Flood latest\r\n\r\nNearly\n 40% are shut, or 12.\r\nEnd"
   expect markup.tags.map(tag => "{tag.line} {tag.formula}: {tag.excerpt}")
-    == ["3 shut / all: [Nearly 40%] are shut, or 12.", "4 shut: Nearly 40% are shut, or [12]."]
+    == ["3 shut / all: [Nearly 40%] are shut, or 12.", "4 shut: 40% are shut, or [12]."]
 }
 
 test "a long line is cut between words" {
   words = "après l'été ".repeat(20)
   expect parse("{words}[[12|roads]] {words}").tags[0].excerpt
     == "…l'été après l'été après l'été [12] après l'été après l'été après…"
+}
+
+test "a no-break space can be part of the wording, and stays in the copy" {
+  markup = parse("Cost:\t[[$4.5\u{a0}million|cost]]")
+  expect markup.plain == "Cost:\t$4.5\u{a0}million"
+  expect markup.tags[0].excerpt == "Cost: [$4.5 million]"
 }
 
 expect parse("No figures [here].") == Markup { plain: "No figures [here].", tags: [] }

@@ -44,7 +44,8 @@ pub Wording is Shown, FromText {
   fn text(self) -> Text { @written }
 
   fn read(text: Str) -> Wording? {
-    words = text.words().list()
+    spaced = text.replace("\u{a0}", " ")  // Word processors put these in "4.5 million".
+    words = spaced.words().list()
     for size in 0..=min(words.size, max_qualifier_words) {
       qualifier = qualifier_named(words[..size].join(" ").lower_ascii()) else continue
       number = quantity.parse(words[size..].join(" ")) else continue
