@@ -126,7 +126,7 @@ pub fn Ledger.value_of(self, reference: Reference, timing: Timing) -> Fraction? 
 pub type Refusal =
   | name_taken(Text)
   | no_figure(Text)
-  | no_report(Text, Size)
+  | no_report(Text, Int)
   | same_time(Text, Size)
   | in_future
 

@@ -9,7 +9,7 @@ import ./commands { Session }
 import ./ledger { Stamp }
 import ./lists
 import ./markup { Markup }
-import ./options { Margins, Options }
+import ./options { Margins, Options, Words }
 import ./storage
 import ./story { Story }
 import ./views
@@ -48,7 +48,7 @@ fn read_copy(file: cli.FileOrDash) -> Markup {
 fn run(options: Options) -> Text {
   desk = Desk {
     path: options.story?.path() else "figures.json",
-    editor: options.by else Env.get("USER").map(user => "{user}"),
+    editor: options.by else Words.of("{Env.get("USER") else ""}"),
     zone: zone.local(system.time_zone()),
   }
 

@@ -63,6 +63,8 @@ test "a figure needs a source, a number and a time that has come" with scenarios
     expect refused(2, "update roads 15 --source x --as-of noon").contains("isn't a time")
     expect refused(1, "update roads 15 --source x --as-of 19:00").contains("still to come")
     expect refused(1, "add roads 15 --source x").contains("logged already")
+    expect refused(2, "USER= update roads 15 --source x").contains("--by NAME")
+    expect refused(1, "correct roads 1 --version 9223372036854775807 --source x").contains("has no")
     expect refused(1, "history homes") == "there's no figure called homes"
     expect refused(1, "correct roads 1 --version 2 --source x") == "roads has no v2"
   })

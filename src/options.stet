@@ -68,7 +68,7 @@ pub data Margins {
 
 pub type Items = List<Item> where it.size > 0
 pub type Words = Text where not unicode.trim(it).is_empty(), "can't be blank"
-pub type ReportNumber = Size where it >= 1
+pub type ReportNumber = Int where it >= 1
 
 pub Options is cli.Cli {
   story as "--story FILE", by as "--by NAME", command as "COMMAND"
