@@ -99,7 +99,7 @@ fn main() -> u8 {
 
   // Plain copy is on its way to be published, so it keeps its tabs and line endings.
   shown = if options.command is :plain(_) { output } else { printable(output) }
-  io.write_stdout(shown) catch e {
+  io.with_stdout(print => print(shown)) catch e {
     return io.report(3, "figures: the command was carried out, but its output was lost: {e}")
   }
 

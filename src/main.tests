@@ -1,7 +1,7 @@
 // These tests run the real command on a simulated machine.
 import time
 import server/scenarios { CommandResult, check_all_or_nothing, check_concurrent }
-import server/scenarios { move_clock, read_file, run_command, write_file }
+import server/scenarios { move_clock, read_file, run_command, start_command, write_file }
 
 // Runs a scene at 18:00 on 9 January 2027, in a story where 12 roads were closed at 09:00.
 // Each command takes a few milliseconds, so the time is soon shown as 18:00:01.
@@ -82,6 +82,14 @@ test "a source can't drive the terminal" with scenarios {
   in_newsroom(() => {
     _ = ok("update roads 15 --source 'a\u{1b}[2Jb'")
     expect ok("history roads").contains("from a\u{fffd}[2Jb,")
+  })
+}
+
+test "a reader that goes away ends the command quietly" with scenarios {
+  in_newsroom(() => {
+    process = start_command("report")
+    process.close_output()
+    expect process.wait_for_exit(1m) == 141
   })
 }
 
