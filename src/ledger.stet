@@ -119,6 +119,15 @@ pub fn Ledger.version(self, name: Str, id: VersionId) -> read Version? {
 }
 
 pub fn Ledger.value_of(self, reference: Reference, timing: Timing) -> Fraction? {
+  // It's the last word on the report that holds at that point.
+  claim if reference.pin is none and @figures.get(reference.name) is some(reports) {
+    if in_force(reports, timing) is some(at) {
+      result == reports[at].current().amount.quantity.value()
+    } else {
+      result is none
+    }
+  }
+
   id = try @version_of(reference, timing)
   (try @version(reference.name, id)).amount.quantity.value()
 }

@@ -102,9 +102,11 @@ pub fn Usage.needs(self, need: Need, place: Place, ledger: Ledger, rules: Rules)
     result == (place is :draft and not @is_true_at(ledger, @timing, rules))
   }
 
-  // A live page that's wrong now never escapes both lists.
+  // A live page that's wrong now needs an update, unless a correction to that very value covers it.
   claim if need is :update and place is :live and not @is_true_at(ledger, :latest, rules) {
-    result or not @was_right(ledger)
+    result
+      or (not @was_right(ledger)
+        and same_value(@value_at(ledger, @timing), @value_at(ledger, :latest)))
   }
 
   match need {
