@@ -21,3 +21,40 @@
 4. A listed passage stays listed until an editor resolves it.
 5. No version of a figure, and no use of one, is ever forgotten, even if the machine crashes or two
    people work at once.
+
+## Other rules
+
+Figures
+- No figure or copy can be as of a time that's still to come.
+- Two reports of a figure can't be for the same moment. The second has to be logged as a correction.
+- `correct` applies to the latest version, unless `--version` names another. It changes that one
+  alone, and with `--as-of` it moves its time too.
+- Nothing is deleted. To undo a report, correct it to the value that did hold.
+- A number that could be misread is refused, such as `1,5`, or `4.2m` with no currency sign.
+  Currencies and units aren't compared.
+
+Copy
+- A mistyped tag, or one that names a figure with no report for the copy's time, refuses the filing.
+- `publish` refuses new wording that's untrue, unless it's given `--anyway`. A draft is just listed.
+- A passage is recorded as using the versions that held for its time when it was filed.
+- Publishing an article again keeps its time, unless `--as-of` gives a new one. Each edition of a
+  live page or a draft has its own time.
+- An unchanged tag is the same passage in the next edition. It becomes a new use if the edition
+  states a new time, or if it's on a live page and is true of newer reports.
+- A page stays live until it's closed, and what has been published can't go back to being a draft.
+- A draft that states a time is judged at that time. One that doesn't is judged by the latest figures.
+
+Lists
+- Wording is untrue if its value can't be worked out, as after a division by zero.
+- A value that's halfway rounds away from zero, and "nearly" means nearer to zero.
+- Corrections go by the house rules that held when the passage was filed. Updates and drafts go by
+  today's.
+- A live page that was wrong from the start needs only a correction, until its value moves on.
+- A passage stays listed even if it comes true again, is taken out, or its page is closed.
+- Untrue wording that's still in the copy can only be resolved with `--keep`.
+- A resolved passage is listed again if it's untrue of a value other than the one last resolved.
+- If one id in a `resolve` is refused, none is resolved.
+
+Times
+- A local time that the clocks skip or show twice is refused, and so is a date with no time.
+- Times are shown rounded up to a second.
