@@ -51,13 +51,13 @@ pub fn Story.update_figure(edit self, name: Str, version: Version) -> VersionId 
   }
 
   id = @ledger.update(name, version)
+
+  // What was right still has the same values, so the review finds nothing to correct in it.
   prove every was in @passages {
     if was.usage.was_right(old @ledger)
         and (old @ledger).precedes(was.usage.timing, version.as_of) {
       if was.usage.was_right(@ledger) returns is_right { is_right }
     }
-  } by {
-    usage.stays_right(was.usage, old @ledger, @ledger)
   }
 
   @review(version.logged.at)

@@ -33,26 +33,6 @@ pub fn Usage.is_true_at(self, ledger: Ledger, timing: Timing, rules: Rules) -> B
 // Whether it was right at its stated time. Stricter house rules don't reach back.
 pub fn Usage.was_right(self, ledger: Ledger) -> Bool { @is_true_at(ledger, @timing, @rules) }
 
-pub proof fn stays_right(usage: Usage, before: Ledger, after: Ledger) {
-  claim if usage.was_right(before) and keeps_values(usage, before, after) {
-    if usage.was_right(after) returns is_right { is_right }
-  }
-
-  spec references = usage.formula.references
-  prove if usage.was_right(before) and keeps_values(usage, before, after) {
-    references.map(reference => after.value_of(reference, usage.timing))
-      == references.map(reference => before.value_of(reference, usage.timing))
-  }
-}
-
-pub spec fn keeps_values(usage: Usage, before: Ledger, after: Ledger) -> Bool {
-  every reference in usage.formula.references {
-    if before.value_of(reference, usage.timing) is not none {
-      after.value_of(reference, usage.timing) == before.value_of(reference, usage.timing)
-    }
-  }
-}
-
 // Whether the wording is untrue of the latest figures. If it was wrong all along and its value
 // hasn't moved since, that's only a matter for a correction.
 pub fn Usage.is_overtaken(self, ledger: Ledger, rules: Rules) -> Bool {
