@@ -55,6 +55,9 @@ Lists
 - A resolved passage is listed again if it's untrue of a value other than the one last resolved.
 - If one id in a `resolve` is refused, none is resolved.
 
+The story's file
+- A file that can't be read, or whose parts don't agree, is refused and left as it is.
+
 Times
 - A local time that the clocks skip or show twice is refused, and so is a date with no time.
 - Times are shown rounded up to a second.

@@ -78,6 +78,22 @@ test "a missing or damaged story isn't taken for an empty one" with scenarios {
   })
 }
 
+test "a story whose parts don't agree is refused as damaged" with scenarios {
+  (intact, broken) = each(
+    (`"formula":"roads"`, `"formula":"s"`),
+    (`"versions":[{"report":0,"corrections":0}]`, `"versions":[]`),
+    (`"article":"a"`, `"article":"b"`),
+    (`"report_count":1`, `"report_count":0`),
+    (`"figures":{`, `"figures":{"homes":[],`),
+  )
+  in_newsroom(() => {
+    _ = ok("publish a -", input: "[[12|roads]]")
+    saved = read_file("figures.json") else panic("it has just been saved")
+    write_file("figures.json", saved.replace(intact, broken))
+    expect refused(2, "report").starts_with("the story's file is damaged")
+  })
+}
+
 test "a source can't drive the terminal" with scenarios {
   in_newsroom(() => {
     _ = ok("update roads 15 --source 'a\u{1b}[2Jb'")

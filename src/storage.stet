@@ -1,7 +1,9 @@
 // The story's file. Runs that change it take turns, and each replaces it whole or not at all.
 import io
 import json
+import ./ledger { Ledger }
 import ./story { Story }
+import ./usage { Usage }
 
 pub type Unreadable = no_story | damaged(Text)
 
@@ -36,5 +38,34 @@ pub fn change<E>(
 }
 
 fn decode(saved: [u8]) -> Story {
-  json.decode_saved<Story>(saved) catch e { fail Unreadable.damaged("{e}") }
+  story = json.decode_saved<Story>(saved) catch e { fail Unreadable.damaged("{e}") }
+  if inconsistency(story) is some(why) { fail Unreadable.damaged(why) }
+  story
+}
+
+// The file may have been edited by hand, so check what one part of it takes for granted in another.
+fn inconsistency(story: Story) -> Text? {
+  ledger = story.ledger
+  var report_count = 0
+  for name, reports in ledger.figures {
+    if reports.is_empty() { return "{name} has no reports" }
+    report_count += reports.size
+  }
+
+  if report_count != ledger.report_count { return "its reports don't add up to its report_count" }
+  for at, passage in story.passages {
+    if not story.articles.has(passage.article) { return "passage {at + 1} has no article" }
+    if not has_versions(ledger, passage.usage) { return "passage {at + 1} uses a missing version" }
+  }
+
+  none
+}
+
+fn has_versions(ledger: Ledger, usage: Usage) -> Bool {
+  if usage.versions.size != usage.formula.references.size { return false }
+  for at, reference in usage.formula.references {
+    if ledger.version(reference.name, usage.versions[at]) is none { return false }
+  }
+
+  true
 }
