@@ -8,6 +8,36 @@ pub data Fraction { numerator: Integer, denominator: Integer }
 
 pub Fraction is Json
 
+// JSON writes an Integer of any size, but only reads back 5,000 digits. This has no limit.
+data Whole { number: Integer }
+
+Whole is Shown, FromText {
+  is_number = true
+  misfit = "must be a whole number"
+
+  fn text(self) -> Text { @number.decimal() }
+
+  fn read(text: Str) -> Whole? { Whole { number: try Integer.parse_decimal(text, text.size) } }
+}
+
+data SavedFraction { numerator: Whole, denominator: Whole }
+
+pub Fraction is StandIn {
+  rejection = "must have a denominator above zero"
+
+  fn stand_in(self) -> SavedFraction {
+    SavedFraction {
+      numerator: Whole { number: @numerator },
+      denominator: Whole { number: @denominator },
+    }
+  }
+
+  fn from_stand_in(take saved: SavedFraction) -> Fraction? {
+    if saved.denominator.number.sign() <= 0 { return none }
+    Fraction { numerator: saved.numerator.number, denominator: saved.denominator.number }
+  }
+}
+
 pub spec fn Fraction.top(self) -> Int { @numerator.value() }
 pub spec fn Fraction.bottom(self) -> Int { @denominator.value() }
 

@@ -17,3 +17,10 @@ test "a product can be larger than any Int" {
   large = ratio(1_000_000_000_000, 1)
   expect large.times(large).decimal(2) == "1,000,000,000,000,000,000,000,000"
 }
+
+test "a fraction is saved as two whole numbers, and the second is above zero" {
+  saved = `{"numerator":"-3","denominator":"4"}`
+  expect json.encode(ratio(-3, 4)) == saved
+  expect json.try_decode<Fraction>(saved) == ratio(-3, 4)
+  expect json.try_decode<Fraction>(saved.replace("4", each("0", "-4", "x"))) is none
+}

@@ -94,6 +94,18 @@ test "a story whose parts don't agree is refused as damaged" with scenarios {
   })
 }
 
+// The program's first version saved this.
+const first_layout: [u8] = embed "golden/first_layout.json"
+
+test "a story that the first version saved is read, and saved again unchanged" with scenarios {
+  in_newsroom(() => {
+    write_file("figures.json", first_layout)
+    expect listed() == "C1 D3"
+    _ = ok("rules --beyond 50")
+    expect read_file("figures.json") == first_layout.utf8()
+  })
+}
+
 test "a source can't drive the terminal" with scenarios {
   in_newsroom(() => {
     _ = ok("update roads 15 --source 'a\u{1b}[2Jb'")
@@ -276,6 +288,16 @@ test "wording that's kept is listed again only when its value changes again" wit
     _ = ok("resolve C1 --keep --note 'ran on page 2 again'")
     _ = ok("correct roads 10 --version 1 --source mayor")
     expect listed() == "C1"
+  })
+}
+
+test "a story still loads after a value of over 5,000 digits is resolved" with scenarios {
+  in_newsroom(() => {
+    _ = ok("add drops {"9".repeat(2600)} --source x")
+    _ = ok("publish a - --anyway", input: "[[1|drops * drops]] [[1|1 / drops / drops]]")
+    _ = ok("resolve C1 C2 --keep --note x")
+    _ = ok("update roads 15 --source police")
+    expect listed() == ""
   })
 }
 
