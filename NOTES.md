@@ -51,7 +51,8 @@ Lists
   today's.
 - A live page that was wrong from the start needs only a correction, until its value moves on.
 - A passage stays listed even if it comes true again, is taken out, or its page is closed.
-- Untrue wording that's still in the copy can only be resolved with `--keep`.
+- Untrue wording that's still in the copy can only be resolved with `--keep`. A closed page's update
+  doesn't need it.
 - A resolved passage is listed again if it's untrue of a value other than the one last resolved.
 - If one id in a `resolve` is refused, none is resolved.
 

@@ -273,6 +273,20 @@ test "a passage is resolved once its copy is mended" with scenarios {
   })
 }
 
+test "a live page that's still untrue needs --keep, even if it was wrong all along" with scenarios {
+  in_newsroom(() => {
+    _ = ok("publish latest - --live", input: "[[12|roads]]")
+    _ = ok("update roads 15 --source police")
+    _ = ok("correct roads 15 --version 1 --source council")
+    expect refused(1, "resolve U1 --note seen").starts_with("U1 is still untrue")
+    _ = ok("resolve U1 --keep --note seen")
+
+    // The editor kept it at 15, and that's still the figure.
+    _ = ok("correct roads 12 --version 1 --source council")
+    expect listed() == "C1"
+  })
+}
+
 test "wording that's kept is listed again only when its value changes again" with scenarios {
   in_newsroom(() => {
     _ = ok("publish print -", input: "[[12|roads]]")

@@ -123,6 +123,14 @@ fn Model.problem(self, piece: Piece, list: Size) -> (Int, Int)? {
   none
 }
 
+// Returns the value that an editor accepts by taking the piece off this list.
+fn Model.untrue_of(self, piece: Piece, list: Size) -> (Int, Int)? {
+  now = @value(piece.phrase, @known)
+  is_live = piece.status is :live and piece.is_in_copy
+  if list == 1 and is_live and not is_true(piece.phrase, now, @is_strict) { return now }
+  @problem(piece, list)
+}
+
 fn Model.review(edit self) {
   for at in 0..@pieces.size {
     for list in 0..3 {
@@ -211,7 +219,7 @@ fn take_step(step: Step, edit story: Story, edit model: Model) {
       item = model.listed().get(choice.number) else return
       story.resolve(item, Decision { stamp: stamp(), note: "seen", keeps_wording: true })
       list = Int(item.need)
-      model.pieces[item.passage].accepted[list] = model.problem(model.pieces[item.passage], list)
+      model.pieces[item.passage].accepted[list] = model.untrue_of(model.pieces[item.passage], list)
       model.pieces[item.passage].listed[list] = false
     }
     :set_strict(is_strict) => {

@@ -65,7 +65,14 @@ pub fn Passage.close(edit self) {
 pub fn Passage.is_listed(self, need: Need) -> Bool { @flags.any(flag => flag.need == need) }
 
 fn Passage.discrepancy(self, need: Need, ledger: Ledger, rules: Rules) -> Discrepancy? {
-  if not @usage.needs(need, @place, ledger, rules) { return none }
+  // A live page can be untrue now and not need an update, if it needs a correction to that value.
+  is_untrue = if need is :update {
+    @place is :live and not @usage.is_true_at(ledger, :latest, rules)
+  } else {
+    @usage.needs(need, @place, ledger, rules)
+  }
+
+  if not is_untrue { return none }
   Discrepancy { value: @usage.value_at(ledger, @usage.timing_for(need)) }
 }
 
