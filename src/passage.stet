@@ -24,14 +24,15 @@ pub type Passage {
   pub readonly resolutions: List<Resolution> = [],
 }
   claim every method { remembers(old self, self) }
-  claim every method except [resolve] { stays_listed(old self, self) }
+  claim every method except [resolve] { is_left_to_editors(old self, self) }
 
 pub spec fn remembers(was: Passage, now: Passage) -> Bool {
   now.article == was.article and identical(now.usage, was.usage)
 }
 
-pub spec fn stays_listed(was: Passage, now: Passage) -> Bool {
-  every need: Need {
+// It's still on each list that it was on, and no decision has been made up or dropped.
+pub spec fn is_left_to_editors(was: Passage, now: Passage) -> Bool {
+  identical(now.resolutions, was.resolutions) and every need: Need {
     if was.is_listed(need) { now.is_listed(need) }
   }
 }
@@ -64,6 +65,11 @@ pub fn Passage.close(edit self) {
 
 pub fn Passage.is_listed(self, need: Need) -> Bool { @flags.any(flag => flag.need == need) }
 
+// The value that decides whether the passage belongs on this list.
+spec fn Passage.value_for(self, need: Need, ledger: Ledger) -> Fraction? {
+  @usage.value_at(ledger, if need is :update { :latest } else { @usage.timing })
+}
+
 fn Passage.discrepancy(self, need: Need, ledger: Ledger, rules: Rules) -> Discrepancy? {
   // A live page can be untrue now and not need an update, if it needs a correction to that value.
   is_untrue = if need is :update {
@@ -78,6 +84,20 @@ fn Passage.discrepancy(self, need: Need, ledger: Ledger, rules: Rules) -> Discre
 
 // An editor's decision covers the value that it was made for, and no other.
 pub fn Passage.is_settled(self, need: Need, ledger: Ledger) -> Bool {
+  claim if result {
+    any resolution in @resolutions { resolution.flag.need == need }
+  }
+
+  // Only the last decision about that list counts.
+  claim every at, resolution in @resolutions {
+    if resolution.flag.need == need
+        and every later in at + 1..@resolutions.size { @resolutions[later].flag.need != need } {
+      result
+        == (resolution.accepted is some(accepted)
+          and same_value(accepted.value, @value_for(need, ledger)))
+    }
+  }
+
   last = @resolutions.last_where(resolution => resolution.flag.need == need) else return false
   last.accepted is some(accepted)
     and same_value(accepted.value, @usage.value_at(ledger, @usage.timing_for(need)))
@@ -107,6 +127,14 @@ pub data Decision { stamp: Stamp, note: Text, keeps_wording: Bool }
 
 pub type Unresolved = not_listed | still_untrue
 
+spec fn Passage.stands_untrue(self, need: Need, ledger: Ledger, rules: Rules) -> Bool {
+  match need {
+    :correction => @place is :live | :fixed and not @usage.was_right(ledger)
+    :update => @place is :live and not @usage.is_true_at(ledger, :latest, rules)
+    :redraft => @place is :draft and not @usage.is_true_at(ledger, @usage.timing, rules)
+  }
+}
+
 pub fn Passage.resolve(edit self, need: Need, decision: Decision, ledger: Ledger, rules: Rules) {
   claim if fails { identical(self, old self) }
   claim every other: Need {
@@ -115,6 +143,23 @@ pub fn Passage.resolve(edit self, need: Need, decision: Decision, ledger: Ledger
 
   claim if succeeds {
     not @is_listed(need) and @resolutions.size == (old @resolutions).size + 1
+  }
+
+  // The decision is recorded for that list, and for no value but today's.
+  claim if succeeds {
+    @resolutions.last() is some(added)
+      and identical(@resolutions, old @resolutions + [added])
+      and added.flag.need == need
+      and if added.accepted is some(accepted) { accepted.value == @value_for(need, ledger) }
+  }
+
+  // An editor can resolve whatever is listed, but has to say so to leave untrue wording standing.
+  claim if not (old self).is_listed(need) {
+    fails :not_listed
+  } else if not decision.keeps_wording and (old self).stands_untrue(need, ledger, rules) {
+    fails :still_untrue
+  } else {
+    succeeds
   }
 
   flag = @flags.first_where(listed => listed.need == need) else fail Unresolved.not_listed

@@ -3,7 +3,7 @@ import json { Json }
 import ./edition { Article, Filing }
 import ./house { Rules }
 import ./ledger { Ledger, Name, Version, VersionId, keeps_versions }
-import ./passage { Decision, Passage, Unresolved, remembers, stays_listed }
+import ./passage { Decision, Passage, Unresolved, is_left_to_editors, remembers }
 import ./usage { Need }
 
 pub type Story {
@@ -21,7 +21,10 @@ pub type Story {
   }
   claim every method except [resolve] {
     @passages.size >= (old @passages).size
-      and every at, was in old @passages { stays_listed(was, @passages[at]) }
+      and every at, was in old @passages { is_left_to_editors(was, @passages[at]) }
+  }
+  claim every method {
+    every at in (old @passages).size..@passages.size { @passages[at].resolutions.is_empty() }
   }
 
 // Every passage that needs an editor is listed.
@@ -162,6 +165,15 @@ pub fn Story.resolve(edit self, item: Item, decision: Decision) {
         @passages[at].is_listed(need)
       }
     }
+  }
+
+  // The decision counts for no other passage.
+  claim every at, was in old @passages {
+    if at != item.passage { identical(@passages[at], was) }
+  }
+
+  claim if succeeds {
+    item.passage < @passages.size and not @passages[item.passage].is_listed(item.need)
   }
 
   if item.passage >= @passages.size { fail Unresolved.not_listed }

@@ -41,6 +41,12 @@ pub fn Usage.is_overtaken(self, ledger: Ledger, rules: Rules) -> Bool {
 }
 
 pub fn same_value(a: Fraction?, b: Fraction?) -> Bool {
+  claim if a is some(first) and b is some(second) {
+    result == (first.top() * second.bottom() == second.top() * first.bottom())
+  } else {
+    result == (a is none and b is none)
+  }
+
   if a is some(first) and b is some(second) {
     first.equals(second)
   } else {
