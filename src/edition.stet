@@ -65,17 +65,17 @@ pub fn Filing.entries(
   ledger: Ledger,
   rules: Rules,
 ) -> List<Entry> {
-  var standing = Map<(Text, Text), Deque<Size>>()
-  for at, passage in passages {
-    if passage.article == @article
-        and passage.place.is_in_copy
-        and passage.place.is_published == article.status.place.is_published {
-      standing.get_or_insert(key(passage.usage), Deque()).push_back(at)
+  claim if succeeds {
+    every entry in result {
+      if entry.continues is some(at) {
+        at < passages.size and @follows(passages[at], article.status)
+      }
     }
   }
 
+  twins = @twins(article.status, passages)
   var entries = List<Entry>(), untrue = List<(Tag, Usage)>()
-  for tag in @tags {
+  for index, tag in @tags {
     usage = Usage {
       wording: tag.wording,
       formula: tag.formula,
@@ -87,8 +87,8 @@ pub fn Filing.entries(
 
     is_true = usage.was_right(ledger)
     var continues: Size? = none
-    if edit standing.get(key(usage)) is some(twins) and twins.pop_front() is some(at) {
-      if is_same_use(passages[at].usage, usage, is_true) { continues = at }
+    if twins[index] is some(at) and is_same_use(passages[at].usage, usage, is_true) {
+      continues = at
     }
 
     if continues is none and not is_true { untrue.push((tag, usage)) }
@@ -102,7 +102,67 @@ pub fn Filing.entries(
   entries
 }
 
-fn key(usage: Usage) -> (Text, Text) { (usage.wording.written, usage.formula.written) }
+// Whether the passage is in the article's last edition. A draft's aren't carried into print.
+pub fn Filing.follows(self, passage: Passage, status: Status) -> Bool {
+  passage.article == @article
+    and passage.place.is_in_copy
+    and passage.place.is_published == status.place.is_published
+}
+
+// A tag's wording and formula, as they're written.
+pub data Spelling { wording: Text, formula: Text }
+
+pub fn spelling_of_tag(tag: Tag) -> Spelling {
+  Spelling { wording: tag.wording.written, formula: tag.formula.written }
+}
+
+pub fn spelling_of(passage: Passage) -> Spelling {
+  Spelling { wording: passage.usage.wording.written, formula: passage.usage.formula.written }
+}
+
+// Pairs each tag with the first passage of the last edition that's spelled alike and still free.
+fn Filing.twins(self, status: Status, passages: [Passage]) -> List<Size?> {
+  claim result.size == @tags.size
+  claim every index, twin in result {
+    if twin is some(at) {
+      at < passages.size
+        and @follows(passages[at], status)
+        and spelling_of(passages[at]) == spelling_of_tag(@tags[index])
+    }
+  }
+
+  var standing = Map<Spelling, Deque<Size>>()
+  for at, passage in passages {
+    invariant every spelling, queue in standing {
+      every found in queue.items() {
+        found < at
+          and @follows(passages[found], status)
+          and spelling_of(passages[found]) == spelling
+      }
+    }
+
+    if @follows(passage, status) {
+      standing.get_or_insert(spelling_of(passage), Deque()).push_back(at)
+    }
+  }
+
+  var twins = List<Size?>()
+  for index, tag in @tags {
+    invariant every spelling, queue in standing {
+      every found in queue.items() {
+        found < passages.size
+          and @follows(passages[found], status)
+          and spelling_of(passages[found]) == spelling
+      }
+    }
+
+    twins.push(
+      if edit standing.get(spelling_of_tag(tag)) is some(queue) { queue.pop_front() } else { none }
+    )
+  }
+
+  twins
+}
 
 fn versions_for(tag: Tag, timing: Timing, ledger: Ledger) -> List<VersionId> {
   tag.formula.references.map(reference => {

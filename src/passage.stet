@@ -26,8 +26,11 @@ pub type Passage {
   claim every method { remembers(old self, self) }
   claim every method except [resolve] { is_left_to_editors(old self, self) }
 
+// What readers have seen stays published, and what they haven't never counts as published.
 pub spec fn remembers(was: Passage, now: Passage) -> Bool {
-  now.article == was.article and identical(now.usage, was.usage)
+  now.article == was.article
+    and identical(now.usage, was.usage)
+    and (now.place is :live | :fixed | :replaced) == (was.place is :live | :fixed | :replaced)
 }
 
 // It's still on each list that it was on, and no decision has been made up or dropped.
@@ -45,6 +48,8 @@ pub fn Passage.new(article: Str, take usage: Usage, place: Place, tag: Tag) -> P
 
 // Follows the passage into a new edition of its article.
 pub fn Passage.carry_over(edit self, place: Place, tag: Tag) {
+  proved require place.is_published == @place.is_published
+
   @place = place
   @line = tag.line
   @excerpt = tag.excerpt
