@@ -3,7 +3,7 @@ import json { Json }
 import ./house { Rules }
 import ./ledger { Ledger, Reference, Stamp, Timing, VersionId }
 import ./markup { Tag }
-import ./passage { Passage }
+import ./passage { Passage, remembers }
 import ./usage { Place, Usage }
 
 pub table Status | place: Place {
@@ -58,6 +58,27 @@ pub fn Filing.applied_to(self, earlier: Article?, ledger: Ledger) -> Article {
 // One tag of the new edition, and the position of the passage that it continues, if any.
 pub data Entry { tag: Tag, usage: Usage, continues: Size? }
 
+// The use has the tag's own words, the versions that hold at that point and today's house rules.
+pub spec fn records(usage: Usage, tag: Tag, timing: Timing, ledger: Ledger, rules: Rules) -> Bool {
+  identical(usage.wording, tag.wording)
+    and identical(usage.formula, tag.formula)
+    and usage.timing == timing
+    and usage.rules == rules
+    and usage.versions.size == tag.formula.references.size
+    and every at, reference in tag.formula.references {
+      ledger.version_of(reference, timing) == usage.versions[at]
+    }
+}
+
+// No two tags continue the same passage.
+pub spec fn continue_apart(entries: [Entry]) -> Bool {
+  every later, entry in entries {
+    every earlier in 0..later {
+      entry.continues is none or entries[earlier].continues != entry.continues
+    }
+  }
+}
+
 pub fn Filing.entries(
   self,
   article: Article,
@@ -66,16 +87,35 @@ pub fn Filing.entries(
   rules: Rules,
 ) -> List<Entry> {
   claim if succeeds {
+    result.size == @tags.size and every index, entry in result {
+      identical(entry.tag, @tags[index])
+        and records(entry.usage, entry.tag, article.timing, ledger, rules)
+    }
+  }
+
+  claim if succeeds {
     every entry in result {
       if entry.continues is some(at) {
-        at < passages.size and @follows(passages[at], article.status)
+        at < passages.size
+          and @follows(passages[at], article.status)
+          and spelling_of(passages[at]) == spelling_of_tag(entry.tag)
       }
     }
   }
 
+  claim if succeeds { continue_apart(result) }
+
   twins = @twins(article.status, passages)
   var entries = List<Entry>(), untrue = List<(Tag, Usage)>()
   for index, tag in @tags {
+    invariant entries.size == index
+    invariant every i, entry in entries {
+      identical(entry.tag, @tags[i])
+        and records(entry.usage, entry.tag, article.timing, ledger, rules)
+    }
+
+    invariant every i, entry in entries { entry.continues is none or entry.continues == twins[i] }
+
     usage = Usage {
       wording: tag.wording,
       formula: tag.formula,
@@ -131,8 +171,13 @@ fn Filing.twins(self, status: Status, passages: [Passage]) -> List<Size?> {
     }
   }
 
+  claim every later, twin in result {
+    every earlier in 0..later { twin is none or result[earlier] != twin }
+  }
+
   var standing = Map<Spelling, Deque<Size>>()
   for at, passage in passages {
+    invariant every _, queue in standing { is_rising(queue.items()) }
     invariant every spelling, queue in standing {
       every found in queue.items() {
         found < at
@@ -148,6 +193,18 @@ fn Filing.twins(self, status: Status, passages: [Passage]) -> List<Size?> {
 
   var twins = List<Size?>()
   for index, tag in @tags {
+    invariant twins.size == index
+    invariant every _, queue in standing { is_rising(queue.items()) }
+    invariant every _, queue in standing {
+      every found in queue.items() {
+        every twin in twins { twin != found }
+      }
+    }
+
+    invariant every later, twin in twins {
+      every earlier in 0..later { twin is none or twins[earlier] != twin }
+    }
+
     invariant every spelling, queue in standing {
       every found in queue.items() {
         found < passages.size
@@ -164,7 +221,19 @@ fn Filing.twins(self, status: Status, passages: [Passage]) -> List<Size?> {
   twins
 }
 
+spec fn is_rising(positions: [Size]) -> Bool {
+  every later in 0..positions.size {
+    every earlier in 0..later { positions[earlier] < positions[later] }
+  }
+}
+
 fn versions_for(tag: Tag, timing: Timing, ledger: Ledger) -> List<VersionId> {
+  claim if succeeds {
+    result.size == tag.formula.references.size and every at, reference in tag.formula.references {
+      ledger.version_of(reference, timing) == result[at]
+    }
+  }
+
   tag.formula.references.map(reference => {
     ledger.version_of(reference, timing) else fail Refusal.no_version(tag.line, reference)
   })
@@ -179,4 +248,89 @@ fn is_same_use(before: Usage, now: Usage, is_true_now: Bool) -> Bool {
   if not is_true_now { return true }
   before.timing is :logged(_)
     and before.versions.map(id => id.report) == now.versions.map(id => id.report)
+}
+
+pub spec fn is_in(passage: Passage, article: Str) -> Bool {
+  passage.article == article and passage.place is :draft | :live | :fixed
+}
+
+pub spec fn stands_for(passage: Passage, tag: Tag, article: Str, place: Place) -> Bool {
+  passage.article == article
+    and passage.place == place
+    and passage.usage.wording.written == tag.wording.written
+    and passage.usage.formula.written == tag.formula.written
+    and passage.line == tag.line
+    and passage.excerpt == tag.excerpt
+}
+
+// The earlier passages keep their records, and only this article's have moved.
+pub spec fn keeps_earlier(was: [Passage], now: [Passage], article: Str) -> Bool {
+  now.size >= was.size and every at, passage in was {
+    remembers(passage, now[at])
+      and identical(now[at].flags, passage.flags)
+      and identical(now[at].resolutions, passage.resolutions)
+      and (passage.article == article or now[at].place == passage.place)
+  }
+}
+
+pub spec fn is_new_from(passage: Passage, entries: [Entry], article: Str, place: Place) -> Bool {
+  passage.flags.is_empty() and passage.resolutions.is_empty() and any entry in entries {
+    entry.continues is none
+      and stands_for(passage, entry.tag, article, place)
+      and identical(passage.usage, entry.usage)
+  }
+}
+
+// Puts the entries in place of the article's last edition.
+pub fn install(edit passages: List<Passage>, article: Str, place: Place, entries: [Entry]) {
+  proved require place.is_in_copy and continue_apart(entries)
+  proved require every entry in entries {
+    entry.usage.wording.written == entry.tag.wording.written
+      and entry.usage.formula.written == entry.tag.formula.written
+      and if entry.continues is some(at) {
+        at < passages.size
+          and passages[at].article == article
+          and passages[at].place.is_published == place.is_published
+          and spelling_of(passages[at]) == spelling_of_tag(entry.tag)
+      }
+  }
+
+  claim keeps_earlier(old passages, passages, article)
+  claim passages.count(passage => is_in(passage, article)) == entries.size
+  claim every entry in entries {
+    any passage in passages { stands_for(passage, entry.tag, article, place) }
+  }
+
+  claim every at in (old passages).size..passages.size {
+    is_new_from(passages[at], entries, article, place)
+  }
+
+  for edit passage in passages {
+    if passage.article == article { passage.take_out() }
+  }
+
+  prove every passage in passages { not is_in(passage, article) }
+  spec var homes = List<Int>()
+  for index, entry in entries {
+    invariant keeps_earlier(old passages, passages, article)
+    invariant every later in index..entries.size {
+      if entries[later].continues is some(at) { not is_in(passages[at], article) }
+    }
+
+    invariant homes.size == index and every done, home in homes {
+      0 <= home < passages.size and stands_for(passages[home], entries[done].tag, article, place)
+    }
+
+    invariant passages.count(passage => is_in(passage, article)) == index
+    invariant every at in (old passages).size..passages.size {
+      is_new_from(passages[at], entries, article, place)
+    }
+
+    spec homes = homes + [entry.continues else passages.size]
+    if entry.continues is some(at) {
+      passages[at].carry_over(place, entry.tag)
+    } else {
+      passages.push(Passage.new(article, entry.usage, place, entry.tag))
+    }
+  }
 }

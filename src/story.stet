@@ -1,6 +1,6 @@
 // All that's known about one running story.
 import json { Json }
-import ./edition { Article, Filing }
+import ./edition { Article, Filing, is_in, records, stands_for }
 import ./house { Rules }
 import ./ledger { Ledger, Name, Version, VersionId, keeps_versions }
 import ./passage { Decision, Passage, Unresolved, is_left_to_editors, remembers }
@@ -85,21 +85,40 @@ pub fn Story.set_rules(edit self, rules: Rules, now: Moment) {
 // Takes in a draft or published copy, in place of the article's last edition.
 pub fn Story.file(edit self, filing: Filing) {
   claim if succeeds { @misses_nothing() }
+  claim if fails { identical(self, old self) }
 
-  article = filing.applied_to(@articles.get(filing.article), @ledger)
-  entries = filing.entries(article, @passages, @ledger, @rules)
-  for edit passage in @passages {
-    if passage.article == filing.article { passage.take_out() }
-  }
-
-  for entry in entries {
-    if entry.continues is some(at) {
-      @passages[at].carry_over(article.status.place, entry.tag)
-    } else {
-      @passages.push(Passage.new(filing.article, entry.usage, article.status.place, entry.tag))
+  // Each tag becomes a passage of its own, and the article's copy has no others.
+  claim if succeeds {
+    @articles.get(filing.article) is some(article) and every tag in filing.tags {
+      any passage in @passages {
+        stands_for(passage, tag, filing.article, article.status.place)
+      }
     }
   }
 
+  claim if succeeds {
+    @passages.count(passage => is_in(passage, filing.article)) == filing.tags.size
+  }
+
+  // A new passage records what its tag says, and the versions that it used.
+  claim if succeeds {
+    @articles.get(filing.article) is some(article)
+      and every at in (old @passages).size..@passages.size {
+        any tag in filing.tags {
+          stands_for(@passages[at], tag, filing.article, article.status.place)
+            and records(@passages[at].usage, tag, article.timing, @ledger, @rules)
+        }
+      }
+  }
+
+  // Other articles stay where they were.
+  claim every at, was in old @passages {
+    if was.article != filing.article { @passages[at].place == was.place }
+  }
+
+  article = filing.applied_to(@articles.get(filing.article), @ledger)
+  entries = filing.entries(article, @passages, @ledger, @rules)
+  edition.install(edit @passages, filing.article, article.status.place, entries)
   @articles[filing.article] = article
   @review(filing.stamp.at)
 }
@@ -119,6 +138,13 @@ pub fn Story.close(edit self, name: Str) {
 // Every change that could make wording untrue ends with this.
 fn Story.review(edit self, now: Moment) {
   claim @misses_nothing()
+
+  claim identical(self, Story { ..old self, passages: @passages })
+  claim @passages.size == (old @passages).size and every at, was in old @passages {
+    @passages[at].place == was.place
+      and @passages[at].line == was.line
+      and @passages[at].excerpt == was.excerpt
+  }
 
   // Only wording that was wrong at its stated time is put down for a correction.
   claim every at, was in old @passages {
