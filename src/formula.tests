@@ -31,4 +31,40 @@ test "a formula that can't be read is refused" {
 
 expect parse("(".repeat(5000)) fails BadFormula { reason: "it has too many brackets" }
 
+type Leaf = north | south | zero | seven
+type Expression = leaf(Leaf) | applied(Operator, Box<Expression>, Box<Expression>)
+
+// Writes it with only the brackets that school arithmetic needs, where it has to bind this tightly.
+fn Expression.written(self, needed: Int) -> Text {
+  match self {
+    :leaf(:zero) => "0"
+    :leaf(:seven) => "7"
+    :leaf(figure) => figure.name
+    :applied(operator, left, right) => {
+      binding = if operator is :plus | :minus { 1 } else { 2 }
+      text = "{left.written(binding)} {operator.symbol} {right.written(binding + 1)}"
+      if binding < needed { "({text})" } else { text }
+    }
+  }
+}
+
+fn Expression.value(self) -> Fraction? {
+  match self {
+    :leaf(:north) => ratio(300, 1)
+    :leaf(:south) => ratio(100, 1)
+    :leaf(:zero) => ratio(0, 1)
+    :leaf(:seven) => ratio(7, 1)
+    :applied(operator, left, right) => operator.apply(try left.value(), try right.value())
+  }
+}
+
+test "a formula is read with the usual order of operations" (expression: Expression) {
+  text = expression.written(1)
+  if text.contains("north") or text.contains("south") {
+    expect value_of(text) == expression.value()?.decimal(2)
+  } else {
+    expect parse(text) fails BadFormula { reason: "it doesn't name a figure" }
+  }
+}
+
 test "no text makes the parser panic" (text: Text) { _ = Formula.read(text) }

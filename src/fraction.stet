@@ -41,6 +41,15 @@ pub Fraction is StandIn {
 pub spec fn Fraction.top(self) -> Int { @numerator.value() }
 pub spec fn Fraction.bottom(self) -> Int { @denominator.value() }
 
+// A fraction as claims work it out, in numbers of any size.
+pub spec data Rational { top: Int, bottom: Int }
+
+pub spec fn Fraction.exact(self) -> Rational { Rational { top: @top(), bottom: @bottom() } }
+
+pub spec fn Fraction.is_worth(self, number: Rational) -> Bool {
+  number.bottom != 0 and @top() * number.bottom == number.top * @bottom()
+}
+
 pub fn ratio(numerator: Int, denominator: Int) -> Fraction {
   require denominator > 0
 

@@ -1,6 +1,6 @@
 // One use of a figure in some copy, and whether it's true.
 import json { Json }
-import ./formula { Formula }
+import ./formula { Formula, agrees }
 import ./fraction { Fraction }
 import ./house { Rules }
 import ./ledger { Ledger, Stamp, Timing, VersionId }
@@ -20,6 +20,11 @@ pub Usage is Json
 
 // The formula's value at a point in the story, with every correction that's known by now.
 pub fn Usage.value_at(self, ledger: Ledger, timing: Timing) -> Fraction? {
+  claim agrees(
+    result,
+    @formula.worth(@formula.references.map(reference => ledger.value_of(reference, timing))),
+  )
+
   @formula.evaluate(@formula.references.map(reference => ledger.value_of(reference, timing)))
 }
 
