@@ -92,6 +92,16 @@ pub type Ledger {
   pub readonly report_count: Size = 0,
 }
   claim every method { keeps_versions(old self, self) }
+  claim every method {
+    if (old self).is_whole() { @is_whole() }
+  }
+
+// Its parts agree. A saved ledger is checked for this as it's read.
+pub spec fn Ledger.is_whole(self) -> Bool {
+  @report_count == @figures.values().sum(reports => reports.size) and every _, reports in @figures {
+    not reports.is_empty() and every report in reports { report.serial < @report_count }
+  }
+}
 
 // No version of a figure is changed or lost.
 pub spec fn keeps_versions(was: Ledger, now: Ledger) -> Bool {
@@ -128,8 +138,26 @@ pub fn Ledger.value_of(self, reference: Reference, timing: Timing) -> Fraction? 
     }
   }
 
+  // With a pin, it's the last word on that report, whatever the time.
+  claim if reference.pin is some(pin) and @figures.get(reference.name) is some(reports) {
+    if pin < reports.size {
+      result == reports[pin].current().amount.quantity.value()
+    } else {
+      result is none
+    }
+  }
+
+  claim if not @figures.has(reference.name) { result is none }
+
   id = try @version_of(reference, timing)
   (try @version(reference.name, id)).amount.quantity.value()
+}
+
+// Copy that states no time speaks of the latest figures, at the moment that it's published.
+pub proof fn logged_so_far_is_latest(ledger: Ledger, reference: Reference) {
+  require ledger.is_whole()
+  claim ledger.version_of(reference, :logged(ledger.report_count))
+    == ledger.version_of(reference, :latest)
 }
 
 pub type Refusal =
@@ -151,7 +179,33 @@ pub Refusal is Shown {
   }
 }
 
+spec fn is_past(version: Version) -> Bool { version.as_of <= version.logged.at }
+
+pub spec fn keeps_others(was: Ledger, now: Ledger, name: Str) -> Bool {
+  every other: Text {
+    other == name or identical(now.figures.get(other), was.figures.get(other))
+  }
+}
+
+// Whether a report as of `start` has begun at that point, and none of the others has taken over.
+pub spec fn lasts_until(start: Moment, timing: Timing, others: [Report]) -> Bool {
+  match timing {
+    :stated(time) => start <= time
+      and every report in others { not (start < report.current().as_of <= time) }
+    :latest => every report in others { report.current().as_of < start }
+    :logged(_) => false
+  }
+}
+
 pub fn Ledger.add(edit self, name: Name, take version: Version) {
+  claim succeeds == (not (old @figures).has(name) and is_past(old version))
+  claim keeps_others(old self, self, name)
+  claim every timing: Timing {
+    if succeeds and lasts_until((old version).as_of, timing, []) {
+      @value_of(Reference { name }, timing) == (old version).amount.quantity.value()
+    }
+  }
+
   if @figures.has(name) { fail Refusal.name_taken(name) }
   check_time(name, [], none, version)
   @figures[name] = [Report { serial: @report_count, original: version }]
@@ -176,6 +230,21 @@ pub fn Ledger.update(edit self, name: Str, take version: Version) -> VersionId {
     }
   }
 
+  // The new value holds from its own time on, until a later report's.
+  claim every timing: Timing {
+    if succeeds
+        and (old @figures).get(name) is some(earlier)
+        and lasts_until((old version).as_of, timing, earlier) {
+      @value_of(Reference { name }, timing) == (old version).amount.quantity.value()
+    }
+  }
+
+  claim keeps_others(old self, self, name)
+  claim succeeds
+    == ((old @figures).get(name) is some(earlier)
+      and is_past(old version)
+      and every report in earlier { report.current().as_of != (old version).as_of })
+
   edit reports = @figures.get(name) else fail Refusal.no_figure(name)
   check_time(name, reports, none, version)
   reports.push(Report { serial: @report_count, original: version })
@@ -188,6 +257,18 @@ pub fn Ledger.correct(edit self, name: Str, report: Size, take version: Version)
   // From now on, the report says what the correction does.
   claim if succeeds {
     @value_of(Reference { name, pin: report }, :latest) == (old version).amount.quantity.value()
+  }
+
+  // It changes that report alone, which keeps its place in the order they were logged.
+  claim keeps_others(old self, self, name) and @report_count == old @report_count
+  claim if succeeds {
+    (old @figures).get(name) is some(was)
+      and @figures.get(name) is some(now)
+      and report < was.size
+      and now.size == was.size
+      and now[report].serial == was[report].serial
+      and identical(now[report].current(), old version)
+      and every at in 0..was.size { at == report or identical(now[at], was[at]) }
   }
 
   edit reports = @figures.get(name) else fail Refusal.no_figure(name)

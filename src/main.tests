@@ -84,6 +84,8 @@ test "a story whose parts don't agree is refused as damaged" with scenarios {
     (`"versions":[{"report":0,"corrections":0}]`, `"versions":[]`),
     (`"article":"a"`, `"article":"b"`),
     (`"report_count":1`, `"report_count":0`),
+    (`"report_count":1`, `"report_count":2`),
+    (`"serial":0`, `"serial":1`),
     (`"figures":{`, `"figures":{"homes":[],`),
   )
   in_newsroom(() => {

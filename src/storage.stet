@@ -49,6 +49,10 @@ fn inconsistency(story: Story) -> Text? {
   var report_count = 0
   for name, reports in ledger.figures {
     if reports.is_empty() { return "{name} has no reports" }
+    if reports.any(report => report.serial >= ledger.report_count) {
+      return "{name} has a report whose serial is past the report_count"
+    }
+
     report_count += reports.size
   }
 

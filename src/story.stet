@@ -40,10 +40,19 @@ pub Story is Json { is_saved = true }
 
 pub fn Story.new() -> Story { Story { ledger: Ledger.new() } }
 
-pub fn Story.add_figure(edit self, name: Name, version: Version) { @ledger.add(name, version) }
+pub fn Story.add_figure(edit self, name: Name, version: Version) {
+  claim if succeeds {
+    @ledger.version(name, VersionId { report: 0, corrections: 0 }) == version
+  }
+
+  @ledger.add(name, version)
+}
 
 pub fn Story.update_figure(edit self, name: Str, version: Version) -> VersionId {
   claim if succeeds { @misses_nothing() }
+  claim if succeeds {
+    @ledger.version(name, result) == version and result.corrections == 0
+  }
 
   // An article that was right at its stated time never gets a correction because events moved on.
   claim every at, was in old @passages {
@@ -69,6 +78,9 @@ pub fn Story.update_figure(edit self, name: Str, version: Version) -> VersionId 
 
 pub fn Story.correct_figure(edit self, name: Str, report: Size, version: Version) -> VersionId {
   claim if succeeds { @misses_nothing() }
+  claim if succeeds {
+    @ledger.version(name, result) == version and result.report == report and result.corrections > 0
+  }
 
   id = @ledger.correct(name, report, version)
   @review(version.logged.at)
