@@ -16,6 +16,14 @@ pub data Article { status: Status, timing: Timing }
 
 pub Article is Json
 
+// A passage in the copy is live if its page is. Only an edition that states no time can keep one
+// that speaks of an earlier point.
+pub fn Article.fits(self, passage: Passage) -> Bool {
+  not passage.place.is_in_copy
+    or (passage.place == @status.place
+      and (@timing is :logged(_) or passage.usage.timing == @timing))
+}
+
 // Copy that's being handed in.
 pub data Filing {
   article: Text,
@@ -99,6 +107,7 @@ pub fn Filing.entries(
         at < passages.size
           and @follows(passages[at], article.status)
           and spelling_of(passages[at]) == spelling_of_tag(entry.tag)
+          and (article.timing is :logged(_) or passages[at].usage.timing == article.timing)
       }
     }
   }
@@ -115,6 +124,12 @@ pub fn Filing.entries(
     }
 
     invariant every i, entry in entries { entry.continues is none or entry.continues == twins[i] }
+    invariant every entry in entries {
+      if entry.continues is some(at) {
+        at < passages.size
+          and (article.timing is :logged(_) or passages[at].usage.timing == article.timing)
+      }
+    }
 
     usage = Usage {
       wording: tag.wording,
@@ -296,6 +311,12 @@ pub fn install(edit passages: List<Passage>, article: Str, place: Place, entries
   }
 
   claim keeps_earlier(old passages, passages, article)
+  claim every at in 0..(old passages).size {
+    if is_in(passages[at], article) {
+      passages[at].place == place and any entry in entries { entry.continues == at }
+    }
+  }
+
   claim passages.count(passage => is_in(passage, article)) == entries.size
   claim every entry in entries {
     any passage in passages { stands_for(passage, entry.tag, article, place) }
@@ -313,6 +334,12 @@ pub fn install(edit passages: List<Passage>, article: Str, place: Place, entries
   spec var homes = List<Int>()
   for index, entry in entries {
     invariant keeps_earlier(old passages, passages, article)
+    invariant every at in 0..(old passages).size {
+      if is_in(passages[at], article) {
+        passages[at].place == place and any done in entries { done.continues == at }
+      }
+    }
+
     invariant every later in index..entries.size {
       if entries[later].continues is some(at) { not is_in(passages[at], article) }
     }

@@ -117,6 +117,15 @@ pub VersionId is Json
 
 pub fn Ledger.new() -> Ledger { Ledger {} }
 
+// Whether it's a fixed point in the story, which reports that are logged from now on come after.
+pub fn Ledger.has_reached(self, timing: Timing) -> Bool {
+  match timing {
+    :stated(_) => true
+    :logged(count) => count <= @report_count
+    :latest => false
+  }
+}
+
 pub fn Ledger.version_of(self, reference: Reference, timing: Timing) -> VersionId? {
   reports = try @figures.get(reference.name)
   at = reference.pin else try in_force(reports, timing)

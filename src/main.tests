@@ -86,6 +86,9 @@ test "a story whose parts don't agree is refused as damaged" with scenarios {
     (`"report_count":1`, `"report_count":0`),
     (`"report_count":1`, `"report_count":2`),
     (`"serial":0`, `"serial":1`),
+    (`"place":"fixed"`, `"place":"live"`),
+    (`"fixed","timing":{"logged":1}`, `"fixed","timing":"latest"`),
+    (`"roads","timing":{"logged":1}`, `"roads","timing":{"logged":2}`),
     (`"figures":{`, `"figures":{"homes":[],`),
   )
   in_newsroom(() => {

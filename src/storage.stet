@@ -2,7 +2,7 @@
 import io
 import json
 import ./ledger { Ledger }
-import ./story { Story }
+import ./story { Story, versions_exist }
 import ./usage { Usage }
 
 pub type Unreadable = no_story | damaged(Text)
@@ -38,6 +38,8 @@ pub fn change<E>(
 }
 
 fn decode(saved: [u8]) -> Story {
+  claim if succeeds { result.is_whole() }
+
   story = json.decode_saved<Story>(saved) catch e { fail Unreadable.damaged("{e}") }
   if inconsistency(story) is some(why) { fail Unreadable.damaged(why) }
   story
@@ -45,7 +47,32 @@ fn decode(saved: [u8]) -> Story {
 
 // The file may have been edited by hand, so check what one part of it takes for granted in another.
 fn inconsistency(story: Story) -> Text? {
+  // Every change keeps a story whole, so this never refuses one that a command has saved.
+  claim (result is none) == story.is_whole()
+
   ledger = story.ledger
+  if ledger_inconsistency(ledger) is some(why) { return why }
+  for name, article in story.articles {
+    if article.status is not :draft and not ledger.has_reached(article.timing) {
+      return "{name} was published at no known point"
+    }
+  }
+
+  for at, passage in story.passages {
+    article = story.articles.get(passage.article) else return "passage {at + 1} has no article"
+    if not has_versions(ledger, passage.usage) { return "passage {at + 1} uses a missing version" }
+    if not article.fits(passage) { return "passage {at + 1} doesn't agree with its article" }
+    if passage.place.is_published and not ledger.has_reached(passage.usage.timing) {
+      return "passage {at + 1} was published at no known point"
+    }
+  }
+
+  none
+}
+
+fn ledger_inconsistency(ledger: Ledger) -> Text? {
+  claim (result is none) == ledger.is_whole()
+
   var report_count = 0
   for name, reports in ledger.figures {
     if reports.is_empty() { return "{name} has no reports" }
@@ -57,15 +84,12 @@ fn inconsistency(story: Story) -> Text? {
   }
 
   if report_count != ledger.report_count { return "its reports don't add up to its report_count" }
-  for at, passage in story.passages {
-    if not story.articles.has(passage.article) { return "passage {at + 1} has no article" }
-    if not has_versions(ledger, passage.usage) { return "passage {at + 1} uses a missing version" }
-  }
-
   none
 }
 
 fn has_versions(ledger: Ledger, usage: Usage) -> Bool {
+  claim result == versions_exist(ledger, usage)
+
   if usage.versions.size != usage.formula.references.size { return false }
   for at, reference in usage.formula.references {
     if ledger.version(reference.name, usage.versions[at]) is none { return false }

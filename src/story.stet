@@ -4,7 +4,7 @@ import ./edition { Article, Filing, is_in, records, stands_for }
 import ./house { Rules }
 import ./ledger { Ledger, Name, Version, VersionId, keeps_versions }
 import ./passage { Decision, Passage, Unresolved, is_left_to_editors, remembers }
-import ./usage { Need }
+import ./usage { Need, Usage }
 
 pub type Story {
   pub readonly ledger: Ledger,
@@ -13,6 +13,9 @@ pub type Story {
   pub readonly passages: List<Passage> = [],  // These are only added to, so their numbers last.
 }
   claim every method { keeps_versions(old @ledger, @ledger) }
+  claim every method {
+    if (old self).is_whole() { @is_whole() }
+  }
 
   // No use of a figure is forgotten, and only an editor takes a passage off a list.
   claim every method {
@@ -27,6 +30,27 @@ pub type Story {
     every at in (old @passages).size..@passages.size { @passages[at].resolutions.is_empty() }
   }
 
+// Its parts agree. A saved story is checked for this as it's read.
+pub spec fn Story.is_whole(self) -> Bool {
+  @ledger.is_whole()
+    and every _, article in @articles {
+      article.status is :draft or @ledger.has_reached(article.timing)
+    }
+    and every passage in @passages {
+      versions_exist(@ledger, passage.usage)
+        and (not passage.place.is_published or @ledger.has_reached(passage.usage.timing))
+        and @articles.get(passage.article) is some(article)
+        and article.fits(passage)
+    }
+}
+
+pub spec fn versions_exist(ledger: Ledger, usage: Usage) -> Bool {
+  usage.versions.size == usage.formula.references.size
+    and every at, reference in usage.formula.references {
+      ledger.version(reference.name, usage.versions[at]) is not none
+    }
+}
+
 // Every passage that needs an editor is listed.
 spec fn Story.misses_nothing(self) -> Bool {
   every passage in @passages {
@@ -38,7 +62,11 @@ spec fn Story.misses_nothing(self) -> Bool {
 
 pub Story is Json { is_saved = true }
 
-pub fn Story.new() -> Story { Story { ledger: Ledger.new() } }
+pub fn Story.new() -> Story {
+  claim result.is_whole()
+
+  Story { ledger: Ledger.new() }
+}
 
 pub fn Story.add_figure(edit self, name: Name, version: Version) {
   claim if succeeds {
