@@ -44,6 +44,24 @@ pub type Refusal =
 
 // Returns the article as it stands once this is filed.
 pub fn Filing.applied_to(self, earlier: Article?, ledger: Ledger) -> Article {
+  claim if succeeds {
+    (result.status is :draft) == (@status is :draft)
+      and (result.status is :live) == (@status is :live or earlier?.status == :live)
+  }
+
+  // It speaks of the time that it states. With none, a mended article keeps its own.
+  claim if succeeds {
+    if @stated is some(time) {
+      result.timing == :stated(time)
+    } else if @status is :draft {
+      result.timing is :latest
+    } else if earlier is some(mended) and mended.status is :fixed and @status is :fixed {
+      result.timing == mended.timing
+    } else {
+      result.timing == :logged(ledger.report_count)
+    }
+  }
+
   if @stated is some(time) and time > @stamp.at { fail Refusal.in_future }
   was = earlier?.status else :draft
   if @status is :draft and was is not :draft { fail Refusal.published(@article) }
@@ -114,6 +132,23 @@ pub fn Filing.entries(
 
   claim if succeeds { continue_apart(result) }
 
+  // Unless its time has changed, the only new uses that can be wrong are those that were added.
+  claim if succeeds and @keeps_time(article, passages) {
+    every entry in result {
+      if entry.continues is none and not entry.usage.was_right(ledger) {
+        @adds(spelling_of_tag(entry.tag), article.status, passages)
+      }
+    }
+  }
+
+  claim if succeeds and article.status is not :draft and not @allows_untrue {
+    every entry in result { entry.continues is not none or entry.usage.was_right(ledger) }
+  }
+
+  claim if fails :untrue(_) and @keeps_time(article, passages) {
+    any tag in @tags { @adds(spelling_of_tag(tag), article.status, passages) }
+  }
+
   twins = @twins(article.status, passages)
   var entries = List<Entry>(), untrue = List<(Tag, Usage)>()
   for index, tag in @tags {
@@ -124,6 +159,20 @@ pub fn Filing.entries(
     }
 
     invariant every i, entry in entries { entry.continues is none or entry.continues == twins[i] }
+    invariant if @keeps_time(article, passages) {
+      every entry in entries {
+        if entry.continues is none and not entry.usage.was_right(ledger) {
+          @adds(spelling_of_tag(entry.tag), article.status, passages)
+        }
+      }
+    }
+
+    invariant if untrue.is_empty() {
+      every entry in entries { entry.continues is not none or entry.usage.was_right(ledger) }
+    } else if @keeps_time(article, passages) {
+      any added in @tags { @adds(spelling_of_tag(added), article.status, passages) }
+    }
+
     invariant every entry in entries {
       if entry.continues is some(at) {
         at < passages.size
@@ -158,7 +207,7 @@ pub fn Filing.entries(
 }
 
 // Whether the passage is in the article's last edition. A draft's aren't carried into print.
-pub fn Filing.follows(self, passage: Passage, status: Status) -> Bool {
+fn Filing.follows(self, passage: Passage, status: Status) -> Bool {
   passage.article == @article
     and passage.place.is_in_copy
     and passage.place.is_published == status.place.is_published
@@ -173,6 +222,42 @@ pub fn spelling_of_tag(tag: Tag) -> Spelling {
 
 pub fn spelling_of(passage: Passage) -> Spelling {
   Spelling { wording: passage.usage.wording.written, formula: passage.usage.formula.written }
+}
+
+// The edition states no time, or the same one as the passages that it follows.
+spec fn Filing.keeps_time(self, article: Article, passages: [Passage]) -> Bool {
+  article.timing is :logged(_) or every passage in passages {
+    if @follows(passage, article.status) { passage.usage.timing == article.timing }
+  }
+}
+
+// It has more tags that are spelled this way than the last edition had.
+pub spec fn Filing.adds(self, spelling: Spelling, status: Status, passages: [Passage]) -> Bool {
+  count_spelled(@tags, spelling) > @count_standing(spelling, status, passages)
+}
+
+spec fn count_spelled(tags: [Tag], spelling: Spelling) -> Int {
+  tags.count(
+    tag => tag.wording.written == spelling.wording and tag.formula.written == spelling.formula
+  )
+}
+
+spec fn Filing.count_standing(
+  self,
+  spelling: Spelling,
+  status: Status,
+  passages: [Passage],
+) -> Int {
+  passages.count(passage => {
+    is_in(passage, @article)
+      and (passage.place is :draft) == (status is :draft)
+      and passage.usage.wording.written == spelling.wording
+      and passage.usage.formula.written == spelling.formula
+  })
+}
+
+spec fn count_queued(standing: Map<Spelling, Deque<Size>>, spelling: Spelling) -> Int {
+  if standing.get(spelling) is some(queue) { queue.items().size } else { 0 }
 }
 
 // Pairs each tag with the first passage of the last edition that's spelled alike and still free.
@@ -190,8 +275,16 @@ fn Filing.twins(self, status: Status, passages: [Passage]) -> List<Size?> {
     every earlier in 0..later { twin is none or result[earlier] != twin }
   }
 
+  claim every index, twin in result {
+    if twin is none { @adds(spelling_of_tag(@tags[index]), status, passages) }
+  }
+
   var standing = Map<Spelling, Deque<Size>>()
   for at, passage in passages {
+    invariant every spelling: Spelling {
+      count_queued(standing, spelling) == @count_standing(spelling, status, passages[..at])
+    }
+
     invariant every _, queue in standing { is_rising(queue.items()) }
     invariant every spelling, queue in standing {
       every found in queue.items() {
@@ -209,6 +302,15 @@ fn Filing.twins(self, status: Status, passages: [Passage]) -> List<Size?> {
   var twins = List<Size?>()
   for index, tag in @tags {
     invariant twins.size == index
+    invariant every spelling: Spelling {
+      count_queued(standing, spelling) + count_spelled(@tags[..index], spelling)
+        >= @count_standing(spelling, status, passages)
+    }
+
+    invariant every done, twin in twins {
+      if twin is none { @adds(spelling_of_tag(@tags[done]), status, passages) }
+    }
+
     invariant every _, queue in standing { is_rising(queue.items()) }
     invariant every _, queue in standing {
       every found in queue.items() {

@@ -1,6 +1,6 @@
 // All that's known about one running story.
 import json { Json }
-import ./edition { Article, Filing, is_in, records, stands_for }
+import ./edition { Article, Filing, is_in, records, spelling_of, spelling_of_tag, stands_for }
 import ./house { Rules }
 import ./ledger { Ledger, Name, Version, VersionId, keeps_versions }
 import ./passage { Decision, Passage, Unresolved, is_left_to_editors, remembers }
@@ -15,6 +15,17 @@ pub type Story {
   claim every method { keeps_versions(old @ledger, @ledger) }
   claim every method {
     if (old self).is_whole() { @is_whole() }
+  }
+
+  // Only a change to a figure can put wording that was right down for a correction.
+  claim every method except [update_figure, correct_figure] {
+    every at, was in old @passages {
+      if @passages.get(at) is some(now)
+          and now.is_listed(:correction)
+          and not was.is_listed(:correction) {
+        not was.usage.was_right(old @ledger)
+      }
+    }
   }
 
   // No use of a figure is forgotten, and only an editor takes a passage off a list.
@@ -90,6 +101,16 @@ pub fn Story.update_figure(edit self, name: Str, version: Version) -> VersionId 
     }
   }
 
+  // The only way is a report that comes late, and shows what was so at the time that it states.
+  claim every at, was in old @passages {
+    if (old self).is_whole()
+        and was.usage.was_right(old @ledger)
+        and not was.is_listed(:correction)
+        and @passages[at].is_listed(:correction) {
+      was.usage.timing is :stated(time) and version.as_of <= time
+    }
+  }
+
   id = @ledger.update(name, version)
 
   // What was right still has the same values, so the review finds nothing to correct in it.
@@ -151,6 +172,31 @@ pub fn Story.file(edit self, filing: Filing) {
       }
   }
 
+  claim if succeeds {
+    @articles.get(filing.article) == filing.applied_to((old @articles).get(filing.article), @ledger)
+  }
+
+  // Wording that was overtaken and left alone never turns into a mistake. Unless the edition states
+  // a new time, only a tag that it adds can need a correction, or have it refused as untrue.
+  claim every at in (old @passages).size..@passages.size {
+    if (old self).is_whole()
+        and (old self).is_same_time(filing)
+        and @passages[at].is_listed(:correction) {
+      filing.adds(spelling_of(@passages[at]), filing.status, old @passages)
+    }
+  }
+
+  claim if (old self).is_whole() and (old self).is_same_time(filing) and fails :untrue(_) {
+    any tag in filing.tags {
+      filing.adds(spelling_of_tag(tag), filing.status, old @passages)
+    }
+  }
+
+  // Nor does anything that it files need a correction, unless that was allowed with --anyway.
+  claim every at in (old @passages).size..@passages.size {
+    if @passages[at].is_listed(:correction) { filing.allows_untrue }
+  }
+
   // Other articles stay where they were.
   claim every at, was in old @passages {
     if was.article != filing.article { @passages[at].place == was.place }
@@ -161,6 +207,14 @@ pub fn Story.file(edit self, filing: Filing) {
   edition.install(edit @passages, filing.article, article.status.place, entries)
   @articles[filing.article] = article
   @review(filing.stamp.at)
+}
+
+// It's an edition for readers that states no time, or the one that the last edition stated.
+spec fn Story.is_same_time(self, filing: Filing) -> Bool {
+  filing.status is not :draft
+    and if filing.stated is some(time) {
+      @articles.get(filing.article) is some(article) and article.timing == :stated(time)
+    }
 }
 
 // Stops following events for a live page, or for a draft that won't run.
@@ -186,10 +240,12 @@ fn Story.review(edit self, now: Moment) {
       and @passages[at].excerpt == was.excerpt
   }
 
-  // Only wording that was wrong at its stated time is put down for a correction.
+  // Only published wording that was wrong at its stated time is put down for a correction.
   claim every at, was in old @passages {
     if @passages[at].is_listed(:correction) and not was.is_listed(:correction) {
-      was.usage.was_right(@ledger) returns _ and not was.usage.was_right(@ledger)
+      was.place.is_published
+        and was.usage.was_right(@ledger) returns _
+        and not was.usage.was_right(@ledger)
     }
   }
 
