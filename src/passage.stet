@@ -109,6 +109,13 @@ pub fn Passage.is_settled(self, need: Need, ledger: Ledger) -> Bool {
 }
 
 pub fn Passage.needs_editor(self, need: Need, ledger: Ledger, rules: Rules) -> Bool {
+  // Nothing but an editor's decision excuses untrue wording.
+  claim if @usage.needs(need, @place, ledger, rules) {
+    result != @is_settled(need, ledger)
+  } else {
+    not result
+  }
+
   @usage.needs(need, @place, ledger, rules) and not @is_settled(need, ledger)
 }
 

@@ -1,8 +1,10 @@
 // All that's known about one running story.
+part proofs/story
+
 import json { Json }
 import ./edition { Article, Filing, is_in, records, spelling_of, spelling_of_tag, stands_for }
 import ./house { Rules }
-import ./ledger { Ledger, Name, Version, VersionId, keeps_versions }
+import ./ledger { Ledger, Name, Timing, Version, VersionId, keeps_versions }
 import ./passage { Decision, Passage, Unresolved, is_left_to_editors, remembers }
 import ./usage { Need, Usage }
 
@@ -16,6 +18,30 @@ pub type Story {
   claim every method {
     if (old self).is_whole() { @is_whole() }
   }
+
+  // Nothing is missed, and nothing is listed without cause.
+  claim every method except [add_figure] {
+    if succeeds and (old self).misses_nothing() { @misses_nothing() }
+  }
+  claim every method {
+    every at, now in @passages {
+      every need: Need {
+        if now.is_listed(need)
+            and not ((old @passages).get(at) is some(was) and was.is_listed(need)) {
+          now.needs_editor(need, @ledger, @rules)
+        }
+      }
+    }
+  }
+
+  // No change can hide a passage by moving it, or by altering what it's judged against.
+  claim every method except [file, close] {
+    every at, was in old @passages { @passages.get(at)?.place == was.place }
+  }
+  claim every method except [add_figure, update_figure, correct_figure] {
+    identical(@ledger, old @ledger)
+  }
+  claim every method except [set_rules] { @rules == old @rules }
 
   // Only a change to a figure can put wording that was right down for a correction.
   claim every method except [update_figure, correct_figure] {
@@ -84,7 +110,29 @@ pub fn Story.add_figure(edit self, name: Name, version: Version) {
     @ledger.version(name, VersionId { report: 0, corrections: 0 }) == version
   }
 
+  // No passage names the new figure, so there's nothing to review.
+  claim identical(@passages, old @passages)
+  claim every passage in @passages {
+    every need: Need {
+      if succeeds
+          and (old self).is_whole()
+          and passage.needs_editor(need, old @ledger, @rules) returns was
+          and passage.needs_editor(need, @ledger, @rules) returns now {
+        now == was
+      }
+    }
+  } by {
+    if succeeds and (old self).is_whole() {
+      ignores_other_figures(passage, need, old @ledger, @ledger, @rules)
+    }
+  }
+
   @ledger.add(name, version)
+  prove if (old self).is_whole() {
+    every passage in @passages {
+      every reference in passage.usage.formula.references { reference.name != name }
+    }
+  }
 }
 
 pub fn Story.update_figure(edit self, name: Str, version: Version) -> VersionId {
@@ -137,7 +185,7 @@ pub fn Story.correct_figure(edit self, name: Str, report: Size, version: Version
 }
 
 pub fn Story.set_rules(edit self, rules: Rules, now: Moment) {
-  claim @misses_nothing()
+  claim @rules == rules and @misses_nothing()
 
   @rules = rules
   @review(now)
@@ -221,6 +269,16 @@ spec fn Story.is_same_time(self, filing: Filing) -> Bool {
 pub fn Story.close(edit self, name: Str) {
   claim if (old self).misses_nothing() { @misses_nothing() }
 
+  // Other articles go on following events, and a live page's wording is still in the copy.
+  claim every at, was in old @passages {
+    if fails or was.article != name {
+      @passages[at].place == was.place
+    } else {
+      @passages[at].place is not :live | :draft
+        and (@passages[at].place is :fixed) == (was.place is :live | :fixed)
+    }
+  }
+
   edit article = @articles.get(name) else fail edition.Refusal.no_article(name)
   if article.status is :fixed { fail edition.Refusal.not_open(name) }
   if article.status is :live { article.status = :fixed }
@@ -269,6 +327,14 @@ pub Item is Shown, FromText {
 }
 
 pub fn Story.listed(self) -> List<Item> {
+  claim every item in result {
+    @passages.get(item.passage) is some(passage) and passage.is_listed(item.need)
+  }
+
+  claim every at, passage in @passages {
+    every flag in passage.flags { result.has(Item { need: flag.need, passage: at }) }
+  }
+
   var items = List<Item>()
   for at, passage in @passages {
     for flag in passage.flags { items.push(Item { need: flag.need, passage: at }) }

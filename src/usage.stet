@@ -36,7 +36,11 @@ pub fn Usage.is_true_at(self, ledger: Ledger, timing: Timing, rules: Rules) -> B
 }
 
 // Whether it was right at its stated time. Stricter house rules don't reach back.
-pub fn Usage.was_right(self, ledger: Ledger) -> Bool { @is_true_at(ledger, @timing, @rules) }
+pub fn Usage.was_right(self, ledger: Ledger) -> Bool {
+  claim result == (@value_at(ledger, @timing) is some(value) and @wording.is_true_of(value, @rules))
+
+  @is_true_at(ledger, @timing, @rules)
+}
 
 // Whether the wording is untrue of the latest figures. If it was wrong all along and its value
 // hasn't moved since, that's only a matter for a correction.
@@ -85,7 +89,9 @@ pub fn Usage.timing_for(self, need: Need) -> Timing {
 
 pub fn Usage.needs(self, need: Need, place: Place, ledger: Ledger, rules: Rules) -> Bool {
   // A correction is due exactly when published wording was wrong at its stated time.
-  claim if need is :correction { result == (place.is_published and not @was_right(ledger)) }
+  claim if need is :correction {
+    result == (place is :live | :fixed | :replaced and not @was_right(ledger))
+  }
 
   // Wording is only listed if it's untrue.
   claim if result and need is :update { place is :live and not @is_true_at(ledger, :latest, rules) }
