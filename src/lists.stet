@@ -13,14 +13,38 @@ table title(need: Need) -> Str {
 }
 
 pub fn report(story: Story, lists_overtaken: Bool, local: Zone) -> Text {
-  listed = story.listed()
-  var text = ""
-  for need in Need.all {
-    text.add(section(story, title(need), listed.filter(item => item.need == need), local) + "\n")
+  // Each list is printed whole, under its own heading.
+  claim every need: Need {
+    if list(story, need, local) returns shown { result.contains(shown) }
   }
 
+  var text = ""
+  for done, need in Need.all {
+    invariant every earlier: Need {
+      if Int(earlier) < done and list(story, earlier, local) returns shown { text.contains(shown) }
+    }
+
+    text.add(list(story, need, local))
+    text.add("\n")
+  }
+
+  text + overtaken_list(story, lists_overtaken, local)
+}
+
+fn list(story: Story, need: Need, local: Zone) -> Text {
+  claim every at, passage in story.passages {
+    if passage.is_listed(need)
+        and item_entry(story, Item { need, passage: at }, local) returns shown {
+      result.contains(shown)
+    }
+  }
+
+  section(story, title(need), story.listed().filter(item => item.need == need), local)
+}
+
+fn overtaken_list(story: Story, lists_overtaken: Bool, local: Zone) -> Text {
   overtaken = story.passages.filter(passage => is_merely_overtaken(story, passage))
-  text.add("Overtaken by events, no action needed: {overtaken.size}")
+  var text = "Overtaken by events, no action needed: {overtaken.size}"
   if not lists_overtaken and not overtaken.is_empty() {
     return text + " (--overtaken lists them)\n"
   }
@@ -52,18 +76,29 @@ pub fn additions(story: Story, already: [Item], local: Zone) -> Text {
 }
 
 fn section(story: Story, heading: Str, items: [Item], local: Zone) -> Text {
+  claim every item in items {
+    if item_entry(story, item, local) returns shown { result.contains(shown) }
+  }
+
   var text = "{heading}: {items.size}\n"
-  for item in items {
-    passage = story.passages[item.passage]
-    timing = passage.usage.timing_for(item.need)
-    text.add(entry(story, "{item}", passage, timing, local))
-    rules = if item.need is :correction { passage.usage.rules } else { story.rules }
-    if passage.usage.is_true_at(story.ledger, timing, rules) {
-      text.add("    The wording is true now, but it stays listed until it's resolved.\n")
+  for done, item in items {
+    invariant every earlier in items[..done] {
+      if item_entry(story, earlier, local) returns shown { text.contains(shown) }
     }
+
+    text.add(item_entry(story, item, local))
   }
 
   text
+}
+
+fn item_entry(story: Story, item: Item, local: Zone) -> Text {
+  passage = story.passages[item.passage]
+  timing = passage.usage.timing_for(item.need)
+  text = entry(story, "{item}", passage, timing, local)
+  rules = if item.need is :correction { passage.usage.rules } else { story.rules }
+  if not passage.usage.is_true_at(story.ledger, timing, rules) { return text }
+  text + "    The wording is true now, but it stays listed until it's resolved.\n"
 }
 
 // Sets what a passage used beside the figures for that point in the story.
