@@ -8,6 +8,7 @@ import ./options { Correcting, Drafting, Margins, Publishing, Resolving, Sourcin
 import ./passage { Decision }
 import ./story { Item, Story }
 import ./times
+import ./usage { Need }
 import ./views
 
 // Who is making a change, when, and in which time zone.
@@ -111,6 +112,15 @@ fn Session.file(self, edit story: Story, filing: Filing) -> Text {
 }
 
 pub fn Session.resolve(self, edit story: Story, items: [Item], resolving: Resolving) -> Text {
+  // Only what the editor named comes off a list.
+  claim story.passages.size >= (old story).passages.size and every at, was in (old story).passages {
+    every need: Need {
+      if was.is_listed(need) and not items.has(Item { need, passage: at }) {
+        story.passages[at].is_listed(need)
+      }
+    }
+  }
+
   decision = Decision { stamp: @stamp, note: resolving.note, keeps_wording: resolving.keep }
   var text = ""
   for item in Set.of(items) {

@@ -14,6 +14,10 @@ import ./storage
 import ./story { Story }
 import ./views
 
+// Every save goes through one function, and only the resolve command takes a passage off a list.
+claim never uses files except [files.read, storage.change]
+claim never uses Story.resolve except [Session.resolve]
+
 type Nameless {}
 
 Nameless is Shown {

@@ -30,11 +30,21 @@ pub fn change<E>(
   io.update(path, contents => {
     if contents is none and not may_create { fail Unreadable.no_story }
     var story = if contents is some(saved) { decode(saved) } else { Story.new() }
+    was = remembered(story)
     message = apply(edit story)
-    json.encode(story).into_bytes()
+    encode(story, was)
   })
 
   message
+}
+
+fn remembered(story: Story) -> ProofOnly<Story> { proof_only(story) }
+
+// Whichever command made this story from the one that was read has to show that it lost nothing.
+fn encode(story: Story, was: ProofOnly<Story>) -> List<u8> {
+  proved require story.is_whole() and story.carries_on(was)
+
+  json.encode(story).into_bytes()
 }
 
 fn decode(saved: [u8]) -> Story {

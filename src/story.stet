@@ -88,6 +88,13 @@ pub spec fn versions_exist(ledger: Ledger, usage: Usage) -> Bool {
     }
 }
 
+// It has every version and every use that the earlier story had.
+pub spec fn Story.carries_on(self, earlier: Story) -> Bool {
+  keeps_versions(earlier.ledger, @ledger)
+    and @passages.size >= earlier.passages.size
+    and every at, was in earlier.passages { remembers(was, @passages[at]) }
+}
+
 // Every passage that needs an editor is listed.
 spec fn Story.misses_nothing(self) -> Bool {
   every passage in @passages {
