@@ -1,8 +1,10 @@
 // Runs random stories through the real code and through a slow model, which is written from
 // README.md in whole numbers, and compares their lists after every step.
 import json
+import zone { Zone }
 import ./edition { Filing, Status }
 import ./house { Rules }
+import ./lists
 import ./markup
 import ./passage { Decision }
 import ./samples { hour, stamp, version }
@@ -44,10 +46,16 @@ table Phrase | tag: Str {
   no_rise    | "[[at most 0|north - north@1]]"
 }
 
+type Phrases = List<Phrase> where it.size <= 3
+
+data Edition { status: Status, phrases: Phrases, time: Hour?, anyway: Bool }
+
 type Step =
   | update(Figure, Value, Hour)
   | correct(Figure, Few, Value, Hour?)
-  | file(Status, Phrase, Hour?)
+  | file(Edition)
+  | replace(Few, Edition)
+  | file_again(Few, Phrase?)  // The same copy with no time, and perhaps one more tag.
   | take_out(Few)
   | close(Few)
   | resolve(Few)
@@ -55,19 +63,50 @@ type Step =
 
 data Known { figure: Figure, value: Int, hour: Int }
 
-// Each article has one passage. Its lists are C, U and D, in that order.
+// What copy speaks of: a time, the reports that were known, or the latest figures.
+type Point = at(Int) | known(Size) | now
+
+data Page { status: Status, point: Point, phrases: Phrases }
+
+// One passage. Its lists are C, U and D, in that order.
 data Piece {
+  page: Size,
   status: Status,
   phrase: Phrase,
-  stated: Int?,
-  known_count: Size,
+  point: Point,
+  reports: List<Size>,
   was_strict: Bool,
   is_in_copy: Bool = true,
   listed: [Bool; 3] = [false; 3],
   accepted: [(Int, Int)?; 3] = [none; 3],
 }
 
-data Model { known: List<Known>, pieces: List<Piece> = [], is_strict: Bool = false }
+data Model {
+  known: List<Known>,
+  pages: List<Page> = [],
+  pieces: List<Piece> = [],
+  is_strict: Bool = false,
+}
+
+fn Model.known_at(self, point: Point) -> List<Known> {
+  match point {
+    :at(time) => @known.filter(it => it.hour <= time)
+    :known(count) => copy @known[..count]
+    :now => @known
+  }
+}
+
+// Returns the position of each report that the phrase uses, or none if a figure has no report yet.
+fn Model.reports(self, phrase: Phrase, point: Point) -> List<Size>? {
+  var positions = List<Size>()
+  for figure in Figure.all {
+    if not phrase.tag.contains(figure.name) { continue }
+    used = try @known_at(point).filter(it => it.figure == figure).max_by(it => it.hour)
+    positions.push(try @known.find(used))
+  }
+
+  positions
+}
 
 // Returns a numerator and a denominator, which is 0 if there's no value.
 fn Model.value(self, phrase: Phrase, known: [Known]) -> (Int, Int) {
@@ -101,14 +140,7 @@ fn is_true(phrase: Phrase, value: (Int, Int), is_strict: Bool) -> Bool {
 // Returns the value that's at odds with the piece, if it belongs on this list.
 fn Model.problem(self, piece: Piece, list: Size) -> (Int, Int)? {
   now = @value(piece.phrase, @known)
-  then = if piece.stated is some(stated) {
-    @value(piece.phrase, @known.filter(it => it.hour <= stated))
-  } else if piece.status is :draft {
-    now
-  } else {
-    @value(piece.phrase, @known[..piece.known_count])
-  }
-
+  then = @value(piece.phrase, @known_at(piece.point))
   was_wrong = not is_true(piece.phrase, then, piece.was_strict)
   if list == 0 and piece.status is not :draft and was_wrong { return then }
   if not piece.is_in_copy { return none }
@@ -153,15 +185,85 @@ fn Model.listed(self) -> List<Item> {
   items
 }
 
-fn filing(at: Size, status: Status, text: Str, stated: Int?) -> Filing {
-  tags = markup.parse(text).tags
+type Outcome = filed | published | no_report | untrue
+
+fn Model.file(edit self, page: Size, sent: Edition) -> Outcome {
+  was = @pages.get(page)?.status else :draft
+  if sent.status is :draft and was is not :draft { return :published }
+  status = if was is :live { was } else { sent.status }
+  point: Point = match (sent.time, was, status) {
+    (some(time), _, _) => :at(time.number)
+    (none, _, :draft) => :now
+    (none, :fixed, :fixed) => @pages[page].point
+    else => :known(@known.size)
+  }
+
+  var pieces = copy @pieces, paired = Set<Size>(), is_refused = false
+  for edit piece in pieces {
+    if piece.page == page { piece.is_in_copy = false }
+  }
+
+  for phrase in sent.phrases {
+    reports = @reports(phrase, point) else return :no_report
+    is_right = is_true(phrase, @value(phrase, @known_at(point)), @is_strict)
+    if @twin(page, status, phrase, paired) is some(at) {
+      paired.add(at)
+      twin = @pieces[at]
+      has_same_reports = twin.point is :known(_) and twin.reports == reports
+      if twin.point == point or (point is :known(_) and (not is_right or has_same_reports)) {
+        pieces[at] = Piece { ..twin, status }
+        continue
+      }
+    }
+
+    if not is_right and status is not :draft and not sent.anyway { is_refused = true }
+    pieces.push(Piece { page, status, phrase, point, reports, was_strict: @is_strict })
+  }
+
+  if is_refused { return :untrue }
+  @pieces = pieces
+  filed = Page { status, point, phrases: sent.phrases }
+  if page < @pages.size { @pages[page] = filed } else { @pages.push(filed) }
+  :filed
+}
+
+fn Model.twin(self, page: Size, status: Status, phrase: Phrase, paired: Set<Size>) -> Size? {
+  for at, piece in @pieces {
+    if piece.page != page or piece.phrase != phrase or not piece.is_in_copy { continue }
+    if (piece.status is :draft) == (status is :draft) and not paired.has(at) { return at }
+  }
+
+  none
+}
+
+fn Piece.place(self) -> usage.Place {
+  match (@status, @is_in_copy) {
+    (:draft, true) => :draft
+    (:live, true) => :live
+    (:fixed, true) => :fixed
+    (:draft, false) => :discarded
+    (_, false) => :replaced
+  }
+}
+
+fn filing(page: Size, sent: Edition) -> Filing {
   Filing {
-    article: "{at}",
-    tags,
-    status,
-    stated: stated.map(hour),
-    allows_untrue: true,
+    article: "{page}",
+    tags: markup.parse(sent.phrases.map(phrase => phrase.tag).join("\n")).tags,
+    status: sent.status,
+    stated: sent.time.map(time => hour(time.number)),
+    allows_untrue: sent.anyway,
     stamp: stamp(),
+  }
+}
+
+fn file_in_both(page: Size, sent: Edition, edit story: Story, edit model: Model) {
+  real = filing(page, sent)
+  match model.file(page, sent) {
+    :filed => expect story.file(real) succeeds
+    :published => expect story.file(real) fails :published(_)
+    :no_report => expect story.file(real) fails :no_version(_, _)
+    :untrue => expect story.file(real) fails :untrue(_)
   }
 }
 
@@ -187,33 +289,29 @@ fn take_step(step: Step, edit story: Story, edit model: Model) {
       _ = story.correct_figure(figure.name, report.number, version("{right.value}", right.hour))
       model.known = model.known.map(it => if it == wrong { right } else { it })
     }
-    :file(status, phrase, time) => {
-      story.file(filing(model.pieces.size, status, phrase.tag, time?.number)) catch e {
-        expect e is edition.Refusal(:no_version(_, _))
-          and time is some(stated)
-          and model.value(phrase, model.known.filter(it => it.hour <= stated.number)).1 == 0
-        return
-      }
-
-      known_count = model.known.size
-      model.pieces.push(Piece {
-        status,
-        phrase,
-        stated: time?.number,
-        known_count,
-        was_strict: model.is_strict,
-      })
+    :file(sent) => file_in_both(model.pages.size, sent, edit story, edit model)
+    :replace(article, sent) =>
+      file_in_both(min(article.number, model.pages.size), sent, edit story, edit model)
+    :file_again(article, added) => {
+      Page { status, phrases, .. } = model.pages.get(article.number) else return
+      longer = if added is some(phrase) { Phrases.of(phrases + [phrase]) } else { none }
+      sent = Edition { status, phrases: longer else phrases, time: none, anyway: true }
+      file_in_both(article.number, sent, edit story, edit model)
     }
     :take_out(article) => {
-      edit piece = model.pieces.get(article.number) else return
-      story.file(filing(article.number, piece.status, "", none))
-      piece.is_in_copy = false
+      status = model.pages.get(article.number)?.status else return
+      sent = Edition { status, phrases: [], time: none, anyway: false }
+      file_in_both(article.number, sent, edit story, edit model)
     }
     :close(article) => {
-      edit piece = model.pieces.get(article.number) else return
-      if piece.status is :fixed { return }
+      edit page = model.pages.get(article.number) else return
+      if page.status is :fixed { return }
       story.close("{article.number}")
-      if piece.status is :live { piece.status = :fixed } else { piece.is_in_copy = false }
+      if page.status is :live { page.status = :fixed } else { page.phrases = [] }
+      for edit piece in model.pieces {
+        if piece.page != article.number { continue }
+        if piece.status is :draft { piece.is_in_copy = false } else { piece.status = :fixed }
+      }
     }
     :resolve(choice) => {
       item = model.listed().get(choice.number) else return
@@ -229,7 +327,23 @@ fn take_step(step: Step, edit story: Story, edit model: Model) {
   }
 }
 
-test "the lists match a plain model's" (steps: List<Step>) {
+// Reads the entries back from the report, each from under its own heading.
+fn printed(story: Story) -> List<Item> {
+  var items = List<Item>(), heading = ""
+  for line in lists.report(story, false, Zone.new_utc()).lines() {
+    if line.is_empty() or line.starts_with(" ") { continue }
+    if Item.read(line.cut(' ').0) is some(item) {
+      expect heading.starts_with(["Corrections", "Live updates", "Stale drafts"][Int(item.need)])
+      items.push(item)
+    } else {
+      heading = line
+    }
+  }
+
+  items
+}
+
+fn compare(steps: [Step]) {
   var story = Story.new(), model = Model { known: [] }
   for figure in Figure.all {
     story.add_figure(figure.name, version("10", 2))
@@ -240,19 +354,32 @@ test "the lists match a plain model's" (steps: List<Step>) {
     take_step(step, edit story, edit model)
     model.review()
     expect Set.of(story.listed()) == Set.of(model.listed())
+    expect story.passages.map(passage => (passage.article, passage.place))
+      == model.pieces.map(piece => ("{piece.page}", piece.place()))
   }
 
+  expect printed(story) == model.listed().sorted_by(item => Int(item.need))
   expect json.decode_saved<Story>(json.encode(story)) == story
 
   // Filing copy again with the same tags, as after mending a typo, changes no list.
-  for at, piece in model.pieces {
-    if not piece.is_in_copy { continue }
-    story.file(
-      filing(at, piece.status, piece.phrase.tag, piece.stated)
-    ) catch edition.Refusal(:no_version(_, _)) {
-      expect piece.stated is not none  // Its report has since been moved to a later time.
+  for at, page in model.pages {
+    time = Hour.all.first_where(it => page.point == :at(it.number))
+    sent = Edition { status: page.status, phrases: page.phrases, time, anyway: true }
+    story.file(filing(at, sent)) catch edition.Refusal(:no_version(_, _)) {
+      expect time is not none  // Its report has since been moved to a later time.
     }
   }
 
   expect Set.of(story.listed()) == Set.of(model.listed())
+}
+
+test "the lists match a plain model's" (steps: List<Step>) { compare(steps) }
+
+// A random story seldom has true copy to overtake, so this one starts with some of each kind.
+test "the lists match the model's once copy has gone out" (steps: List<Step>, time: Hour?) {
+  opening = [Status.live, :fixed, :draft].map(status => {
+    Step.file(Edition { status, phrases: [:ten, :nearly_21, :ten], time, anyway: false })
+  })
+
+  compare(opening + steps)
 }
