@@ -1,6 +1,6 @@
 // What each command does to the story, and what it says about that.
 import zone { Zone }
-import ./edition { Filing }
+import ./edition { Filing, is_in }
 import ./house { Rules }
 import ./ledger { Amount, Name, Stamp, Version, VersionId }
 import ./markup { Tag }
@@ -78,6 +78,10 @@ pub fn Session.draft(
   tags: [Tag],
   drafting: Drafting,
 ) -> Text {
+  claim if succeeds {
+    story.passages.count(passage => is_in(passage, article)) == tags.size
+  }
+
   @file(edit story, Filing {
     article,
     tags,
@@ -94,6 +98,10 @@ pub fn Session.publish(
   tags: [Tag],
   publishing: Publishing,
 ) -> Text {
+  claim if succeeds {
+    story.passages.count(passage => is_in(passage, article)) == tags.size
+  }
+
   filing = Filing {
     article,
     tags,

@@ -1,4 +1,6 @@
 // Reporters' copy, in which each figure is tagged as in [[more than 1,200|north + south]].
+part proofs/markup
+
 import ./formula { Formula }
 import ./wording { Wording }
 
@@ -20,9 +22,14 @@ pub BadTag is Shown {
 
 // A tag that's mistyped is refused, since its figure would otherwise go out untracked.
 pub fn parse(text: Str) -> Markup {
+  claim if succeeds { result.tags.size == text.count("[[") }
+
   var plain = "", line = 1, rest = text
   var tags = List<Tag>(), spans = List<(Size, Size)>()
   loop {
+    invariant tags.size + rest.count("[[") == text.count("[[")
+
+    proof counts_opening(rest)
     (prose, opened) = rest.cut_text("[[")
     if prose.cut_text("]]") is (before, some(_)) {
       fail BadTag { line: line + before.count("\n"), reason: "this ]] has no [[ before it" }
@@ -33,6 +40,7 @@ pub fn parse(text: Str) -> Markup {
     (inside, closed) = (opened else break).cut_text("]]")
     if inside.contains("[[") { fail unclosed(line) }
     rest = closed else fail unclosed(line)
+    proof counts_past_tag(opened else "", inside, rest)
 
     tag = parse_tag(inside, line)
     as_typed = inside.cut('|').0.trim()

@@ -11,9 +11,9 @@ for day in $(seq -w 2 11); do
   done
 done
 
-# Each copy is one long line, with 5,000 passages of each kind.
+# Each copy has 5,000 passages of each kind. The first is one long line, and the second has 5,000.
 yes 'Some [[100|flooded]] homes, or [[more than 5%|flooded / homes]].' | head -n 5000 | tr '\n' ' ' > early
-yes 'Now [[223|flooded]] homes, or [[over 20%|flooded / homes]].' | head -n 5000 | tr '\n' ' ' > late
+yes 'Now [[223|flooded]] homes, or [[over 20%|flooded / homes]].' | head -n 5000 > late
 "$PROGRAM" publish early early --as-of '2020-01-01 12:00' | grep -q '10,000 tagged passages'
 "$PROGRAM" publish late late --live > /dev/null
 "$PROGRAM" publish late late > /dev/null
@@ -27,6 +27,8 @@ grep -qx 'New corrections needed: 5000' out
 "$PROGRAM" report --overtaken > out
 grep -qx 'Corrections needed: 0' out
 grep -qx 'Live updates needed: 5000' out
+test "$(grep -c '^U[0-9]' out)" -eq 5000
+grep -q '^U19999 late, line 5000 (live): ' out
 test "$("$PROGRAM" history flooded | grep -c 'used by')" -eq 20000
 test "$("$PROGRAM" show early | grep -c 'resolved by')" -eq 5000
 test "$("$PROGRAM" plain early | grep -c '\[')" -eq 0
