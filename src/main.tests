@@ -180,6 +180,10 @@ test "copy that's refused says why" with scenarios {
     expect refused(1, "draft a -", input: "[[1|roads@2]]") == "line 1: roads has no v2"
     expect refused(1, "draft a - --as-of 08:00", input: "[[1|roads]]").contains("has no report")
     expect refused(1, each("show a", "close a")) == "there's no article called a"
+    expect refused(1, "publish a - --as-of 19:00").contains("still to come")
+    _ = ok("publish a -")
+    expect refused(1, "draft a -") == "a has been published, so give the draft another name"
+    expect refused(1, "close a") == "a isn't a live page or a draft"
   })
 }
 
@@ -338,6 +342,74 @@ test "new house rules apply to live pages and drafts, and don't reach back" with
       """
     expect refused(2, "rules --about 101").contains("from 0 to 100")
     expect refused(2, "rules --beyond 5 --any-beyond").contains("only one of")
+  })
+}
+
+test "each option sets its own margin, and the others stay as they were" with scenarios {
+  in_newsroom(() => {
+    for option in ["--beyond 5", "--about 1", "--nearly 2", "--just 3", "--rounded 4"] {
+      _ = ok("rules {option}")
+    }
+
+    expect ok("rules").lines().map(line => line.words().list()[..2].join(" "))
+      == ["about 1%", "nearly 2%", "just 3%", "rounded 4%", "beyond 5%"]
+  })
+}
+
+test "correct mends the report that's latest in time, and not the last one logged" with scenarios {
+  in_newsroom(() => {
+    _ = ok("update roads 15 --source police --as-of 12:00")
+    _ = ok("update roads 13 --source police --as-of 11:00")
+    expect ok("correct roads 16 --source police")
+      == "roads v2.1 is 16 as of 2027-01-09 12:00, correcting 15.\n"
+  })
+}
+
+test "a late update only corrects copy that states a time which it covers" with scenarios {
+  in_newsroom(() => {
+    _ = ok("publish unstated -", input: "[[12|roads]]")
+    _ = ok("publish before - --as-of 10:59", input: "[[12|roads]]")
+    _ = ok("publish same - --as-of 11:00", input: "[[12|roads]]")
+    _ = ok("draft evening - --as-of 10:59", input: "[[12|roads]]")
+    _ = ok("update roads 13 --source police --as-of 11:00")
+    expect listed() == "C3"
+  })
+}
+
+test "a live page that's filed again unchanged needs an update, and no correction" with scenarios {
+  in_newsroom(() => {
+    page = "[[12|roads]] [[over 10|roads]] [[12|roads]]"
+    _ = ok("publish latest - --live{each("", " --as-of 10:00")}", input: page)
+    _ = ok("update roads 15 --source police")
+    _ = ok("publish latest -{each("", " --anyway")}", input: "A typo is mended.\n{page}")
+    expect listed() == "U1 U3"
+    expect refused(1, "publish latest -", input: "{page} [[12|roads]]").contains("isn't true")
+    _ = ok("close latest")
+    _ = ok("publish latest - --anyway", input: page)
+    expect listed() == "U1 U3"
+  })
+}
+
+test "wording that readers saw gets its correction after it's been taken out" with scenarios {
+  in_newsroom(() => {
+    file_everywhere("[[12|roads]]")
+    for command in ["publish morning -", "publish latest -", "draft evening -"] {
+      _ = ok(command, input: "No figures.")
+    }
+
+    _ = ok("correct roads 10 --source mayor")
+    expect listed() == "C1 C2"
+    expect ok("show morning").ends_with("  C1 listed since 2027-01-09 18:00:01\n")
+    expect ok("show evening") == "evening is a draft, with 0 tagged passages.\n"
+  })
+}
+
+test "wording whose value can no longer be worked out is listed, with the reason" with scenarios {
+  in_newsroom(() => {
+    _ = ok("publish a - --as-of 10:00", input: "[[half|6 / roads]]")
+    expect ok("correct roads 0 --source x").contains("right: 6 / roads divides by zero")
+    _ = ok("correct roads 12 --source x --as-of 11:00")
+    expect ok("report").contains("right: roads has no report for that time")
   })
 }
 

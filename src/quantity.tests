@@ -33,6 +33,61 @@ test "words" {
   expect reading("half a million") == "500,000 by 500,000"
 }
 
+test "each word for a number" {
+  small = "zero one two three four five six seven eight nine ten eleven twelve thirteen fourteen"
+    + " fifteen sixteen seventeen eighteen nineteen"
+  for number, word in small.words().list() { expect reading(word) == "{number} by 1" }
+  for at, word in "twenty thirty forty fifty sixty seventy eighty ninety".words().list() {
+    expect reading(word) == "{at + 2}0 by 1"
+    expect reading("{word}-one") == "{at + 2}1 by 1"
+    expect reading("{word} nine") == "{at + 2}9 by 1"
+  }
+
+  expect reading("none") == "0 by 1"
+  expect parse(each("twenty zero", "twenty ten")) is none
+}
+
+// Each unit is worth top / bottom.
+table Unit    | before: Str | after: Str          | top: Int          | bottom: Int | is_round: Bool {
+  plain       | ""          | ""                  | 1                 | 1           | false
+  yen         | "¥"         | ""                  | 1                 | 1           | false
+  percent     | ""          | "%"                 | 1                 | 100         | false
+  point       | ""          | " percentage point" | 1                 | 100         | false
+  dozen       | ""          | " dozen"            | 12                | 1           | true
+  hundred     | ""          | " hundred"          | 100               | 1           | true
+  thousand    | ""          | " thousand"         | 1000              | 1           | true
+  million     | ""          | " million"          | 1_000_000         | 1           | true
+  billion     | ""          | " billion"          | 1_000_000_000     | 1           | true
+  trillion    | ""          | " trillion"         | 1_000_000_000_000 | 1           | true
+  k           | "₹"         | "k"                 | 1000              | 1           | true
+  m           | "$"         | "m"                 | 1_000_000         | 1           | true
+  bn          | "£"         | "bn"                | 1_000_000_000     | 1           | true
+  thirds      | ""          | " thirds"           | 1                 | 3           | true
+  quarters    | ""          | " quarters"         | 1                 | 4           | true
+  fifths      | ""          | " fifths"           | 1                 | 5           | true
+  tenths      | ""          | " tenths"           | 1                 | 10          | true
+  in_thousand | ""          | " in 1,000"         | 1                 | 1000        | true
+}
+
+type Places = Int where 0 <= it <= 4
+
+test "a number is read at its value, and to its last digit" (
+  steps: i32,
+  places: Places,
+  unit: Unit,
+  has_commas: Bool,
+) {
+  scale = Int(10).pow(places)
+  whole = Int(steps).abs() / scale
+  sign = if steps < 0 { "-" } else { "" }
+  digits = if has_commas { whole.with_commas() } else { "{whole}" }
+  decimals = if places > 0 { ".{(Int(steps).abs() % scale).zero_pad(places)}" } else { "" }
+  quantity = parse("{sign}{unit.before}{digits}{decimals}{unit.after}") else panic("it's a number")
+  expect quantity.steps.to_int() == Int(steps)
+  expect quantity.step.equals(ratio(unit.top, unit.bottom * scale))
+  expect quantity.is_round == unit.is_round
+}
+
 test "what could be misread is refused" {
   expect parse(each("", "-", "$", "a", "1,5", "0,500", "1.200,5", "1.2.3", "12.", "1e3")) is none
   expect parse(each("4.2m", "12 roads", "12 or more", "10-15", "1 200", "dozens", "--5")) is none

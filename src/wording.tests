@@ -37,6 +37,27 @@ test "each qualifier, at its edges" {
   expect true_of("about 100", values) == "90 94 95 99 100 101 105 106 110"
 }
 
+test "each phrase in README.md's table means what its row does" {
+  rows: List<(Qualifier, Text)> = [
+    (:exactly, "exactly"),
+    (:about, "about,around,roughly,approximately,some"),
+    (:nearly, "nearly,almost"),
+    (:just_over, "just over"),
+    (:just_under, "just under"),
+    (:more_than, "more than,over,above"),
+    (:less_than, "less than,fewer than,under,below"),
+    (:at_least, "at least,no fewer than,no less than"),
+    (:at_most, "at most,up to,no more than"),
+  ]
+
+  number = each("5", "a third", "half a million")
+  for (qualifier, phrases) in rows {
+    for phrase in phrases.split(',') {
+      expect Wording.read("{phrase} {number}")?.qualifier == qualifier
+    }
+  }
+}
+
 test "the margins are the house's" {
   expect true_of("nearly 100", "97 97.5 99", Rules { nearly: 2.5 }) == "97.5 99"
   expect true_of("over 100", "100 125 126", Rules { beyond: 25 }) == "125"
