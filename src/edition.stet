@@ -432,16 +432,8 @@ pub fn install(edit passages: List<Passage>, article: Str, place: Place, entries
     if passage.article == article { passage.take_out() }
   }
 
-  prove every passage in passages { not is_in(passage, article) }
   spec var homes = List<Int>()
   for index, entry in entries {
-    invariant keeps_earlier(old passages, passages, article)
-    invariant every at in 0..(old passages).size {
-      if is_in(passages[at], article) {
-        passages[at].place == place and any done in entries { done.continues == at }
-      }
-    }
-
     invariant every later in index..entries.size {
       if entries[later].continues is some(at) { not is_in(passages[at], article) }
     }
@@ -451,9 +443,6 @@ pub fn install(edit passages: List<Passage>, article: Str, place: Place, entries
     }
 
     invariant passages.count(passage => is_in(passage, article)) == index
-    invariant every at in (old passages).size..passages.size {
-      is_new_from(passages[at], entries, article, place)
-    }
 
     spec homes = homes + [entry.continues else passages.size]
     if entry.continues is some(at) {

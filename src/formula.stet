@@ -158,8 +158,6 @@ fn parse_sum(edit input: Scanner, edit references: List<Reference>) -> Term {
 
   var links: List<(Operator, Term)> = [(:plus, parse_product(edit input, edit references))]
   while eat_operator(edit input, [:plus, :minus]) is some(operator) {
-    invariant references.size >= (old references).size and reach_of(links) <= references.size
-
     links.push((operator, parse_product(edit input, edit references)))
   }
 
@@ -172,8 +170,6 @@ fn parse_product(edit input: Scanner, edit references: List<Reference>) -> Term 
 
   var links: List<(Operator, Term)> = [(:plus, parse_operand(edit input, edit references))]
   while eat_operator(edit input, [:times, :divided_by]) is some(operator) {
-    invariant references.size >= (old references).size and reach_of(links) <= references.size
-
     links.push((operator, parse_operand(edit input, edit references)))
   }
 

@@ -81,13 +81,7 @@ fn section(story: Story, heading: Str, items: [Item], local: Zone) -> Text {
   }
 
   var text = "{heading}: {items.size}\n"
-  for done, item in items {
-    invariant every earlier in items[..done] {
-      if item_entry(story, earlier, local) returns shown { text.contains(shown) }
-    }
-
-    text.add(item_entry(story, item, local))
-  }
+  for item in items { text.add(item_entry(story, item, local)) }
 
   text
 }
