@@ -12,6 +12,8 @@ pub table Status | place: Place {
   fixed          | :fixed
 }
 
+claim every status: Status { status.place.name == status.name }
+
 pub data Article { status: Status, timing: Timing }
 
 pub Article is Json

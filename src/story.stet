@@ -371,6 +371,12 @@ pub fn Story.resolve(edit self, item: Item, decision: Decision) {
     item.passage < @passages.size and not @passages[item.passage].is_listed(item.need)
   }
 
+  claim if (old @passages).get(item.passage) is some(was)
+      and was.is_listed(item.need)
+      and decision.keeps_wording {
+    succeeds
+  }
+
   if item.passage >= @passages.size { fail Unresolved.not_listed }
   @passages[item.passage].resolve(item.need, decision, @ledger, @rules)
 }
