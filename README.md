@@ -96,20 +96,50 @@ A margin is a percentage of the number in the copy. NOTES.md has the finer point
 
 ## What's proved, and what's tested
 
-Proved:
-- An update never lists a correction for a passage that was right at its stated time, and speaks of
-  a point before that update. Which point an edition speaks of is only tested.
-- A passage is only listed for a correction if it was published and was wrong at its stated time.
-- After an update, a correction, a filing or a change of rules, every published passage that was
-  wrong at its stated time is listed, and so is every untrue live page or draft. The exception is
-  one that an editor last resolved at that very value, and recognizing those is only tested.
-- Once wording has been read and its value worked out, it's judged just as the table above says.
-- Adding, subtracting, multiplying and dividing are exact. Working through a formula is only tested.
-- A figure's value at a time is that of the latest report that covers it, as last corrected.
-- Only resolving takes a passage off a list, and it takes off nothing else.
-- No change to a story alters or drops a version of a figure, or the record of a use.
+The proofs are about calls that return, so they don't rule out a panic.
 
-Only tested: reading tags, numbers, formulas and times; matching passages between editions; all
-that's printed; and saving, which is tried with crashes, power cuts, failing disks and two commands
-at once. The lists are also compared with a plain model's on random stories. With 20,000 passages,
-a command takes about a tenth of a second.
+Proved, of what's listed:
+- An update never lists a correction for a passage that was right, unless the passage states a time
+  and the update is dated at or before it. Nothing but an update or a correction to a figure can
+  list one for a passage that was right.
+- Filing copy again never turns overtaken wording into a mistake. Unless the edition states a new
+  time, it's only refused as untrue if it adds a tag, and only an added tag can need a correction.
+  New wording only needs one as it's filed if `--anyway` let it through.
+- A passage is only listed for a correction if it was published and was wrong at its stated time,
+  and only for an update or as stale if it's untrue on a live page or in a draft.
+- Every published passage that was wrong at its stated time is listed, and so is every untrue live
+  page or draft. That holds after an update, a correction, a filing or a change of rules, and no
+  other change undoes it. There are two exceptions: one that an editor last resolved at that very
+  value, and a live page that needs only a correction because its value hasn't moved.
+- Only resolving takes a passage off a list, and it takes off only those that were named. Whatever
+  is listed can be resolved with `--keep`.
+- The report has an entry for every listed passage. What an entry says is only tested.
+
+Proved, of figures and wording:
+- Once a formula has been read, its value is worked out exactly, through any sum or percentage.
+- Once wording has been read, it's judged just as the table above says.
+- A figure's value at a time is that of the latest report that covers it, as last corrected. A new
+  value holds from its own time until the next report's, and a correction changes one report.
+- An edition speaks of the time that it states. With none, published copy speaks of the figures
+  logged by then, a mended article keeps its time, and a draft follows the latest figures.
+
+Proved, of what's remembered:
+- Copy that's accepted has a tag for every `[[`, and each tag becomes a passage of its own. A new
+  passage records the versions that held for its time. Filing an article moves no other's passages.
+- A passage that was published stays published, even after it's taken out of the copy.
+- The story that a command saves has every version of a figure and every use that it had when it
+  was read, unaltered.
+
+Checked each time the story is read: that its parts agree, which some of those proofs rely on. It's
+proved that every command leaves them in agreement. A hand edit that does so too isn't detected.
+
+Only tested:
+- Reading wording, numbers, formulas and times, and turning a command's options into a change.
+- That valid copy is accepted.
+- Whether a tag that's still true is the same use in a live page's next edition, or a new one.
+- The text that's printed, and the list of what's merely overtaken.
+- Writing the story as JSON and reading it back, and saving, which is tried with crashes, power
+  cuts, failing disks and two commands at once.
+
+The lists and the report are also compared with a plain model's, on random stories whose articles go
+through several editions. With 20,000 passages, a command takes about a tenth of a second.
