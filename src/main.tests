@@ -390,6 +390,39 @@ test "a live page that's filed again unchanged needs an update, and no correctio
   })
 }
 
+test "mending the first of two tags that are alike leaves the second as it was" with scenarios {
+  in_newsroom(() => {
+    _ = ok("publish a -", input: "[[12|roads]] are shut.\nDrivers face [[12|roads]] diversions.")
+    _ = ok("correct roads 10 --source mayor")
+    _ = ok("publish a -", input: "[[10|roads]] are shut.\nDrivers face [[12|roads]] diversions.")
+    expect ok("report").lines().filter(line => line.contains(" a, ")) == [
+      "C1  a, line 1 (since taken out): [12] are shut.",
+      "C2  a, line 2: Drivers face [12] diversions.",
+    ]
+    expect refused(1, "resolve C2 --note mended").starts_with("C2 is still untrue")
+    _ = ok("resolve C1 --note mended")
+  })
+}
+
+test "a decision to keep one sentence doesn't pass to another with the same tag" with scenarios {
+  in_newsroom(() => {
+    _ = ok("publish a - --live", input: "She said [[12|roads]].\nNow [[12|roads]] are shut.")
+    _ = ok("update roads 15 --source police")
+    _ = ok("resolve U1 --keep --note 'a quote'")
+    _ = ok("publish a -", input: "Now [[12|roads]] are shut.")
+    expect refused(1, "resolve U2 --note mended").starts_with("U2 is still untrue")
+  })
+}
+
+test "a wrong sentence that's added above an overtaken one gets the correction" with scenarios {
+  in_newsroom(() => {
+    _ = ok("publish a - --live", input: "At dawn [[12|roads]] were shut.")
+    _ = ok("update roads 15 --source police")
+    page = "Now [[12|roads]] are shut.\nAt dawn [[12|roads]] were shut."
+    expect ok("publish a - --anyway", input: page).contains("C2  a, line 1 (live): Now [12] are")
+  })
+}
+
 test "wording that readers saw gets its correction after it's been taken out" with scenarios {
   in_newsroom(() => {
     file_everywhere("[[12|roads]]")
