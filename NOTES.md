@@ -41,6 +41,7 @@ Copy
   live page or a draft has its own time.
 - An unchanged tag is the same passage in the next edition. It becomes a new use if the edition
   states a new time, or if it's on a live page and is true of newer reports.
+- Tags that are spelled alike are told apart by the words around them, and failing that by order.
 - A page stays live until it's closed, and what has been published can't go back to being a draft.
 - A draft that states a time is judged at that time. One that doesn't is judged by the latest figures.
 

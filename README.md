@@ -136,6 +136,7 @@ proved that every command leaves them in agreement. A hand edit that does so too
 Only tested:
 - Reading wording, numbers, formulas and times, and turning a command's options into a change.
 - That valid copy is accepted.
+- Which sentence is which, when an article that has the same tag twice is filed again.
 - Whether a tag that's still true is the same use in a live page's next edition, or a new one.
 - The text that's printed, and the list of what's merely overtaken.
 - Writing the story as JSON and reading it back, and saving, which is tried with crashes, power

@@ -3,6 +3,7 @@ import json { Json }
 import ./house { Rules }
 import ./ledger { Ledger, Reference, Stamp, Timing, VersionId }
 import ./markup { Tag }
+import ./pairing { Mention, Spelling }
 import ./passage { Passage, remembers }
 import ./usage { Place, Usage }
 
@@ -215,9 +216,6 @@ fn Filing.follows(self, passage: Passage, status: Status) -> Bool {
     and passage.place.is_published == status.place.is_published
 }
 
-// A tag's wording and formula, as they're written.
-pub data Spelling { wording: Text, formula: Text }
-
 pub fn spelling_of_tag(tag: Tag) -> Spelling {
   Spelling { wording: tag.wording.written, formula: tag.formula.written }
 }
@@ -258,11 +256,7 @@ spec fn Filing.count_standing(
   })
 }
 
-spec fn count_queued(standing: Map<Spelling, Deque<Size>>, spelling: Spelling) -> Int {
-  if standing.get(spelling) is some(queue) { queue.items().size } else { 0 }
-}
-
-// Pairs each tag with the first passage of the last edition that's spelled alike and still free.
+// Pairs each tag with a passage of the last edition that's spelled alike, if one is left for it.
 fn Filing.twins(self, status: Status, passages: [Passage]) -> List<Size?> {
   claim result.size == @tags.size
   claim every index, twin in result {
@@ -281,69 +275,35 @@ fn Filing.twins(self, status: Status, passages: [Passage]) -> List<Size?> {
     if twin is none { @adds(spelling_of_tag(@tags[index]), status, passages) }
   }
 
-  var standing = Map<Spelling, Deque<Size>>()
+  var standing = List<Size>()
   for at, passage in passages {
+    invariant standing.all_distinct(found => found)
+    invariant every found in standing { found < at and @follows(passages[found], status) }
     invariant every spelling: Spelling {
-      count_queued(standing, spelling) == @count_standing(spelling, status, passages[..at])
+      standing.count(found => spelling_of(passages[found]) == spelling)
+        == @count_standing(spelling, status, passages[..at])
     }
 
-    invariant every _, queue in standing { is_rising(queue.items()) }
-    invariant every spelling, queue in standing {
-      every found in queue.items() {
-        found < at
-          and @follows(passages[found], status)
-          and spelling_of(passages[found]) == spelling
-      }
-    }
-
-    if @follows(passage, status) {
-      standing.get_or_insert(spelling_of(passage), Deque()).push_back(at)
-    }
+    if @follows(passage, status) { standing.push(at) }
   }
 
-  var twins = List<Size?>()
-  for index, tag in @tags {
-    invariant twins.size == index
-    invariant every spelling: Spelling {
-      count_queued(standing, spelling) + count_spelled(@tags[..index], spelling)
-        >= @count_standing(spelling, status, passages)
-    }
-
-    invariant every done, twin in twins {
-      if twin is none { @adds(spelling_of_tag(@tags[done]), status, passages) }
-    }
-
-    invariant every _, queue in standing { is_rising(queue.items()) }
-    invariant every _, queue in standing {
-      every found in queue.items() {
-        every twin in twins { twin != found }
-      }
-    }
-
-    invariant every later, twin in twins {
-      every earlier in 0..later { twin is none or twins[earlier] != twin }
-    }
-
-    invariant every spelling, queue in standing {
-      every found in queue.items() {
-        found < passages.size
-          and @follows(passages[found], status)
-          and spelling_of(passages[found]) == spelling
-      }
-    }
-
-    twins.push(
-      if edit standing.get(spelling_of_tag(tag)) is some(queue) { queue.pop_front() } else { none }
-    )
+  standing.sort_by(at => passages[at].line)
+  earlier = standing.map(at => Mention(spelling_of(passages[at]), passages[at].excerpt))
+  later = @tags.map(tag => Mention(spelling_of_tag(tag), tag.excerpt))
+  prove every spelling: Spelling {
+    pairing.count_spelled(later, spelling) == count_spelled(@tags, spelling)
   }
 
-  twins
-}
-
-spec fn is_rising(positions: [Size]) -> Bool {
-  every later in 0..positions.size {
-    every earlier in 0..later { positions[earlier] < positions[later] }
+  prove every spelling: Spelling {
+    pairing.count_spelled(earlier, spelling)
+      == standing.count(found => spelling_of(passages[found]) == spelling)
   }
+
+  prove every spelling: Spelling {
+    pairing.count_spelled(earlier, spelling) == @count_standing(spelling, status, passages)
+  }
+
+  pairing.pair(earlier, later).map(twin => twin.map(found => standing[found]))
 }
 
 fn versions_for(tag: Tag, timing: Timing, ledger: Ledger) -> List<VersionId> {

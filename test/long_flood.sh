@@ -32,3 +32,8 @@ grep -q '^U19999 late, line 5000 (live): ' out
 test "$("$PROGRAM" history flooded | grep -c 'used by')" -eq 20000
 test "$("$PROGRAM" show early | grep -c 'resolved by')" -eq 5000
 test "$("$PROGRAM" plain early | grep -c '\[')" -eq 0
+
+# Every sentence is reworded, and its tags are still the same passages.
+sed 's/Now/Today/' late | "$PROGRAM" publish late - > /dev/null
+"$PROGRAM" report > out
+grep -q '^U19999 late, line 5000 (live): Today ' out
