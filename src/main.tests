@@ -296,6 +296,17 @@ test "a live page that's still untrue needs --keep, even if it was wrong all alo
   })
 }
 
+test "a live page that goes untrue after its correction was resolved is listed" with scenarios {
+  in_newsroom(() => {
+    _ = ok("publish latest - --live", input: "[[12|roads]]")
+    _ = ok("update roads 12 --source police")
+    _ = ok("correct roads 10 --version 1 --source council")
+    _ = ok("resolve C1 --keep --note 'it was 10 at the time, and the page is right now'")
+    _ = ok("update roads 10 --source police")
+    expect listed() == "U1"
+  })
+}
+
 test "wording that's kept is listed again only when its value changes again" with scenarios {
   in_newsroom(() => {
     _ = ok("publish print -", input: "[[12|roads]]")
