@@ -104,6 +104,20 @@ spec fn Story.misses_nothing(self) -> Bool {
   }
 }
 
+// Readers are never left with an untrue live page, unless it's listed or an editor has chosen to
+// leave it live at that very value.
+claim every story: Story {
+  every passage in story.passages {
+    if story.misses_nothing()
+        and passage.place is :live
+        and not passage.usage.is_true_at(story.ledger, :latest, story.rules) {
+      passage.is_listed(:update)
+        or passage.is_listed(:correction)
+        or passage.is_settled(:update, story.ledger)
+    }
+  }
+}
+
 pub Story is Json { is_saved = true }
 
 pub fn Story.new() -> Story {
