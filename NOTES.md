@@ -51,6 +51,8 @@ Lists
 - Corrections go by the house rules that held when the passage was filed. Updates and drafts go by
   today's.
 - A live page that was wrong from the start needs only a correction, until its value moves on.
+  Resolving that with `--keep` counts for an update too, if the page is untrue of that same value at
+  the time. Otherwise it needs an update whenever it's untrue.
 - A passage stays listed even if it comes true again, is taken out, or its page is closed.
 - Untrue wording that's still in the copy can only be resolved with `--keep`. A closed page's update
   doesn't need it.

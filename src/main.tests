@@ -307,6 +307,19 @@ test "a live page that goes untrue after its correction was resolved is listed" 
   })
 }
 
+test "keeping a live page that was wrong from the start takes one decision" with scenarios {
+  in_newsroom(() => {
+    _ = ok("publish latest - --live", input: "[[12|roads]]")
+    _ = ok("correct roads 10 --source council")
+    expect ok("resolve C1 --keep --note 'a quote'") == "C1 is resolved.\n"
+    _ = ok("update roads 10 --source police")
+    expect listed() == ""
+    expect ok("show latest").contains("U1 resolved by ed at 2027-01-09 18:00:01: a quote\n")
+    _ = ok("update roads 11 --source police")
+    expect listed() == "U1"
+  })
+}
+
 test "wording that's kept is listed again only when its value changes again" with scenarios {
   in_newsroom(() => {
     _ = ok("publish print -", input: "[[12|roads]]")

@@ -145,7 +145,7 @@ fn Model.problem(self, piece: Piece, list: Size) -> (Int, Int)? {
   if list == 0 and piece.status is not :draft and was_wrong { return then }
   if not piece.is_in_copy { return none }
   if list == 1 and piece.status is :live and not is_true(piece.phrase, now, @is_strict) {
-    if not was_wrong or now != then { return now }
+    if not was_wrong or now != then or piece.accepted[0] == then { return now }
   }
 
   if list == 2 and piece.status is :draft and not is_true(piece.phrase, then, @is_strict) {
@@ -317,8 +317,15 @@ fn take_step(step: Step, edit story: Story, edit model: Model) {
       item = model.listed().get(choice.number) else return
       story.resolve(item, Decision { stamp: stamp(), note: "seen", keeps_wording: true })
       list = Int(item.need)
-      model.pieces[item.passage].accepted[list] = model.untrue_of(model.pieces[item.passage], list)
+      piece = model.pieces[item.passage]
+      (accepted, live) = (model.untrue_of(piece, list), model.untrue_of(piece, 1))
+      model.pieces[item.passage].accepted[list] = accepted
       model.pieces[item.passage].listed[list] = false
+
+      // To keep a live page that's still wrong in the same way is to keep it from an update too.
+      if list == 0 and not piece.listed[1] and live is not none and live == accepted {
+        model.pieces[item.passage].accepted[1] = live
+      }
     }
     :set_strict(is_strict) => {
       story.set_rules(Rules { nearly: if is_strict { 5 } else { 10 } }, hour(100))

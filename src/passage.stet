@@ -14,6 +14,10 @@ pub data Discrepancy { value: Fraction? }
 
 pub data Resolution { flag: Flag, stamp: Stamp, note: Text, accepted: Discrepancy? }
 
+fn Resolution.for_update(self) -> Resolution {
+  Resolution { ..self, flag: Flag { ..@flag, need: :update } }
+}
+
 pub type Passage {
   pub readonly article: Text,
   pub readonly usage: Usage,
@@ -75,10 +79,16 @@ spec fn Passage.value_for(self, need: Need, ledger: Ledger) -> Fraction? {
   @usage.value_at(ledger, if need is :update { :latest } else { @usage.timing })
 }
 
+fn Passage.is_live_and_untrue(self, ledger: Ledger, rules: Rules) -> Bool {
+  @place is :live and not @usage.is_true_at(ledger, :latest, rules)
+}
+
 fn Passage.discrepancy(self, need: Need, ledger: Ledger, rules: Rules) -> Discrepancy? {
+  claim if result is some(found) { identical(found.value, @value_for(need, ledger)) }
+
   // A live page can be untrue now and not need an update, if it needs a correction to that value.
   is_untrue = if need is :update {
-    @place is :live and not @usage.is_true_at(ledger, :latest, rules)
+    @is_live_and_untrue(ledger, rules)
   } else {
     @usage.needs(need, @place, ledger, rules)
   }
@@ -112,11 +122,16 @@ pub fn Passage.needs_editor(self, need: Need, ledger: Ledger, rules: Rules) -> B
   // Nothing but an editor's decision excuses untrue wording.
   claim if @usage.needs(need, @place, ledger, rules) {
     result != @is_settled(need, ledger)
-  } else {
-    not result
+  } else if result {
+    @stands_untrue(:update, ledger, rules) and need is :update and @is_settled(:correction, ledger)
   }
 
-  @usage.needs(need, @place, ledger, rules) and not @is_settled(need, ledger)
+  claim if result { not @is_settled(need, ledger) }
+
+  // A correction only stands in for an update until it's resolved.
+  is_due = @usage.needs(need, @place, ledger, rules)
+    or (need is :update and @is_live_and_untrue(ledger, rules) and @is_settled(:correction, ledger))
+  is_due and not @is_settled(need, ledger)
 }
 
 // Puts the passage on each list that it belongs on. It never takes it off one.
@@ -153,16 +168,28 @@ pub fn Passage.resolve(edit self, need: Need, decision: Decision, ledger: Ledger
     if other != need { @is_listed(other) == (old self).is_listed(other) }
   }
 
-  claim if succeeds {
-    not @is_listed(need) and @resolutions.size == (old @resolutions).size + 1
+  claim if succeeds { not @is_listed(need) }
+
+  // It leaves nothing new for an editor to do.
+  claim every other: Need {
+    if succeeds and not @is_listed(other) and @needs_editor(other, ledger, rules) returns true {
+      other != need
+        and (old self).needs_editor(other, ledger, rules) returns _
+        and (old self).needs_editor(other, ledger, rules)
+    }
   }
 
-  // The decision is recorded for that list, and for no value but today's.
+  // The decision is recorded for that list, and for no value but today's. It only counts for an
+  // update too if the editor has kept a live page that's untrue of that same value.
   claim if succeeds {
-    @resolutions.last() is some(added)
-      and identical(@resolutions, old @resolutions + [added])
+    @resolutions.get((old @resolutions).size) is some(added)
       and added.flag.need == need
-      and if added.accepted is some(accepted) { accepted.value == @value_for(need, ledger) }
+      and (if added.accepted is some(accepted) { accepted.value == @value_for(need, ledger) })
+      and (identical(@resolutions, old @resolutions + [added])
+        or (identical(@resolutions, old @resolutions + [added, added.for_update()])
+          and decision.keeps_wording
+          and @stands_untrue(:update, ledger, rules)
+          and same_value(@value_for(need, ledger), @value_for(:update, ledger))))
   }
 
   // An editor can resolve whatever is listed, but has to say so to leave untrue wording standing.
@@ -182,6 +209,52 @@ pub fn Passage.resolve(edit self, need: Need, decision: Decision, ledger: Ledger
     fail Unresolved.still_untrue
   }
 
-  @resolutions.push(Resolution { flag, stamp: decision.stamp, note: decision.note, accepted })
+  // If a correction is standing in for an update, then keeping the page decides both.
+  stands_in = need is :correction
+    and @is_live_and_untrue(ledger, rules)
+    and not @usage.is_overtaken(ledger, rules)
+    and not @is_listed(:update)
+  resolution = Resolution { flag, stamp: decision.stamp, note: decision.note, accepted }
+  @resolutions.push(resolution)
+  if stands_in { @resolutions.push(resolution.for_update()) }
   @flags.retain(listed => listed.need != need)
+
+  prove if @is_settled(need, ledger) returns is_settled {
+    is_settled == (@resolutions[(old @resolutions).size].accepted is not none)
+  }
+
+  prove if stands_in and @is_settled(:update, ledger) returns is_settled { is_settled }
+  prove every other: Need {
+    if other != need
+        and not (stands_in and other is :update)
+        and @is_settled(other, ledger) returns now
+        and (old self).is_settled(other, ledger) returns was {
+      now == was
+    }
+  }
+
+  prove if @needs_editor(need, ledger, rules) returns is_needed { not is_needed } by { cases need }
+  prove if need is :correction
+      and not stands_in
+      and not @is_listed(:update)
+      and @needs_editor(:update, ledger, rules) returns true {
+    @usage.needs(:update, @place, ledger, rules)
+  }
+
+  prove every other: Need {
+    if other != need and not stands_in and @is_settled(other, ledger) returns now {
+      (old self).is_settled(other, ledger) == now
+    }
+  }
+
+  prove every other: Need {
+    if other != need
+        and not @is_listed(other)
+        and @needs_editor(other, ledger, rules) returns true {
+      (old self).needs_editor(other, ledger, rules) returns _
+        and (old self).needs_editor(other, ledger, rules)
+    }
+  } by {
+    cases other
+  }
 }

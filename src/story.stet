@@ -99,7 +99,7 @@ pub spec fn Story.carries_on(self, earlier: Story) -> Bool {
 spec fn Story.misses_nothing(self) -> Bool {
   every passage in @passages {
     every need: Need {
-      if passage.needs_editor(need, @ledger, @rules) { passage.is_listed(need) }
+      if passage.needs_editor(need, @ledger, @rules) returns true { passage.is_listed(need) }
     }
   }
 }
@@ -109,6 +109,8 @@ spec fn Story.misses_nothing(self) -> Bool {
 claim every story: Story {
   every passage in story.passages {
     if story.misses_nothing()
+        and passage.needs_editor(:update, story.ledger, story.rules) returns _
+        and passage.needs_editor(:correction, story.ledger, story.rules) returns _
         and passage.place is :live
         and not passage.usage.is_true_at(story.ledger, :latest, story.rules) {
       passage.is_listed(:update)
