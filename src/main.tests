@@ -461,6 +461,15 @@ test "wording that readers saw gets its correction after it's been taken out" wi
   })
 }
 
+test "a page that says none is listed as soon as there are some" with scenarios {
+  in_newsroom(() => {
+    _ = ok("add closed 0 --source council")
+    _ = ok("publish latest - --live", input: "[[None|closed / roads]] of the roads is shut.")
+    _ = ok("update closed 5 --source police")
+    expect listed() == "U1"
+  })
+}
+
 test "wording whose value can no longer be worked out is listed, with the reason" with scenarios {
   in_newsroom(() => {
     _ = ok("publish a - --as-of 10:00", input: "[[half|6 / roads]]")
