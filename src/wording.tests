@@ -69,3 +69,21 @@ test "wording is kept as it's written, on one line" {
 }
 
 expect Wording.read(each("", "nearly", "well over 5", "about nearly 5", "5 or so")) is none
+
+// Wording that names a part of a whole, or denies that there's any.
+table Share   | text: Str     | percent: Int {
+  no          | "no"          | 0
+  not_one     | "None"        | 0
+  tenth       | "a tenth"     | 10
+  one_in_five | "one in five" | 20
+  half        | "half"        | 50
+}
+
+test "a share in words is only true of values within its margin" {
+  share = each(Share.all)
+  wording = Wording.read(share.text) else panic("the test's wording is valid")
+  for thousandths in -1000..=1000 {
+    is_close = 20 * (thousandths - 10 * share.percent).abs() <= 10 * share.percent
+    expect wording.holds(fraction.ratio(thousandths, 1000), Rules {}) == is_close
+  }
+}
