@@ -84,6 +84,7 @@ The **wording** is a number, such as `1,200`, `$4.5m`, `2 million`, `40 per cent
 | 12, 4.5% | rounds to it, at its last digit | |
 | 2 million, a dozen, half | rounds to it, and is within the margin | `--rounded` 5% |
 | exactly | equals it | |
+| no, none | is zero | |
 | about, around, roughly, approximately, some | is within the margin | `--about` 10% |
 | nearly, almost | falls short of it, within the margin | `--nearly` 10% |
 | just over, just under | is on that side, within the margin | `--just` 5% |

@@ -56,6 +56,11 @@ pub Wording is Shown, FromText {
   }
 }
 
+// Unlike a 0, these words aren't true of a little that rounds to it.
+fn Wording.denies_any(self) -> Bool {
+  @written.equals_no_case_ascii("no") or @written.equals_no_case_ascii("none")
+}
+
 // The real value, the number in the copy and that number's step, all over one denominator.
 spec fn Wording.actual(self, value: Fraction) -> Int { value.top() * @quantity.step.bottom() }
 spec fn Wording.step(self, value: Fraction) -> Int { @quantity.step.top() * value.bottom() }
@@ -80,6 +85,7 @@ pub spec fn Wording.is_true_of(self, value: Fraction, rules: Rules) -> Bool {
   actual = @actual(value)
   stated = @stated(value)
   match @qualifier {
+    :bare if @denies_any() => actual == 0
     :bare => rounds(actual, stated, @step(value))
       and (not @quantity.is_round or within(actual, stated, rules.rounded))
     :exactly => actual == stated
@@ -114,6 +120,7 @@ pub fn Wording.holds(self, value: Fraction, rules: Rules) -> Bool {
   stated = @quantity.steps.mul(step)
   side = actual.compare(stated)
   (is_right_side, margin): (Bool, house.Margin?) = match @qualifier {
+    :bare if @denies_any() => (actual.is_zero(), none)
     :bare =>
       (rounds_to(actual, stated, step), if @quantity.is_round { rules.rounded } else { none })
     :exactly => (side == 0, none)
