@@ -70,6 +70,14 @@ test "a figure needs a source, a number and a time that has come" with scenarios
   })
 }
 
+test "twenty-fifth isn't taken for twenty fifths" with scenarios {
+  in_newsroom(() => {
+    command = each("add day", "update roads", "correct roads")
+    expect refused(2, "{command} twenty-fifth --source x").contains("digits")
+    expect refused(2, "draft a -", input: "the [[twenty-third|roads]] road").contains("digits")
+  })
+}
+
 test "a missing or damaged story isn't taken for an empty one" with scenarios {
   in_newsroom(() => {
     expect refused(2, "--story other.json list").starts_with("there's no story here")
