@@ -39,3 +39,15 @@ test "no brackets are left in copy that's accepted" (pieces: List<Piece>) {
   expect not markup.plain.contains("[[") and not markup.plain.contains("]]")
   expect markup.tags.size == pieces.count(piece => piece is :tag)
 }
+
+test "no ordinal is taken for another number" {
+  tens = each("", "twenty", "thirty", "forty", "fifty", "sixty", "seventy", "eighty", "ninety")
+  gap = if tens.is_empty() { "" } else { each("-", " ") }
+  for ones in "first second third fourth fifth sixth seventh eighth ninth".words() {
+    ordinal = "{tens}{gap}{ones}"
+    expect parse("[[{ordinal}|a]]") fails BadTag { .. }
+    expect parse("[[About {ordinal.upper_ascii()}|a]]") fails BadTag { .. }
+  }
+}
+
+expect parse("[[{each("a third", "one-fifth", "two-third", "twenty fifths")}|a]]").tags.size == 1
