@@ -30,8 +30,8 @@ Figures
 - `correct` applies to the latest version, unless `--version` names another. It changes that one
   alone, and with `--as-of` it moves its time too.
 - Nothing is deleted. To undo a report, correct it to the value that did hold.
-- A number that could be misread is refused, such as `1,5`, or `4.2m` with no currency sign.
-  Currencies and units aren't compared. A number can have up to 5,000 digits.
+- A number that could be misread is refused, such as `1,5`, `twenty-fifth`, or `4.2m` with no
+  currency sign. Currencies and units aren't compared. A number can have up to 5,000 digits.
 
 Copy
 - A mistyped tag, or one that names a figure with no report for the copy's time, refuses the filing.

@@ -78,6 +78,15 @@ test "twenty-fifth isn't taken for twenty fifths" with scenarios {
   })
 }
 
+test "a story that already has an ordinal still opens" with scenarios {
+  in_newsroom(() => {
+    _ = ok("draft a -", input: "[[12|roads]]")
+    saved = read_file("figures.json") else panic("it has just been saved")
+    write_file("figures.json", saved.replace(`"12"`, `"twenty-third"`))
+    expect ok("show a").contains("roads v1 = twenty-third")
+  })
+}
+
 test "a missing or damaged story isn't taken for an empty one" with scenarios {
   in_newsroom(() => {
     expect refused(2, "--story other.json list").starts_with("there's no story here")

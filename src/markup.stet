@@ -2,6 +2,7 @@
 part proofs/markup
 
 import ./formula { Formula }
+import ./quantity
 import ./wording { Wording }
 
 pub data Tag {
@@ -67,6 +68,10 @@ fn parse_tag(inside: Str, line: Size) -> Tag {
   wording = Wording.read(words) else fail BadTag {
     line,
     reason: "can't read \"{words.trim()}\": tag just the number and any word such as nearly",
+  }
+
+  if quantity.is_ordinal(wording.written) {
+    fail BadTag { line, reason: "\"{wording}\" could be misread, so write it in digits" }
   }
 
   parsed = formula.parse(source) catch e {

@@ -3,6 +3,7 @@ import cli
 import unicode
 import ./house { Margin }
 import ./ledger { Amount, Name }
+import ./quantity
 import ./story { Item }
 
 // Tracks a running story's figures, and the copy that uses them.
@@ -13,9 +14,9 @@ pub data Options {
 }
 
 pub type Command =
-  | add(figure: Name, value: Amount, Sourcing)  // log a new figure
-  | update(figure: Text, value: Amount, Sourcing)  // log that a figure has moved on
-  | correct(figure: Text, value: Amount, Correcting)  // log that an earlier value was wrong
+  | add(figure: Name, value: Value, Sourcing)  // log a new figure
+  | update(figure: Text, value: Value, Sourcing)  // log that a figure has moved on
+  | correct(figure: Text, value: Value, Correcting)  // log that an earlier value was wrong
   | list  // print each figure's latest value
   | history(figure: Text)  // print a figure's versions, and the published copy that used each
   | draft(article: Words, file: cli.FileOrDash, Drafting)  // file a draft
@@ -65,6 +66,9 @@ pub data Margins {
   beyond: Margin? = none,    // how far past its number "more than" or "less than" may be
   any_beyond: Bool = false,  // let those be any distance past it
 } where beyond is none or not any_beyond, "give only one of --beyond and --any-beyond"
+
+pub type Value = Amount
+  where not quantity.is_ordinal(it.written), "could be misread, so write it in digits"
 
 pub type Items = List<Item> where it.size > 0
 pub type Words = Text where not unicode.trim(it).is_empty(), "can't be blank"

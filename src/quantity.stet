@@ -86,6 +86,14 @@ pub fn parse(text: Str) -> Quantity? {
   quantity
 }
 
+// Whether it ends as in "twenty-fifth", which `parse` takes for twenty fifths. New input is checked
+// for this, and a saved story isn't, since one that has such a number still has to open.
+pub fn is_ordinal(text: Str) -> Bool {
+  spaced = text.lower_ascii().replace("-", " ")
+  [number, ordinal] = spaced.words().list().last_items(2) else return false
+  tens.any(word => number.ends_with(word)) and (ordinal == "third" or ordinal == "fifth")
+}
+
 fn eat(edit rest: Str, choices: [Str]) -> Bool {
   for choice in choices {
     rest = rest.strip_prefix(choice) else continue
