@@ -404,6 +404,7 @@ pub fn install(edit passages: List<Passage>, article: Str, place: Place, entries
       0 <= home < passages.size and stands_for(passages[home], entries[done].tag, article, place)
     }
 
+    // Each entry puts just one passage in the copy.
     invariant passages.count(passage => is_in(passage, article)) == index
 
     spec homes = homes + [entry.continues else passages.size]

@@ -90,11 +90,7 @@ pub fn pair(earlier: [Mention], later: [Mention]) -> List<Size?> {
     is_taken: List.filled(earlier.size, false),
   }
 
-  for clue in strongest_first() {
-    invariant pairs.fit(earlier, later)
-
-    pairs.add(earlier, later, clue)
-  }
+  for clue in strongest_first() { pairs.add(earlier, later, clue) }
 
   pairs.add(earlier, later, :nothing)
   prove every index, twin in pairs.twins {

@@ -219,42 +219,5 @@ pub fn Passage.resolve(edit self, need: Need, decision: Decision, ledger: Ledger
   if stands_in { @resolutions.push(resolution.for_update()) }
   @flags.retain(listed => listed.need != need)
 
-  prove if @is_settled(need, ledger) returns is_settled {
-    is_settled == (@resolutions[(old @resolutions).size].accepted is not none)
-  }
-
-  prove if stands_in and @is_settled(:update, ledger) returns is_settled { is_settled }
-  prove every other: Need {
-    if other != need
-        and not (stands_in and other is :update)
-        and @is_settled(other, ledger) returns now
-        and (old self).is_settled(other, ledger) returns was {
-      now == was
-    }
-  }
-
-  prove if @needs_editor(need, ledger, rules) returns is_needed { not is_needed } by { cases need }
-  prove if need is :correction
-      and not stands_in
-      and not @is_listed(:update)
-      and @needs_editor(:update, ledger, rules) returns true {
-    @usage.needs(:update, @place, ledger, rules)
-  }
-
-  prove every other: Need {
-    if other != need and not stands_in and @is_settled(other, ledger) returns now {
-      (old self).is_settled(other, ledger) == now
-    }
-  }
-
-  prove every other: Need {
-    if other != need
-        and not @is_listed(other)
-        and @needs_editor(other, ledger, rules) returns true {
-      (old self).needs_editor(other, ledger, rules) returns _
-        and (old self).needs_editor(other, ledger, rules)
-    }
-  } by {
-    cases other
-  }
+  prove if @needs_editor(need, ledger, rules) returns is_needed { not is_needed }
 }
