@@ -10,7 +10,27 @@
 - **Does wrong wording that has since been replaced need a correction?** Yes, since readers saw it.
 - **What are the house rules?** The spec gives none. README.md has the defaults, and a story can
   change its margins. By default "more than 10" stays true however far the figure rises.
-- **Who is an editor?** Whoever can write to the story's file. Names are recorded, but not checked.
+- **Who is an editor?** Whoever can save the story's file. Names are recorded, but not checked.
+- **How long does `--keep` last?** For as long as it's the last decision. If a live page's "12" is
+  kept at 15, and the figure goes to 12 and back to 15, it isn't listed again. It could lapse once
+  the wording comes true.
+- **Does a correction that ran need another if the first figure was right after all?** Nothing is
+  listed. If "12" is corrected to 10 in print and resolved with `--keep`, and the figure goes back
+  to 12, the printed correction is wrong. Only tagged copy is followed.
+- **Is a new sentence with an old tag a rewrite?** It's taken to be one, if a sentence with that tag
+  has gone, so it inherits any `--keep`. Sentences that are word for word the same go by order.
+- **Should an edition with no tags be refused?** It's accepted, even if it's empty because a pipe
+  failed, and takes every passage out. Overtaken wording that's then put back is new, so it's
+  refused, or needs a correction with `--anyway`. It could need an option.
+- **Should `[12|roads]` be refused?** With no `[[` or `]]` it's taken as prose, and isn't followed.
+- **Does moving a report's time correct an article that states none?** Not if it's moved to after
+  the article was published. The report still counts, since it had been logged by then.
+- **Which version should `correct` assume?** The one that's latest in time, which isn't the last one
+  logged if that came late. It could ask for `--version` then.
+- **Should units be compared?** They aren't, so "more than 50%" is true of a figure logged as `30`
+  in place of `30%`, and "£12" of one logged as `$12`.
+- **When is "almost none" true?** Never, since nothing falls short of zero. And "zero", like "0",
+  is true of 0.4, though "no" and "none" aren't.
 
 ## Rules that must always hold
 
@@ -27,11 +47,10 @@
 Figures
 - No figure or copy can be as of a time that's still to come.
 - Two reports of a figure can't be for the same moment. The second has to be logged as a correction.
-- `correct` applies to the latest version, unless `--version` names another. It changes that one
-  alone, and with `--as-of` it moves its time too.
+- `correct` changes one version alone, and with `--as-of` it moves its time too.
 - Nothing is deleted. To undo a report, correct it to the value that did hold.
 - A number that could be misread is refused, such as `1,5`, `twenty-fifth`, or `4.2m` with no
-  currency sign. Currencies and units aren't compared. A number can have up to 5,000 digits.
+  currency sign. A number can have up to 5,000 digits.
 
 Copy
 - A mistyped tag, or one that names a figure with no report for the copy's time, refuses the filing.

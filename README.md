@@ -66,7 +66,8 @@ Overtaken by events, no action needed: 0
 
 `figures COMMAND --help` has the options. The story is kept in figures.json, or the file that
 `--story` names, and several people can work on it at once. Changes are signed with `--by` or $USER.
-A time is `14:00` (today), `'2027-01-08 14:00'` or `now`, in your time zone unless it has an offset.
+A time is `14:00` (today), `'2027-01-08 14:00'` or `now`. It's in your time zone, unless it has both
+a date and an offset. A negative sum of money goes last, after `--`, as in `-- '-$5m'`.
 The exit code is 1 if the story refuses a command, 2 for input or a file that can't be used, and 3
 if output was lost.
 
@@ -103,15 +104,17 @@ Proved, of what's listed:
 - An update never lists a correction for a passage that was right, unless the passage states a time
   and the update is dated at or before it. Nothing but an update or a correction to a figure can
   list one for a passage that was right.
-- Filing copy again never turns overtaken wording into a mistake. Unless the edition states a new
-  time, it's only refused as untrue if it adds a tag, and only an added tag can need a correction.
-  New wording only needs one as it's filed if `--anyway` let it through.
+- Filing the same tags again never turns overtaken wording into a mistake. Unless the edition states
+  a new time, it's only refused as untrue if it adds a tag, and only an added tag can need a
+  correction. A tag that was taken out and is put back counts as added. New wording only needs a
+  correction as it's filed if `--anyway` let it through.
 - A passage is only listed for a correction if it was published and was wrong at its stated time,
   and only for an update or as stale if it's untrue on a live page or in a draft.
 - Every published passage that was wrong at its stated time is listed, and so is every untrue live
   page or draft. That holds after an update, a correction, a filing or a change of rules, and no
   other change undoes it. There are two exceptions: one that an editor last resolved at that very
-  value, and a live page that needs only a correction because its value hasn't moved.
+  value, and a live page that's listed for a correction to that same value.
+  So an untrue live page is on a list, unless an editor chose to leave it live at that value.
 - Only resolving takes a passage off a list, and it takes off only those that were named. Whatever
   is listed can be resolved with `--keep`.
 - The report has an entry for every listed passage. What an entry says is only tested.
@@ -129,7 +132,7 @@ Proved, of what's remembered:
   passage records the versions that held for its time. Filing an article moves no other's passages.
 - A passage that was published stays published, even after it's taken out of the copy.
 - The story that a command saves has every version of a figure and every use that it had when it
-  was read, unaltered.
+  was read, unaltered. A passage's line, and the words around it, follow the latest edition.
 
 Checked each time the story is read: that its parts agree, which some of those proofs rely on. It's
 proved that every command leaves them in agreement. A hand edit that does so too isn't detected.
@@ -144,4 +147,4 @@ Only tested:
   cuts, failing disks and two commands at once.
 
 The lists and the report are also compared with a plain model's, on random stories whose articles go
-through several editions. With 20,000 passages, a command takes about a tenth of a second.
+through several editions. With 20,000 passages, a command takes under half a second.
