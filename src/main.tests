@@ -355,6 +355,36 @@ test "wording that's kept is listed again only when its value changes again" wit
   })
 }
 
+// A live page says "No deaths", and was kept when police reported 1. No keep lapsed in the version
+// that saved this.
+const kept_page: [u8] = embed "golden/kept_page.json"
+
+test "a kept page that comes true is listed when it goes back to the kept value" with scenarios {
+  in_newsroom(() => {
+    write_file("figures.json", kept_page)
+    expect ok("correct deaths 0 --source Police")
+      == "deaths v2.1 is 0 as of 2026-11-03 11:00, correcting 1.\n"
+    expect ok("update deaths 1 --source Coroner --as-of '2026-11-04 08:00'") == """
+      deaths v3 is 1 as of 2026-11-04 08:00.
+
+      New live updates needed: 1
+      U1  latest, line 1 (live): [No] deaths have been reported.
+          used:  deaths v1 = 0 (Police)
+          now:   deaths v3 = 1 (Coroner)
+
+      """
+    expect ok("show latest").contains("U1 resolved by ed at 2026-11-03 11:08: Unconfirmed\n")
+  })
+}
+
+test "a keep has lapsed if its wording was true again when it was saved" with scenarios {
+  in_newsroom(() => {
+    write_file("figures.json", kept_page.replace(`"amount":"1"`, `"amount":"0"`))
+    _ = ok("update deaths 1 --source Coroner")
+    expect listed() == "U1"
+  })
+}
+
 test "a story still loads after a value of over 5,000 digits is resolved" with scenarios {
   in_newsroom(() => {
     _ = ok("add drops {"9".repeat(2600)} --source x")
