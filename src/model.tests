@@ -58,7 +58,7 @@ type Step =
   | file_again(Few, Phrase?)  // The same copy with no time, and perhaps one more tag.
   | take_out(Few)
   | close(Few)
-  | resolve(Few)
+  | resolve(Few, keeps_wording: Bool)
   | set_strict(Bool)
 
 data Known { figure: Figure, value: Int, hour: Int }
@@ -79,6 +79,7 @@ data Piece {
   is_in_copy: Bool = true,
   listed: [Bool; 3] = [false; 3],
   accepted: [(Int, Int)?; 3] = [none; 3],
+  is_kept: [Bool; 3] = [false; 3],
 }
 
 data Model {
@@ -163,9 +164,18 @@ fn Model.untrue_of(self, piece: Piece, list: Size) -> (Int, Int)? {
   @problem(piece, list)
 }
 
+fn Model.is_true_for(self, piece: Piece, list: Size) -> Bool {
+  value = @value(piece.phrase, @known_at(if list == 1 { :now } else { piece.point }))
+  is_true(piece.phrase, value, if list == 0 { piece.was_strict } else { @is_strict })
+}
+
 fn Model.review(edit self) {
   for at in 0..@pieces.size {
     for list in 0..3 {
+      if @pieces[at].is_kept[list] and @is_true_for(@pieces[at], list) {
+        @pieces[at].accepted[list] = none
+      }
+
       problem = @problem(@pieces[at], list)
       if problem is not none and problem != @pieces[at].accepted[list] {
         @pieces[at].listed[list] = true
@@ -313,18 +323,26 @@ fn take_step(step: Step, edit story: Story, edit model: Model) {
         if piece.status is :draft { piece.is_in_copy = false } else { piece.status = :fixed }
       }
     }
-    :resolve(choice) => {
+    :resolve(choice, keeps_wording) => {
       item = model.listed().get(choice.number) else return
-      story.resolve(item, Decision { stamp: stamp(), note: "seen", keeps_wording: true })
       list = Int(item.need)
       piece = model.pieces[item.passage]
       (accepted, live) = (model.untrue_of(piece, list), model.untrue_of(piece, 1))
+      decision = Decision { stamp: stamp(), note: "seen", keeps_wording }
+      if accepted is not none and piece.is_in_copy and not keeps_wording {
+        expect story.resolve(item, decision) fails :still_untrue
+        return
+      }
+
+      story.resolve(item, decision)
       model.pieces[item.passage].accepted[list] = accepted
+      model.pieces[item.passage].is_kept[list] = keeps_wording
       model.pieces[item.passage].listed[list] = false
 
       // To keep a live page that's still wrong in the same way is to keep it from an update too.
       if list == 0 and not piece.listed[1] and live is not none and live == accepted {
         model.pieces[item.passage].accepted[1] = live
+        model.pieces[item.passage].is_kept[1] = true
       }
     }
     :set_strict(is_strict) => {
@@ -389,4 +407,20 @@ test "the lists match the model's once copy has gone out" (steps: List<Step>, ti
   })
 
   compare(opening + steps)
+}
+
+// Nor does it often return to a value that was kept. This one keeps untrue wording on each list,
+// lets anything happen, and then goes back to the same values and the same rules.
+test "the lists match the model's when a kept value comes back" (
+  steps: List<Step>,
+  is_true_between: Bool,
+) {
+  opening = [Status.live, :fixed, :draft].map(status => {
+    Step.file(Edition { status, phrases: [:ten, :nearly_21], time: none, anyway: false })
+  })
+
+  go_wrong: List<Step> = [:correct(:north, :first, :nine, none), :set_strict(true)]
+  keep_all = List.filled(6, Step.resolve(:first, true))
+  come_true: List<Step> = if is_true_between { [:correct(:north, :first, :ten, none)] } else { [] }
+  compare(opening + go_wrong + keep_all + steps + come_true + go_wrong)
 }

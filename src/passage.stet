@@ -118,6 +118,21 @@ pub fn Passage.is_settled(self, need: Need, ledger: Ledger) -> Bool {
     and same_value(accepted.value, @usage.value_at(ledger, @usage.timing_for(need)))
 }
 
+// Whether the decision leaves untrue wording as it is.
+fn Passage.is_kept_by(self, resolution: Resolution) -> Bool {
+  resolution.accepted is not none and @place.is_in_copy
+}
+
+// A keep that outlasted a time when its wording was true could hide a new mistake.
+pub spec fn Passage.has_no_stale_keep(self, ledger: Ledger, rules: Rules) -> Bool {
+  every resolution in @resolutions {
+    if @is_kept_by(resolution)
+        and @usage.is_true_for(resolution.flag.need, ledger, rules) returns is_true {
+      not is_true
+    }
+  }
+}
+
 pub fn Passage.needs_editor(self, need: Need, ledger: Ledger, rules: Rules) -> Bool {
   // Nothing but an editor's decision excuses untrue wording.
   claim if @usage.needs(need, @place, ledger, rules) {

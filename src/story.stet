@@ -34,6 +34,11 @@ pub type Story {
     }
   }
 
+  // Whatever makes wording true again, no keep outlasts that.
+  claim every method except [add_figure] {
+    if succeeds and (old self).has_no_stale_keep() { @has_no_stale_keep() }
+  }
+
   // No change can hide a passage by moving it, or by altering what it's judged against.
   claim every method except [file, close] {
     every at, was in old @passages { @passages.get(at)?.place == was.place }
@@ -102,6 +107,10 @@ spec fn Story.misses_nothing(self) -> Bool {
       if passage.needs_editor(need, @ledger, @rules) returns true { passage.is_listed(need) }
     }
   }
+}
+
+pub spec fn Story.has_no_stale_keep(self) -> Bool {
+  every passage in @passages { passage.has_no_stale_keep(@ledger, @rules) }
 }
 
 // Readers are never left with an untrue live page, unless it's listed or an editor has chosen to

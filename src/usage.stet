@@ -87,6 +87,15 @@ pub fn Usage.timing_for(self, need: Need) -> Timing {
   if need is :update { :latest } else { @timing }
 }
 
+// Corrections go by the house rules that held when it was filed, and the other lists by today's.
+pub fn Usage.is_true_for(self, need: Need, ledger: Ledger, rules: Rules) -> Bool {
+  if need is :correction {
+    @was_right(ledger)
+  } else {
+    @is_true_at(ledger, @timing_for(need), rules)
+  }
+}
+
 pub fn Usage.needs(self, need: Need, place: Place, ledger: Ledger, rules: Rules) -> Bool {
   // A correction is due exactly when published wording was wrong at its stated time.
   claim if need is :correction {
