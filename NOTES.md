@@ -11,9 +11,6 @@
 - **What are the house rules?** The spec gives none. README.md has the defaults, and a story can
   change its margins. By default "more than 10" stays true however far the figure rises.
 - **Who is an editor?** Whoever can save the story's file. Names are recorded, but not checked.
-- **How long does `--keep` last?** For as long as it's the last decision. If a live page's "12" is
-  kept at 15, and the figure goes to 12 and back to 15, it isn't listed again. It could lapse once
-  the wording comes true.
 - **Does a correction that ran need another if the first figure was right after all?** Nothing is
   listed. If "12" is corrected to 10 in print and resolved with `--keep`, and the figure goes back
   to 12, the printed correction is wrong. Only tagged copy is followed.
@@ -41,6 +38,8 @@
 4. A listed passage stays listed until an editor resolves it.
 5. No version of a figure, and no use of one, is ever forgotten, even if the machine crashes or two
    people work at once.
+6. An untrue live page is on a list, unless an editor chose to leave it at that value and it hasn't
+   been true since.
 
 ## Other rules
 
@@ -76,6 +75,9 @@ Lists
 - Untrue wording that's still in the copy can only be resolved with `--keep`. A closed page's update
   doesn't need it.
 - A resolved passage is listed again if it's untrue of a value other than the one last resolved.
+- A `--keep` lapses as soon as the wording is true again for that list, whatever made it so. The
+  passage is then listed whenever it's untrue, and `show` still prints the decision. Resolving
+  wording that has been taken out needs no `--keep`, and without one it doesn't lapse.
 - If one id in a `resolve` is refused, none is resolved.
 
 The story's file

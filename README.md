@@ -114,7 +114,10 @@ Proved, of what's listed:
   page or draft. That holds after an update, a correction, a filing or a change of rules, and no
   other change undoes it. There are two exceptions: one that an editor last resolved at that very
   value, and a live page that's listed for a correction to that same value.
-  So an untrue live page is on a list, unless an editor chose to leave it live at that value.
+- After an update, a correction, a filing or a change of rules, no `--keep` still stands on wording
+  that's true for its list. Nothing else ends one, short of a later decision, and none comes back.
+  So an untrue live page is on a list, unless an editor chose to leave it live at that value and no
+  change has left it true since.
 - Only resolving takes a passage off a list, and it takes off only those that were named. Whatever
   is listed can be resolved with `--keep`.
 - The report has an entry for every listed passage. What an entry says is only tested.

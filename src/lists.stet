@@ -90,8 +90,7 @@ fn item_entry(story: Story, item: Item, local: Zone) -> Text {
   passage = story.passages[item.passage]
   timing = passage.usage.timing_for(item.need)
   text = entry(story, "{item}", passage, timing, local)
-  rules = if item.need is :correction { passage.usage.rules } else { story.rules }
-  if not passage.usage.is_true_at(story.ledger, timing, rules) { return text }
+  if not passage.usage.is_true_for(item.need, story.ledger, story.rules) { return text }
   text + "    The wording is true now, but it stays listed until it's resolved.\n"
 }
 

@@ -385,6 +385,33 @@ test "a keep has lapsed if its wording was true again when it was saved" with sc
   })
 }
 
+test "once wording is taken out, a keep lapses and a plain resolve doesn't" with scenarios {
+  in_newsroom(() => {
+    _ = ok("publish print -", input: "[[12|roads]], or [[twelve|roads]]")
+    _ = ok("correct roads 10 --source mayor")
+    _ = ok("resolve C1 --keep --note 'ran on page 2'")
+    _ = ok("publish print -", input: "[[at least 10|roads]]")
+    _ = ok("resolve C2 --note mended")
+    _ = ok("correct roads 12 --source mayor")
+    _ = ok("correct roads 10 --source mayor")
+    expect listed() == "C1"
+  })
+}
+
+test "a keep lapses while its page is closed, but only if the wording comes true" with scenarios {
+  in_newsroom(() => {
+    page = "[[12|roads]], or [[under 13|roads]]"
+    _ = ok("publish latest - --live", input: page)
+    _ = ok("update roads 15 --source police")
+    _ = ok("resolve U1 U2 --keep --note unconfirmed")
+    _ = ok("close latest")
+    _ = ok("update roads 11 --source police")
+    _ = ok("update roads 15 --source police")
+    _ = ok("publish latest - --live", input: page)
+    expect listed() == "U2"
+  })
+}
+
 test "a story still loads after a value of over 5,000 digits is resolved" with scenarios {
   in_newsroom(() => {
     _ = ok("add drops {"9".repeat(2600)} --source x")

@@ -12,7 +12,17 @@ pub data Flag { need: Need, since: Moment }
 // The value that made the wording untrue, which is none if it couldn't be worked out.
 pub data Discrepancy { value: Fraction? }
 
-pub data Resolution { flag: Flag, stamp: Stamp, note: Text, accepted: Discrepancy? }
+pub data Resolution {
+  flag: Flag,
+  stamp: Stamp,
+  note: Text,
+  accepted: Discrepancy?,  // This is none if the wording was true, or once a keep has lapsed.
+  keeps_wording: Bool = false,
+}
+
+pub Resolution is Json { omits_defaults = true }
+
+fn Resolution.lapsed(self) -> Resolution { Resolution { ..self, accepted: none } }
 
 fn Resolution.for_update(self) -> Resolution {
   Resolution { ..self, flag: Flag { ..@flag, need: :update } }
@@ -37,10 +47,25 @@ pub spec fn remembers(was: Passage, now: Passage) -> Bool {
     and (now.place is :live | :fixed | :replaced) == (was.place is :live | :fixed | :replaced)
 }
 
-// It's still on each list that it was on, and no decision has been made up or dropped.
+// It's still on each list that it was on, and no decision has been made up or dropped. One may have
+// lapsed.
 pub spec fn is_left_to_editors(was: Passage, now: Passage) -> Bool {
-  identical(now.resolutions, was.resolutions) and every need: Need {
-    if was.is_listed(need) { now.is_listed(need) }
+  now.resolutions.size == was.resolutions.size
+    and every at, made in was.resolutions {
+      identical(now.resolutions[at], made) or identical(now.resolutions[at], made.lapsed())
+    }
+    and every need: Need {
+      if was.is_listed(need) { now.is_listed(need) }
+    }
+}
+
+// The only decisions that have changed are those whose wording is true for their list.
+pub spec fn lapses_only_if_true(was: Passage, now: Passage, ledger: Ledger, rules: Rules) -> Bool {
+  now.resolutions.size >= was.resolutions.size and every at, made in was.resolutions {
+    if not identical(now.resolutions[at], made) {
+      was.usage.is_true_for(made.flag.need, ledger, rules) returns _
+        and was.usage.is_true_for(made.flag.need, ledger, rules)
+    }
   }
 }
 
@@ -118,9 +143,10 @@ pub fn Passage.is_settled(self, need: Need, ledger: Ledger) -> Bool {
     and same_value(accepted.value, @usage.value_at(ledger, @usage.timing_for(need)))
 }
 
-// Whether the decision leaves untrue wording as it is.
+// Whether the decision leaves untrue wording as it is. An older story doesn't record --keep, but
+// nothing else could have left it in the copy.
 fn Passage.is_kept_by(self, resolution: Resolution) -> Bool {
-  resolution.accepted is not none and @place.is_in_copy
+  resolution.accepted is not none and (resolution.keeps_wording or @place.is_in_copy)
 }
 
 // A keep that outlasted a time when its wording was true could hide a new mistake.
@@ -129,6 +155,26 @@ pub spec fn Passage.has_no_stale_keep(self, ledger: Ledger, rules: Rules) -> Boo
     if @is_kept_by(resolution)
         and @usage.is_true_for(resolution.flag.need, ledger, rules) returns is_true {
       not is_true
+    }
+  }
+}
+
+pub fn Passage.lapse_keeps(edit self, ledger: Ledger, rules: Rules) {
+  claim @has_no_stale_keep(ledger, rules) and lapses_only_if_true(old self, self, ledger, rules)
+  claim identical(self, Passage { ..old self, resolutions: @resolutions })
+
+  // It leaves nothing new for an editor to do, until the wording is untrue again.
+  claim every need: Need {
+    if @needs_editor(need, ledger, rules) returns true {
+      (old self).needs_editor(need, ledger, rules) returns _
+        and (old self).needs_editor(need, ledger, rules)
+    }
+  }
+
+  for at in 0..@resolutions.size {
+    made = @resolutions[at]
+    if @is_kept_by(made) and @usage.is_true_for(made.flag.need, ledger, rules) {
+      @resolutions[at] = made.lapsed()
     }
   }
 }
@@ -152,11 +198,13 @@ pub fn Passage.needs_editor(self, need: Need, ledger: Ledger, rules: Rules) -> B
 // Puts the passage on each list that it belongs on. It never takes it off one.
 pub fn Passage.review(edit self, ledger: Ledger, rules: Rules, now: Moment) {
   claim every need: Need {
-    @is_listed(need) == ((old self).is_listed(need) or (old self).needs_editor(need, ledger, rules))
+    @is_listed(need) == ((old self).is_listed(need) or @needs_editor(need, ledger, rules))
   }
 
-  claim identical(self, Passage { ..old self, flags: @flags })
+  claim @has_no_stale_keep(ledger, rules) and lapses_only_if_true(old self, self, ledger, rules)
+  claim identical(self, Passage { ..old self, flags: @flags, resolutions: @resolutions })
 
+  @lapse_keeps(ledger, rules)
   for need in Need.all {
     if not @is_listed(need) and @needs_editor(need, ledger, rules) {
       @flags.push(Flag { need, since: now })
@@ -199,6 +247,7 @@ pub fn Passage.resolve(edit self, need: Need, decision: Decision, ledger: Ledger
   claim if succeeds {
     @resolutions.get((old @resolutions).size) is some(added)
       and added.flag.need == need
+      and added.keeps_wording == decision.keeps_wording
       and (if added.accepted is some(accepted) { accepted.value == @value_for(need, ledger) })
       and (identical(@resolutions, old @resolutions + [added])
         or (identical(@resolutions, old @resolutions + [added, added.for_update()])
@@ -229,7 +278,8 @@ pub fn Passage.resolve(edit self, need: Need, decision: Decision, ledger: Ledger
     and @is_live_and_untrue(ledger, rules)
     and not @usage.is_overtaken(ledger, rules)
     and not @is_listed(:update)
-  resolution = Resolution { flag, stamp: decision.stamp, note: decision.note, accepted }
+  Decision { stamp, note, keeps_wording } = decision
+  resolution = Resolution { flag, stamp, note, accepted, keeps_wording }
   @resolutions.push(resolution)
   if stands_in { @resolutions.push(resolution.for_update()) }
   @flags.retain(listed => listed.need != need)

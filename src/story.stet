@@ -6,6 +6,7 @@ import ./edition { Article, Filing, is_in, records, spelling_of, spelling_of_tag
 import ./house { Rules }
 import ./ledger { Ledger, Name, Timing, Version, VersionId, keeps_versions }
 import ./passage { Decision, Passage, Unresolved, is_left_to_editors, remembers }
+import ./passage { lapses_only_if_true }
 import ./usage { Need, Usage }
 
 pub type Story {
@@ -34,9 +35,14 @@ pub type Story {
     }
   }
 
-  // Whatever makes wording true again, no keep outlasts that.
+  // Whatever makes wording true again, no keep outlasts that. Nothing else ends one.
   claim every method except [add_figure] {
     if succeeds and (old self).has_no_stale_keep() { @has_no_stale_keep() }
+  }
+  claim every method {
+    every at, was in old @passages {
+      @passages.get(at) is some(now) and lapses_only_if_true(was, now, @ledger, @rules)
+    }
   }
 
   // No change can hide a passage by moving it, or by altering what it's judged against.
@@ -168,7 +174,7 @@ pub fn Story.add_figure(edit self, name: Name, version: Version) {
 }
 
 pub fn Story.update_figure(edit self, name: Str, version: Version) -> VersionId {
-  claim if succeeds { @misses_nothing() }
+  claim if succeeds { @misses_nothing() and @has_no_stale_keep() }
   claim if succeeds {
     @ledger.version(name, result) == version and result.corrections == 0
   }
@@ -206,7 +212,7 @@ pub fn Story.update_figure(edit self, name: Str, version: Version) -> VersionId 
 }
 
 pub fn Story.correct_figure(edit self, name: Str, report: Size, version: Version) -> VersionId {
-  claim if succeeds { @misses_nothing() }
+  claim if succeeds { @misses_nothing() and @has_no_stale_keep() }
   claim if succeeds {
     @ledger.version(name, result) == version and result.report == report and result.corrections > 0
   }
@@ -217,7 +223,7 @@ pub fn Story.correct_figure(edit self, name: Str, report: Size, version: Version
 }
 
 pub fn Story.set_rules(edit self, rules: Rules, now: Moment) {
-  claim @rules == rules and @misses_nothing()
+  claim @rules == rules and @misses_nothing() and @has_no_stale_keep()
 
   @rules = rules
   @review(now)
@@ -225,7 +231,7 @@ pub fn Story.set_rules(edit self, rules: Rules, now: Moment) {
 
 // Takes in a draft or published copy, in place of the article's last edition.
 pub fn Story.file(edit self, filing: Filing) {
-  claim if succeeds { @misses_nothing() }
+  claim if succeeds { @misses_nothing() and @has_no_stale_keep() }
   claim if fails { identical(self, old self) }
 
   // Each tag becomes a passage of its own, and the article's copy has no others.
@@ -319,9 +325,16 @@ pub fn Story.close(edit self, name: Str) {
   }
 }
 
-// Every change that could make wording untrue ends with this.
+// A story that an older version saved may have keeps whose wording is true again. This ends them.
+pub fn Story.lapse_keeps(edit self) {
+  claim @has_no_stale_keep()
+
+  for edit passage in @passages { passage.lapse_keeps(@ledger, @rules) }
+}
+
+// Every change that could make wording true or untrue ends with this.
 fn Story.review(edit self, now: Moment) {
-  claim @misses_nothing()
+  claim @misses_nothing() and @has_no_stale_keep()
 
   claim identical(self, Story { ..old self, passages: @passages })
   claim @passages.size == (old @passages).size and every at, was in old @passages {
