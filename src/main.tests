@@ -535,6 +535,19 @@ test "wording that readers saw gets its correction after it's been taken out" wi
   })
 }
 
+// An article says that the cost is $12m, and a live page that the reservoir is 95% full.
+const cost_and_reservoir: [u8] = embed "golden/cost_and_reservoir.json"
+
+test "a page isn't dropped by copy from a failed pipe, or from plain" with scenarios {
+  in_newsroom(() => {
+    write_file("figures.json", cost_and_reservoir)
+    input = each("", ok("plain -", input: "The reservoir is [[95%|full]] full.\n"))
+    expect refused(1, "publish latest -{each("", " --anyway")}", input).contains("--untagged")
+    _ = ok("update full 97% --source 'Water board'")
+    expect listed() == "U2"
+  })
+}
+
 test "a page that says none is listed as soon as there are some" with scenarios {
   in_newsroom(() => {
     _ = ok("add closed 0 --source council")
