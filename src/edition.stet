@@ -34,6 +34,7 @@ pub data Filing {
   status: Status,
   stated: Moment? = none,
   allows_untrue: Bool = false,
+  allows_untagged: Bool = false,
   stamp: Stamp,
 }
 

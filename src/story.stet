@@ -247,6 +247,13 @@ pub fn Story.file(edit self, filing: Filing) {
     @passages.count(passage => is_in(passage, filing.article)) == filing.tags.size
   }
 
+  // No article loses its last tag, unless that was allowed with --untagged.
+  claim every was in old @passages {
+    if was.place.is_in_copy and not filing.allows_untagged {
+      any passage in @passages { is_in(passage, was.article) }
+    }
+  }
+
   // A new passage records what its tag says, and the versions that it used.
   claim if succeeds {
     @articles.get(filing.article) is some(article)
