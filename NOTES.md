@@ -16,9 +16,6 @@
   to 12, the printed correction is wrong. Only tagged copy is followed.
 - **Is a new sentence with an old tag a rewrite?** It's taken to be one, if a sentence with that tag
   has gone, so it inherits any `--keep`. Sentences that are word for word the same go by order.
-- **Should an edition with no tags be refused?** It's accepted, even if it's empty because a pipe
-  failed, and takes every passage out. Overtaken wording that's then put back is new, so it's
-  refused, or needs a correction with `--anyway`. It could need an option.
 - **Should `[12|roads]` be refused?** With no `[[` or `]]` it's taken as prose, and isn't followed.
 - **Does moving a report's time correct an article that states none?** Not if it's moved to after
   the article was published. The report still counts, since it had been logged by then.
@@ -40,6 +37,7 @@
    people work at once.
 6. An untrue live page is on a list, unless an editor chose to leave it at that value and it hasn't
    been true since.
+7. No filing takes the last tag out of an article's copy without `--untagged`.
 
 ## Other rules
 
@@ -54,6 +52,11 @@ Figures
 Copy
 - A mistyped tag, or one that names a figure with no report for the copy's time, refuses the filing.
 - `publish` refuses new wording that's untrue, unless it's given `--anyway`. A draft is just listed.
+- Copy with no tags is refused if the article's present copy, draft or published, has any, unless
+  it's given `--untagged`. A closed draft has no present copy. On other filings the option has no
+  effect.
+- Overtaken wording that's taken out and then put back is new, so it's refused, or needs a
+  correction with `--anyway`.
 - A passage is recorded as using the versions that held for its time when it was filed.
 - Publishing an article again keeps its time, unless `--as-of` gives a new one. Each edition of a
   live page or a draft has its own time.

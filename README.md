@@ -56,7 +56,7 @@ Overtaken by events, no action needed: 0
 | `add`, `update` | Log a figure's first value, or a later one. These are its v1, v2 and so on. |
 | `correct` | Say that a version was wrong all along. v2's first correction is v2.1. |
 | `list`, `history FIGURE` | Print the latest values, or each version and the copy that used it. |
-| `draft`, `publish` | File copy under a name, again for each edition. `--as-of` is the time it states. |
+| `draft`, `publish` | File copy under a name, again for each edition. `--as-of` is the time it states. An edition that drops every tag needs `--untagged`. |
 | `close ARTICLE` | Stop following events for a live page, or for a draft that won't run. |
 | `show [ARTICLE]` | Print the articles, or one's passages and how they were resolved. |
 | `report` | Print the three lists. `--overtaken` adds the articles that need nothing. |
@@ -133,6 +133,8 @@ Proved, of figures and wording:
 Proved, of what's remembered:
 - Copy that's accepted has a tag for every `[[`, and each tag becomes a passage of its own. A new
   passage records the versions that held for its time. Filing an article moves no other's passages.
+- No filing takes the last tag out of an article's copy without `--untagged`, and no other filing is
+  refused for want of that option.
 - A passage that was published stays published, even after it's taken out of the copy.
 - The story that a command saves has every version of a figure and every use that it had when it
   was read, unaltered. A passage's line, and the words around it, follow the latest edition.

@@ -87,6 +87,7 @@ pub fn Session.draft(
     tags,
     status: :draft,
     stated: @time(drafting.as_of),
+    allows_untagged: drafting.untagged,
     stamp: @stamp,
   })
 }
@@ -108,6 +109,7 @@ pub fn Session.publish(
     status: if publishing.live { :live } else { :fixed },
     stated: @time(publishing.as_of),
     allows_untrue: publishing.anyway,
+    allows_untagged: publishing.untagged,
     stamp: @stamp,
   }
 

@@ -42,6 +42,7 @@ pub type Refusal =
   | no_article(Text)
   | published(Text)
   | not_open(Text)
+  | untagged(Text)
   | in_future
   | no_version(line: Size, reference: Reference)
   | untrue(List<(Tag, Usage)>)
@@ -83,6 +84,14 @@ pub fn Filing.applied_to(self, earlier: Article?, ledger: Ledger) -> Article {
   }
 
   Article { status, timing }
+}
+
+// Copy that has lost all its tags is likelier to come from a failed pipe, or from `plain`.
+pub fn Filing.check_tagged(self, passages: [Passage]) {
+  if @allows_untagged or not @tags.is_empty() { return }
+  if passages.any(passage => passage.article == @article and passage.place.is_in_copy) {
+    fail Refusal.untagged(@article)
+  }
 }
 
 // One tag of the new edition, and the position of the passage that it continues, if any.

@@ -34,7 +34,14 @@ fn Edit.text(self, is_second: Bool) -> Text? {
 
 fn page(edits: [Edit], is_second: Bool, layout: Layout) -> Filing {
   tags = markup.parse(edits.filter_map(it => it.text(is_second)).join(layout.separator)).tags
-  Filing { article: "a", tags, status: :live, allows_untrue: true, stamp: stamp() }
+  Filing {
+    article: "a",
+    tags,
+    status: :live,
+    allows_untrue: true,
+    allows_untagged: true,
+    stamp: stamp(),
+  }
 }
 
 test "a passage stays with its sentence, whatever is done to the others" (

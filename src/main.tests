@@ -276,7 +276,7 @@ test "a passage stays listed if it comes true again, is taken out or is closed" 
     _ = ok("correct roads 12 --version 1 --source mayor")
     _ = ok("update roads 12 --source police")
     expect ok("report").count("The wording is true now") == 4
-    _ = ok("publish morning -", input: "No figures.")
+    _ = ok("publish morning - --untagged", input: "No figures.")
     _ = ok("close latest")
     _ = ok("close evening")
     expect listed() == "C1 C2 U2 D3"
@@ -525,7 +525,7 @@ test "wording that readers saw gets its correction after it's been taken out" wi
   in_newsroom(() => {
     file_everywhere("[[12|roads]]")
     for command in ["publish morning -", "publish latest -", "draft evening -"] {
-      _ = ok(command, input: "No figures.")
+      _ = ok("{command} --untagged", input: "No figures.")
     }
 
     _ = ok("correct roads 10 --source mayor")
@@ -545,6 +545,20 @@ test "a page isn't dropped by copy from a failed pipe, or from plain" with scena
     expect refused(1, "publish latest -{each("", " --anyway")}", input).contains("--untagged")
     _ = ok("update full 97% --source 'Water board'")
     expect listed() == "U2"
+  })
+}
+
+test "only --untagged lets an article's last tags go" with scenarios {
+  in_newsroom(() => {
+    write_file("figures.json", cost_and_reservoir)
+    expect ok("publish latest - --untagged", input: "The reservoir is back to normal.\n")
+      == "latest is a live page, with 0 tagged passages.\n"
+    _ = ok("publish latest -", input: "It's still normal.")
+    _ = ok("draft evening -", input: "No figures yet.")
+    _ = ok("draft evening - --untagged", input: "[[95%|full]]")
+    expect refused(1, "{each("draft", "publish")} evening -")
+      == "this copy has no tags, and evening has some: add --untagged if that's meant"
+    expect refused(1, "publish bill - --untagged", input: "[[$9m|cost]]").contains("isn't true")
   })
 }
 

@@ -48,7 +48,7 @@ table Phrase | tag: Str {
 
 type Phrases = List<Phrase> where it.size <= 3
 
-data Edition { status: Status, phrases: Phrases, time: Hour?, anyway: Bool }
+data Edition { status: Status, phrases: Phrases, time: Hour?, anyway: Bool, untagged: Bool = false }
 
 type Step =
   | update(Figure, Value, Hour)
@@ -195,11 +195,13 @@ fn Model.listed(self) -> List<Item> {
   items
 }
 
-type Outcome = filed | published | no_report | untrue
+type Outcome = filed | published | untagged | no_report | untrue
 
 fn Model.file(edit self, page: Size, sent: Edition) -> Outcome {
   was = @pages.get(page)?.status else :draft
   if sent.status is :draft and was is not :draft { return :published }
+  had_tags = @pages.get(page) is some(last) and not last.phrases.is_empty()
+  if had_tags and sent.phrases.is_empty() and not sent.untagged { return :untagged }
   status = if was is :live { was } else { sent.status }
   point: Point = match (sent.time, was, status) {
     (some(time), _, _) => :at(time.number)
@@ -263,6 +265,7 @@ fn filing(page: Size, sent: Edition) -> Filing {
     status: sent.status,
     stated: sent.time.map(time => hour(time.number)),
     allows_untrue: sent.anyway,
+    allows_untagged: sent.untagged,
     stamp: stamp(),
   }
 }
@@ -272,6 +275,7 @@ fn file_in_both(page: Size, sent: Edition, edit story: Story, edit model: Model)
   match model.file(page, sent) {
     :filed => expect story.file(real) succeeds
     :published => expect story.file(real) fails :published(_)
+    :untagged => expect story.file(real) fails :untagged(_)
     :no_report => expect story.file(real) fails :no_version(_, _)
     :untrue => expect story.file(real) fails :untrue(_)
   }
@@ -310,7 +314,7 @@ fn take_step(step: Step, edit story: Story, edit model: Model) {
     }
     :take_out(article) => {
       status = model.pages.get(article.number)?.status else return
-      sent = Edition { status, phrases: [], time: none, anyway: false }
+      sent = Edition { status, phrases: [], time: none, anyway: false, untagged: true }
       file_in_both(article.number, sent, edit story, edit model)
     }
     :close(article) => {

@@ -40,13 +40,15 @@ pub data Correcting {
 }
 
 pub data Drafting {
-  as_of: Text?,  // the time that the copy states, if it states one
+  as_of: Text?,    // the time that the copy states, if it states one
+  untagged: Bool,  // file it even if it has no tags, and the last edition had some
 }
 
 pub data Publishing {
-  as_of: Text?,  // the time that the copy states, if it states one
-  live: Bool,    // it's a page that has to keep up with events
-  anyway: Bool,  // record it even if a figure in it is wrong
+  as_of: Text?,    // the time that the copy states, if it states one
+  live: Bool,      // it's a page that has to keep up with events
+  anyway: Bool,    // record it even if a figure in it is wrong
+  untagged: Bool,  // record it even if it has no tags, and the last edition had some
 }
 
 pub data Reporting {

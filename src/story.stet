@@ -254,6 +254,12 @@ pub fn Story.file(edit self, filing: Filing) {
     }
   }
 
+  claim if fails :untagged(_) {
+    filing.tags.is_empty()
+      and not filing.allows_untagged
+      and any was in old @passages { is_in(was, filing.article) }
+  }
+
   // A new passage records what its tag says, and the versions that it used.
   claim if succeeds {
     @articles.get(filing.article) is some(article)
@@ -296,6 +302,7 @@ pub fn Story.file(edit self, filing: Filing) {
   }
 
   article = filing.applied_to(@articles.get(filing.article), @ledger)
+  filing.check_tagged(@passages)
   entries = filing.entries(article, @passages, @ledger, @rules)
   edition.install(edit @passages, filing.article, article.status.place, entries)
   @articles[filing.article] = article

@@ -187,6 +187,7 @@ pub fn refusal(story: Story, reason: edition.Refusal) -> Text {
     :no_article(name) => "there's no article called {name}"
     :published(name) => "{name} has been published, so give the draft another name"
     :not_open(name) => "{name} isn't a live page or a draft"
+    :untagged(name) => "this copy has no tags, and {name} has some: add --untagged if that's meant"
     :in_future => "copy can't be as of a time that's still to come"
     :no_version(line, reference) => "line {line}: "
       + if not story.ledger.figures.has(reference.name) {
