@@ -91,3 +91,72 @@ test "a draft that drops its stated time is judged by the latest figures" {
   story.file(filing(:draft, "[[12|roads]]"))
   expect story.listed() == [Item { need: :redraft, passage: 1 }]
 }
+
+// Ways to write a half, each with its unit.
+table Half    | text: Str           | unit: Str? {
+  plain       | "0.5"               | none
+  in_millions | "0.0000005 million" | none
+  dollars     | "$0.50"             | "$"
+  dollars_k   | "$0.0005k"          | "$"
+  pounds      | "£0.50"             | "£"
+  euros       | "€0.50"             | "€"
+  yen         | "¥0.5"              | "¥"
+  rupees      | "₹0.5"              | "₹"
+  percent     | "50%"               | "share"
+  per_cent    | "fifty per cent"    | "share"
+  half        | "half"              | "share"
+  quarters    | "two quarters"      | "share"
+  one_in_two  | "one in two"        | "share"
+}
+
+// Each comes to a half when a and b do, so only a unit can make it untrue.
+table Working | formula: Str      | is_plain: Bool {
+  figure      | "a"               | true
+  pinned      | "a@1"             | true
+  sum         | "a + (b - 50%)"   | true
+  cancelled   | "b - b + a"       | true
+  product     | "a * b * 2"       | false
+  quotient    | "a + b - (1 / 2)" | false
+}
+
+test "wording in one unit is never true of a plain sum in another" (
+  said: Half,
+  a: Half,
+  b: Half,
+  working: Working,
+  status: Status,
+) {
+  var story = Story.new()
+  for name in ["a", "b"] { story.add_figure(name, version(said.text, 9)) }
+  tag = "[[{said.text}|{working.formula}]]"
+  story.file(filing(status, tag))
+  _ = story.correct_figure("a", 0, version(a.text, 9))
+  _ = story.correct_figure("b", 0, version(b.text, 9))
+
+  used = if working.formula.has('b') { [a, b][..] } else { [a][..] }
+  is_untrue = working.is_plain
+    and said.unit is not none
+    and used.any(it => it.unit is not none and it.unit != said.unit)
+  expect story.listed().size == if is_untrue { 1 } else { 0 }
+
+  another = Filing { ..filing(:fixed, tag), article: "another" }
+  if is_untrue {
+    expect story.file(another) fails :untrue(_)
+  } else {
+    expect story.file(another) succeeds
+  }
+}
+
+test "an update has to be in the unit of the latest version" {
+  (latest, next) = (each(Half.all), each(Half.all))
+  var story = flood()
+  _ = story.update_figure("roads", version("15", 12))
+  _ = story.update_figure("roads", version("13", 10))
+  _ = story.correct_figure("roads", 1, version(latest.text, 12))
+  update = version(next.text, each(11, 13))
+  if next.unit == latest.unit {
+    expect story.update_figure("roads", update) succeeds
+  } else {
+    expect story.update_figure("roads", update) fails _
+  }
+}
