@@ -21,8 +21,6 @@
   the article was published. The report still counts, since it had been logged by then.
 - **Which version should `correct` assume?** The one that's latest in time, which isn't the last one
   logged if that came late. It could ask for `--version` then.
-- **Should units be compared?** They aren't, so "more than 50%" is true of a figure logged as `30`
-  in place of `30%`, and "£12" of one logged as `$12`.
 - **When is "almost none" true?** Never, since nothing falls short of zero. And "zero", like "0",
   is true of 0.4, though "no" and "none" aren't.
 
@@ -38,6 +36,7 @@
 6. An untrue live page is on a list, unless an editor chose to leave it at that value and it hasn't
    been true since.
 7. No filing takes the last tag out of an article's copy without `--untagged`.
+8. Wording in one unit never passes as true of a figure, or a plain sum of figures, in another.
 
 ## Other rules
 
@@ -45,6 +44,7 @@ Figures
 - No figure or copy can be as of a time that's still to come.
 - Two reports of a figure can't be for the same moment. The second has to be logged as a correction.
 - `correct` changes one version alone, and with `--as-of` it moves its time too.
+- An update has to be in the unit of the version that's latest in time, even if it's dated before it.
 - Nothing is deleted. To undo a report, correct it to the value that did hold.
 - A number that could be misread is refused, such as `1,5`, `twenty-fifth`, or `4.2m` with no
   currency sign. A number can have up to 5,000 digits.
@@ -78,6 +78,8 @@ Lists
 - Untrue wording that's still in the copy can only be resolved with `--keep`. A closed page's update
   doesn't need it.
 - A resolved passage is listed again if it's untrue of a value other than the one last resolved.
+- The same number is another value if the units that clash with the wording's have changed. So "$12m"
+  that's kept at £15m is listed again at €15m, or at $15m.
 - A `--keep` lapses as soon as the wording is true again for that list, whatever made it so. The
   passage is then listed whenever it's untrue, and `show` still prints the decision. Resolving
   wording that has been taken out needs no `--keep`, and without one it doesn't lapse.
@@ -85,6 +87,7 @@ Lists
 
 The story's file
 - A file that can't be read, or whose parts don't agree, is refused and left as it is.
+- A story whose figure already mixes units still opens.
 
 Times
 - A local time that the clocks skip or show twice is refused, and so is a date with no time.

@@ -96,6 +96,14 @@ The **wording** is a number, such as `1,200`, `$4.5m`, `2 million`, `40 per cent
 
 A margin is a percentage of the number in the copy. NOTES.md has the finer points.
 
+Each currency sign is a **unit**, and shares such as `40%`, `a third` or `one in five` are one more.
+Any other number has none. Wording is untrue if it has one unit and a figure that it uses has
+another. `update` can't change, add or drop a figure's unit, but `correct` can. There are two limits:
+- A formula with `*` or `/` is judged by its number alone, since it may convert, as in
+  `[[about $16m|cost * 1.3]]` of a cost in pounds.
+- So is wording or a version with no unit. If a first value is logged as `30` in place of `30%`,
+  "more than 50%" passes as true of it, until it's corrected.
+
 ## What's proved, and what's tested
 
 The proofs are about calls that return, so they don't rule out a panic.
@@ -124,7 +132,9 @@ Proved, of what's listed:
 
 Proved, of figures and wording:
 - Once a formula has been read, its value is worked out exactly, through any sum or percentage.
-- Once wording has been read, it's judged just as the table above says.
+- Once wording has been read, it's judged just as the table above says, and it never passes as true
+  of a figure, or a plain sum of figures, in another unit.
+- An update is refused unless it's in the unit of the figure's latest version.
 - A figure's value at a time is that of the latest report that covers it, as last corrected. A new
   value holds from its own time until the next report's, and a correction changes one report.
 - An edition speaks of the time that it states. With none, published copy speaks of the figures
@@ -143,7 +153,7 @@ Checked each time the story is read: that its parts agree, which some of those p
 proved that every command leaves them in agreement. A hand edit that does so too isn't detected.
 
 Only tested:
-- Reading wording, numbers, formulas and times, and turning a command's options into a change.
+- Reading wording, numbers, units, formulas and times, and turning a command's options into a change.
 - That valid copy is accepted.
 - Which sentence is which, when an article that has the same tag twice is filed again.
 - Whether a tag that's still true is the same use in a live page's next edition, or a new one.

@@ -94,6 +94,9 @@ pub Formula is Shown, FromText {
 
 pub fn Formula.is_one_figure(self) -> Bool { @root is :figure(_) }
 
+// A product or a quotient can be in another unit than its figures are.
+pub fn Formula.may_convert(self) -> Bool { @written.has('*') or @written.has('/') }
+
 // Takes the value of each reference. Returns none if one is missing, or for a division by zero.
 pub fn Formula.evaluate(self, values: [Fraction?]) -> Fraction? {
   claim agrees(result, @worth(values))

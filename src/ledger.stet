@@ -2,7 +2,7 @@
 // correction adds a version to a report, and takes the place of what that report said all along.
 import json { Json }
 import ./fraction { Fraction }
-import ./quantity { Quantity }
+import ./quantity { Quantity, Unit }
 
 pub const name_letters = ascii_set("abcdefghijklmnopqrstuvwxyz0123456789_")
 
@@ -162,6 +162,20 @@ pub fn Ledger.value_of(self, reference: Reference, timing: Timing) -> Fraction? 
   (try @version(reference.name, id)).amount.quantity.value()
 }
 
+pub fn Ledger.unit_of(self, reference: Reference, timing: Timing) -> Unit? {
+  // It's that of the version which gives the value.
+  claim if @figures.get(reference.name) is some(reports)
+      and (reference.pin else in_force(reports, timing)) is some(at)
+      and at < reports.size {
+    result == reports[at].current().amount.quantity.unit
+  } else {
+    result is none
+  }
+
+  id = try @version_of(reference, timing)
+  (try @version(reference.name, id)).amount.quantity.unit
+}
+
 // Copy that states no time speaks of the latest figures, at the moment that it's published.
 pub proof fn logged_so_far_is_latest(ledger: Ledger, reference: Reference) {
   require ledger.is_whole()
@@ -174,6 +188,7 @@ pub type Refusal =
   | no_figure(Text)
   | no_report(Text, Int)
   | same_time(Text, Size)
+  | other_unit(Text, latest: Amount)
   | in_future
 
 pub Refusal is Shown {
@@ -183,6 +198,8 @@ pub Refusal is Shown {
       :no_figure(name) => "there's no figure called {name}"
       :no_report(name, at) => "{name} has no v{at + 1}"
       :same_time(name, at) => "{name} v{at + 1} is for that very time, so correct that version"
+      :other_unit(name, latest) => "{name} is {latest}, and an update can't change, add or drop a"
+        + " unit: write it in the same way, or correct that version first"
       :in_future => "a figure can't be as of a time that's still to come"
     }
   }
@@ -236,6 +253,7 @@ pub fn Ledger.update(edit self, name: Str, take version: Version) -> VersionId {
     if (old self).precedes(timing, (old version).as_of)
         and (old self).value_of(reference, timing) is not none {
       @value_of(reference, timing) == (old self).value_of(reference, timing)
+        and @unit_of(reference, timing) == (old self).unit_of(reference, timing)
     }
   }
 
@@ -252,10 +270,12 @@ pub fn Ledger.update(edit self, name: Str, take version: Version) -> VersionId {
   claim succeeds
     == ((old @figures).get(name) is some(earlier)
       and is_past(old version)
+      and (old version).amount.quantity.unit == (old self).unit_of(Reference { name }, :latest)
       and every report in earlier { report.current().as_of != (old version).as_of })
 
   edit reports = @figures.get(name) else fail Refusal.no_figure(name)
   check_time(name, reports, none, version)
+  check_unit(name, reports, version)
   reports.push(Report { serial: @report_count, original: version })
   id = VersionId { report: reports.size - 1, corrections: 0 }
   @report_count += 1
@@ -295,4 +315,11 @@ fn check_time(name: Str, reports: [Report], corrected: Size?, version: Version) 
       fail Refusal.same_time(name, at)
     }
   }
+}
+
+// A figure that has only moved on is still in the same unit.
+fn check_unit(name: Str, reports: [Report], version: Version) {
+  latest = in_force(reports, :latest) else panic("a figure has a report")
+  amount = reports[latest].current().amount
+  if version.amount.quantity.unit != amount.quantity.unit { fail Refusal.other_unit(name, amount) }
 }

@@ -591,6 +591,45 @@ test "an update can't turn 95% into 97" with scenarios {
   })
 }
 
+test "a keep covers its value in that unit alone" with scenarios {
+  in_newsroom(() => {
+    _ = ok("add cost '$12m' --source council --as-of 09:00")
+    file_everywhere("[[$12m|cost]] or [[12 million|cost]]")
+    _ = ok("correct cost £15m --source council")
+    _ = ok("resolve C1 C2 C3 C4 D5 D6 --keep --note 'a quote'")
+    _ = ok("correct cost '£15 million' --source council")
+    expect listed() == ""
+    _ = ok("correct cost {each("€15m", "'$15m'")} --source council")
+    expect listed() == "C1 C3 D5"
+  })
+}
+
+test "a correction doesn't stand in for an update in another unit" with scenarios {
+  in_newsroom(() => {
+    _ = ok("add cost '$12m' --source council --as-of 09:00")
+    _ = ok("publish latest - --live", input: "[[$12m|cost]]")
+    _ = ok("update cost '$12m' --source council")
+    _ = ok("correct cost £12m --version 1 --source council")
+    _ = ok("correct cost €12m --version 2 --source council")
+    expect listed() == "C1 U1"
+  })
+}
+
+test "a story whose figure mixes units opens, and its copy is listed at the next change"
+    with scenarios {
+  in_newsroom(() => {
+    first = `"corrections":[]}],"full"`
+    second =
+      `"corrections":[]},{"serial":2,"original":{"amount":"£12m","as_of":"2026-11-03T09:30:00Z",`
+        + `"source":"Mayor","logged":{"by":"ed","at":"2026-11-03T12:00:00Z"}},"corrections":[]}],"full"`
+    mixed = cost_and_reservoir.replace(first, second)
+    write_file("figures.json", mixed.replace(`"report_count":2`, `"report_count":3`))
+    expect refused(1, "update cost '$13m' --source Council").starts_with("cost is £12m, and")
+    _ = ok("update cost £13m --source Council")
+    expect listed() == "C1"
+  })
+}
+
 test "a page that says none is listed as soon as there are some" with scenarios {
   in_newsroom(() => {
     _ = ok("add closed 0 --source council")

@@ -16,13 +16,18 @@ table Figure | position: Size {
   south      | 1
 }
 
-table Value | number: Int {
-  zero      | 0
-  nine      | 9
-  ten       | 10
-  eleven    | 11
-  twenty    | 20
+table Value   | sign: Str | number: Int {
+  zero        | ""        | 0
+  nine        | ""        | 9
+  ten         | ""        | 10
+  eleven      | ""        | 11
+  twenty      | ""        | 20
+  ten_dollars | "$"       | 10
+  ten_pounds  | "£"       | 10
+  ten_euros   | "€"       | 10
 }
+
+fn Value.written(self) -> Text { "{@sign}{@number}" }
 
 table Hour | number: Int {
   one      | 1
@@ -44,6 +49,8 @@ table Phrase | tag: Str {
   nearly_21  | "[[nearly 21|north + south]]"
   about_half | "[[about 50%|north / (north + south)]]"
   no_rise    | "[[at most 0|north - north@1]]"
+  dollars    | "[[$10|north]]"
+  up_to_20   | "[[up to $20|north + south]]"
 }
 
 type Phrases = List<Phrase> where it.size <= 3
@@ -61,7 +68,10 @@ type Step =
   | resolve(Few, keeps_wording: Bool)
   | set_strict(Bool)
 
-data Known { figure: Figure, value: Int, hour: Int }
+data Known { figure: Figure, value: Value, hour: Int }
+
+// `bottom` is 0 if there's no value. `signs` has the currencies that are at odds with the phrase.
+data Worth { top: Int, bottom: Int = 1, signs: Text = "" }
 
 // What copy speaks of: a time, the reports that were known, or the latest figures.
 type Point = at(Int) | known(Size) | now
@@ -78,7 +88,7 @@ data Piece {
   was_strict: Bool,
   is_in_copy: Bool = true,
   listed: [Bool; 3] = [false; 3],
-  accepted: [(Int, Int)?; 3] = [none; 3],
+  accepted: [Worth?; 3] = [none; 3],
   is_kept: [Bool; 3] = [false; 3],
 }
 
@@ -109,37 +119,40 @@ fn Model.reports(self, phrase: Phrase, point: Point) -> List<Size>? {
   positions
 }
 
-// Returns a numerator and a denominator, which is 0 if there's no value.
-fn Model.value(self, phrase: Phrase, known: [Known]) -> (Int, Int) {
+fn Model.value(self, phrase: Phrase, known: [Known]) -> Worth {
   north = known.filter(it => it.figure is :north).max_by(it => it.hour)?.value
   south = known.filter(it => it.figure is :south).max_by(it => it.hour)?.value
-  match (phrase, north, south) {
-    (:ten, some(n), _) => (n, 1)
-    (:over_ten, _, some(s)) => (s, 1)
-    (:nearly_21, some(n), some(s)) => (n + s, 1)
-    (:about_half, some(n), some(s)) => if n + s == 0 {
-      (0, 0)
-    } else {
-      (n / n.gcd(n + s), (n + s) / n.gcd(n + s))
+  not_dollars = [north, south].map(value => (value?.sign else "").replace("$", ""))
+  match (phrase, north?.number, south?.number) {
+    (:ten, some(n), _) => Worth { top: n }
+    (:over_ten, _, some(s)) => Worth { top: s }
+    (:nearly_21, some(n), some(s)) => Worth { top: n + s }
+    (:about_half, some(n), some(s)) if n + s > 0 => Worth {
+      top: n / n.gcd(n + s),
+      bottom: (n + s) / n.gcd(n + s),
     }
-    (:no_rise, some(n), _) => (n - @known[0].value, 1)
-    else => (0, 0)
+    (:no_rise, some(n), _) => Worth { top: n - @known[0].value.number }
+    (:dollars, some(n), _) => Worth { top: n, signs: not_dollars[0] }
+    (:up_to_20, some(n), some(s)) => Worth { top: n + s, signs: not_dollars.join("") }
+    (:up_to_20, _, _) => Worth { top: 0, bottom: 0, signs: not_dollars.join("") }
+    else => Worth { top: 0, bottom: 0 }
   }
 }
 
-fn is_true(phrase: Phrase, value: (Int, Int), is_strict: Bool) -> Bool {
-  (top, bottom) = value
-  bottom != 0 and match phrase {
-    :ten => top == 10
+fn is_true(phrase: Phrase, value: Worth, is_strict: Bool) -> Bool {
+  Worth { top, bottom, signs } = value
+  bottom != 0 and signs.is_empty() and match phrase {
+    :ten | :dollars => top == 10
     :over_ten => top > 10
     :nearly_21 => top == 20 or (top == 19 and not is_strict)
     :about_half => 45 * bottom <= 100 * top <= 55 * bottom
     :no_rise => top <= 0
+    :up_to_20 => top <= 20
   }
 }
 
 // Returns the value that's at odds with the piece, if it belongs on this list.
-fn Model.problem(self, piece: Piece, list: Size) -> (Int, Int)? {
+fn Model.problem(self, piece: Piece, list: Size) -> Worth? {
   now = @value(piece.phrase, @known)
   then = @value(piece.phrase, @known_at(piece.point))
   was_wrong = not is_true(piece.phrase, then, piece.was_strict)
@@ -157,7 +170,7 @@ fn Model.problem(self, piece: Piece, list: Size) -> (Int, Int)? {
 }
 
 // Returns the value that an editor accepts by taking the piece off this list.
-fn Model.untrue_of(self, piece: Piece, list: Size) -> (Int, Int)? {
+fn Model.untrue_of(self, piece: Piece, list: Size) -> Worth? {
   now = @value(piece.phrase, @known)
   is_live = piece.status is :live and piece.is_in_copy
   if list == 1 and is_live and not is_true(piece.phrase, now, @is_strict) { return now }
@@ -285,22 +298,24 @@ fn take_step(step: Step, edit story: Story, edit model: Model) {
   match step {
     :update(figure, value, time) => {
       is_taken = model.known.any(it => it.figure == figure and it.hour == time.number)
-      _ = story.update_figure(figure.name, version("{value.number}", time.number)) catch _ {
-        expect is_taken
+      latest = model.known.filter(it => it.figure == figure).max_by(it => it.hour)
+      is_refused = is_taken or latest?.value.sign != value.sign
+      _ = story.update_figure(figure.name, version(value.written(), time.number)) catch _ {
+        expect is_refused
         return
       }
 
-      expect not is_taken
-      model.known.push(Known { figure, value: value.number, hour: time.number })
+      expect not is_refused
+      model.known.push(Known { figure, value, hour: time.number })
     }
     :correct(figure, report, value, time) => {
       wrong = model.known.filter(it => it.figure == figure).get(report.number) else return
-      right = Known { figure, value: value.number, hour: time?.number else wrong.hour }
+      right = Known { figure, value, hour: time?.number else wrong.hour }
       if model.known.any(it => it != wrong and it.figure == figure and it.hour == right.hour) {
         return
       }
 
-      _ = story.correct_figure(figure.name, report.number, version("{right.value}", right.hour))
+      _ = story.correct_figure(figure.name, report.number, version(value.written(), right.hour))
       model.known = model.known.map(it => if it == wrong { right } else { it })
     }
     :file(sent) => file_in_both(model.pages.size, sent, edit story, edit model)
@@ -376,7 +391,7 @@ fn compare(steps: [Step]) {
   var story = Story.new(), model = Model { known: [] }
   for figure in Figure.all {
     story.add_figure(figure.name, version("10", 2))
-    model.known.push(Known { figure, value: 10, hour: 2 })
+    model.known.push(Known { figure, value: :ten, hour: 2 })
   }
 
   for step in steps {
@@ -418,12 +433,14 @@ test "the lists match the model's once copy has gone out" (steps: List<Step>, ti
 test "the lists match the model's when a kept value comes back" (
   steps: List<Step>,
   is_true_between: Bool,
+  is_wrong_unit: Bool,
 ) {
   opening = [Status.live, :fixed, :draft].map(status => {
-    Step.file(Edition { status, phrases: [:ten, :nearly_21], time: none, anyway: false })
+    Step.file(Edition { status, phrases: [:dollars, :nearly_21], time: none, anyway: false })
   })
 
-  go_wrong: List<Step> = [:correct(:north, :first, :nine, none), :set_strict(true)]
+  kept: Value = if is_wrong_unit { :ten_pounds } else { :nine }
+  go_wrong: List<Step> = [:correct(:north, :first, kept, none), :set_strict(true)]
   keep_all = List.filled(6, Step.resolve(:first, true))
   come_true: List<Step> = if is_true_between { [:correct(:north, :first, :ten, none)] } else { [] }
   compare(opening + go_wrong + keep_all + steps + come_true + go_wrong)

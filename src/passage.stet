@@ -1,22 +1,18 @@
 // A tagged passage of an article, which is remembered even after it's taken out of the copy.
 import json { Json }
-import ./fraction { Fraction }
 import ./house { Rules }
 import ./ledger { Ledger, Stamp }
 import ./markup { Tag }
-import ./usage { Need, Place, Usage, same_value }
+import ./usage { Need, Place, Reading, Usage }
 
 // A passage's entry on one of the lists.
 pub data Flag { need: Need, since: Moment }
-
-// The value that made the wording untrue, which is none if it couldn't be worked out.
-pub data Discrepancy { value: Fraction? }
 
 pub data Resolution {
   flag: Flag,
   stamp: Stamp,
   note: Text,
-  accepted: Discrepancy?,  // This is none if the wording was true, or once a keep has lapsed.
+  accepted: Reading?,  // What made the wording untrue, unless it was true or the keep has lapsed.
   keeps_wording: Bool = false,
 }
 
@@ -100,16 +96,16 @@ pub fn Passage.close(edit self) {
 pub fn Passage.is_listed(self, need: Need) -> Bool { @flags.any(flag => flag.need == need) }
 
 // The value that decides whether the passage belongs on this list.
-spec fn Passage.value_for(self, need: Need, ledger: Ledger) -> Fraction? {
-  @usage.value_at(ledger, if need is :update { :latest } else { @usage.timing })
+spec fn Passage.value_for(self, need: Need, ledger: Ledger) -> Reading {
+  @usage.reading(ledger, if need is :update { :latest } else { @usage.timing })
 }
 
 fn Passage.is_live_and_untrue(self, ledger: Ledger, rules: Rules) -> Bool {
   @place is :live and not @usage.is_true_at(ledger, :latest, rules)
 }
 
-fn Passage.discrepancy(self, need: Need, ledger: Ledger, rules: Rules) -> Discrepancy? {
-  claim if result is some(found) { identical(found.value, @value_for(need, ledger)) }
+fn Passage.discrepancy(self, need: Need, ledger: Ledger, rules: Rules) -> Reading? {
+  claim if result is some(found) { identical(found, @value_for(need, ledger)) }
 
   // A live page can be untrue now and not need an update, if it needs a correction to that value.
   is_untrue = if need is :update {
@@ -119,7 +115,7 @@ fn Passage.discrepancy(self, need: Need, ledger: Ledger, rules: Rules) -> Discre
   }
 
   if not is_untrue { return none }
-  Discrepancy { value: @usage.value_at(ledger, @usage.timing_for(need)) }
+  @usage.reading(ledger, @usage.timing_for(need))
 }
 
 // An editor's decision covers the value that it was made for, and no other.
@@ -133,14 +129,13 @@ pub fn Passage.is_settled(self, need: Need, ledger: Ledger) -> Bool {
     if resolution.flag.need == need
         and every later in at + 1..@resolutions.size { @resolutions[later].flag.need != need } {
       result
-        == (resolution.accepted is some(accepted)
-          and same_value(accepted.value, @value_for(need, ledger)))
+        == (resolution.accepted is some(accepted) and accepted.is_same(@value_for(need, ledger)))
     }
   }
 
   last = @resolutions.last_where(resolution => resolution.flag.need == need) else return false
   last.accepted is some(accepted)
-    and same_value(accepted.value, @usage.value_at(ledger, @usage.timing_for(need)))
+    and accepted.is_same(@usage.reading(ledger, @usage.timing_for(need)))
 }
 
 // Whether the decision leaves untrue wording as it is. An older story doesn't record --keep, but
@@ -248,12 +243,12 @@ pub fn Passage.resolve(edit self, need: Need, decision: Decision, ledger: Ledger
     @resolutions.get((old @resolutions).size) is some(added)
       and added.flag.need == need
       and added.keeps_wording == decision.keeps_wording
-      and (if added.accepted is some(accepted) { accepted.value == @value_for(need, ledger) })
+      and (if added.accepted is some(accepted) { accepted == @value_for(need, ledger) })
       and (identical(@resolutions, old @resolutions + [added])
         or (identical(@resolutions, old @resolutions + [added, added.for_update()])
           and decision.keeps_wording
           and @stands_untrue(:update, ledger, rules)
-          and same_value(@value_for(need, ledger), @value_for(:update, ledger))))
+          and @value_for(need, ledger).is_same(@value_for(:update, ledger))))
   }
 
   // An editor can resolve whatever is listed, but has to say so to leave untrue wording standing.

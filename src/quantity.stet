@@ -1,13 +1,27 @@
 // Numbers as a newsroom writes them: 1,200, $4.5 million, 40%, twelve, two-thirds or one in five.
 import big { Integer }
+import json { Json }
 import ./fraction { Fraction, power_of_ten, ratio }
+
+pub table Currency | sign: Str {
+  dollars          | "$"
+  pounds           | "£"
+  euros            | "€"
+  yen              | "¥"
+  rupees           | "₹"
+}
+
+// A share is a part of a whole, such as 40% or a third.
+pub type Unit = money(Currency) | share
+
+pub Unit is Json
 
 // A number, and how precisely it's written: "4.5 million" is 45 steps of 100,000.
 pub data Quantity {
   steps: Integer,
   step: Fraction,
-  is_round: Bool = false,  // It's counted in a unit such as millions, dozens or thirds.
-  is_share: Bool = false,  // It's a part of a whole, such as 40% or a third.
+  is_round: Bool = false,  // It's counted in millions, dozens, thirds or the like.
+  unit: Unit? = none,
 }
 
 pub fn Quantity.value(self) -> Fraction {
@@ -19,15 +33,15 @@ pub fn Quantity.value(self) -> Fraction {
 // Writes a value to set beside this quantity: as a percentage if this is a share, and always to
 // more places than this has.
 pub fn Quantity.format_alike(self, value: Fraction) -> Text {
-  factor = ratio(if @is_share { 100 } else { 1 }, 1)
+  is_share = @unit == :share
+  factor = ratio(if is_share { 100 } else { 1 }, 1)
   step = @step.times(factor)
   var places = 2
   while step.numerator.mul(power_of_ten(places - 1)).compare(step.denominator) < 0 { places += 1 }
   digits = value.times(factor).decimal(places)
-  if @is_share { "{digits}%" } else { digits }
+  if is_share { "{digits}%" } else { digits }
 }
 
-const currency_signs = ["$", "£", "€", "¥", "₹"]
 const percent_words = ["%", "percent", "per cent", "percentage point", "percentage points"]
 
 const small_numbers = [
@@ -70,19 +84,20 @@ pub fn parse(text: Str) -> Quantity? {
   lower = text.lower_ascii()
   var rest = lower.trim()
   is_negative = eat(edit rest, ["-", "−"])
-  is_money = eat(edit rest, currency_signs)
+  currency = eat_currency(edit rest)
   if rest.starts_with("-") or rest.ends_with("-") { return none }
   spaced = rest.replace("-", " ")
   rest = spaced[..]
 
   parsed = if rest.get(0) is some('0'..='9') {
-    with_unit(try eat_digits(edit rest), rest.words().list(), is_money)
+    with_unit(try eat_digits(edit rest), rest.words().list(), currency is not none)
   } else {
     from_words(rest.words().list())
   }
 
   var quantity = try parsed
   if is_negative { quantity.steps = quantity.steps.neg() }
+  if currency is some(known) { quantity.unit = :money(known) }
   quantity
 }
 
@@ -101,6 +116,14 @@ fn eat(edit rest: Str, choices: [Str]) -> Bool {
   }
 
   false
+}
+
+fn eat_currency(edit rest: Str) -> Currency? {
+  for currency in Currency.all {
+    if eat(edit rest, [currency.sign]) { return currency }
+  }
+
+  none
 }
 
 const numeral = ascii_set("0123456789,.")
@@ -157,12 +180,12 @@ fn with_unit(number: Quantity, words: [Str], is_money: Bool) -> Quantity? {
   if multiple(unit) is some(size) { return number.rounded_to(ratio(size, 1)) }
   if is_money { return number.rounded_to(ratio(try money_suffix(unit), 1)) }
   if percent_words.has(unit) {
-    return Quantity { ..number, step: number.step.times(ratio(1, 100)), is_share: true }
+    return Quantity { ..number, step: number.step.times(ratio(1, 100)), unit: :share }
   }
 
   parts = if words[0] == "in" { try count_of(words[1..]) } else { try parts_in_whole(unit) }
   if parts <= 0 { return none }
-  Quantity { ..number.rounded_to(ratio(1, parts)), is_share: true }
+  Quantity { ..number.rounded_to(ratio(1, parts)), unit: :share }
 }
 
 // Reads the whole of "one in five" or "1 in 1,000".

@@ -48,7 +48,7 @@ test "each word for a number" {
 }
 
 // Each unit is worth top / bottom.
-table Unit    | before: Str | after: Str          | top: Int          | bottom: Int | is_round: Bool {
+table Scale   | before: Str | after: Str          | top: Int          | bottom: Int | is_round: Bool {
   plain       | ""          | ""                  | 1                 | 1           | false
   yen         | "¥"         | ""                  | 1                 | 1           | false
   percent     | ""          | "%"                 | 1                 | 100         | false
@@ -74,7 +74,7 @@ type Places = Int where 0 <= it <= 4
 test "a number is read at its value, and to its last digit" (
   steps: i32,
   places: Places,
-  unit: Unit,
+  unit: Scale,
   has_commas: Bool,
 ) {
   scale = Int(10).pow(places)
@@ -86,6 +86,13 @@ test "a number is read at its value, and to its last digit" (
   expect quantity.steps.to_int() == Int(steps)
   expect quantity.step.equals(ratio(unit.top, unit.bottom * scale))
   expect quantity.is_round == unit.is_round
+}
+
+test "a sign or a share is a unit, and any other number has none" {
+  expect parse(each("-£5", "£twelve", "£half a million"))?.unit == :money(:pounds)
+  expect parse(each("0%", "2 percentage points", "a third", "1 in 1,000"))?.unit == :share
+  expect parse(each("12", "no", "none", "a dozen", "half a million"))
+    is some(Quantity { unit: none, .. })
 }
 
 test "what could be misread is refused" {

@@ -4,6 +4,7 @@ import ./formula { Formula, agrees }
 import ./fraction { Fraction }
 import ./house { Rules }
 import ./ledger { Ledger, Stamp, Timing, VersionId }
+import ./quantity { Unit }
 import ./wording { Wording }
 
 // What was said, and on what basis. None of this changes once it's filed.
@@ -28,16 +29,43 @@ pub fn Usage.value_at(self, ledger: Ledger, timing: Timing) -> Fraction? {
   @formula.evaluate(@formula.references.map(reference => ledger.value_of(reference, timing)))
 }
 
-// No wording is true of a value that can't be worked out.
-pub fn Usage.is_true_at(self, ledger: Ledger, timing: Timing, rules: Rules) -> Bool {
-  claim result == (@value_at(ledger, timing) is some(value) and @wording.is_true_of(value, rules))
+// The unit of each version, at that point, that's at odds with the wording's.
+pub fn Usage.other_units(self, ledger: Ledger, timing: Timing) -> List<Unit> {
+  claim result.is_empty() == @fits_units(ledger, timing)
 
-  @value_at(ledger, timing) is some(value) and @wording.holds(value, rules)
+  said = @wording.quantity.unit else return []
+  if @formula.may_convert() { return [] }
+  units = @formula.references.map(reference => ledger.unit_of(reference, timing))
+  units.filter_map(unit => if unit == said { none } else { unit })
+}
+
+// Units only count in a plain sum, and where both the wording and a version have one.
+pub spec fn Usage.fits_units(self, ledger: Ledger, timing: Timing) -> Bool {
+  @formula.written.has('*') or @formula.written.has('/') or every reference in @formula.references {
+    if @wording.quantity.unit is some(said) and ledger.unit_of(reference, timing) is some(unit) {
+      unit == said
+    }
+  }
+}
+
+// No wording is true of a value that can't be worked out, or that's in another unit.
+pub fn Usage.is_true_at(self, ledger: Ledger, timing: Timing, rules: Rules) -> Bool {
+  claim result
+    == (@value_at(ledger, timing) is some(value)
+      and @wording.is_true_of(value, rules)
+      and @fits_units(ledger, timing))
+
+  @value_at(ledger, timing) is some(value)
+    and @wording.holds(value, rules)
+    and @other_units(ledger, timing).is_empty()
 }
 
 // Whether it was right at its stated time. Stricter house rules don't reach back.
 pub fn Usage.was_right(self, ledger: Ledger) -> Bool {
-  claim result == (@value_at(ledger, @timing) is some(value) and @wording.is_true_of(value, @rules))
+  claim result
+    == (@value_at(ledger, @timing) is some(value)
+      and @wording.is_true_of(value, @rules)
+      and @fits_units(ledger, @timing))
 
   @is_true_at(ledger, @timing, @rules)
 }
@@ -46,20 +74,32 @@ pub fn Usage.was_right(self, ledger: Ledger) -> Bool {
 // hasn't moved since, that's only a matter for a correction.
 pub fn Usage.is_overtaken(self, ledger: Ledger, rules: Rules) -> Bool {
   if @is_true_at(ledger, :latest, rules) { return false }
-  @was_right(ledger) or not same_value(@value_at(ledger, @timing), @value_at(ledger, :latest))
+  @was_right(ledger) or not @reading(ledger, @timing).is_same(@reading(ledger, :latest))
 }
 
-pub fn same_value(a: Fraction?, b: Fraction?) -> Bool {
-  claim if a is some(first) and b is some(second) {
+// What wording is judged against. `value` is none if it can't be worked out.
+pub data Reading { value: Fraction?, other_units: List<Unit> = [] }
+
+pub Reading is Json { omits_defaults = true }
+
+pub fn Usage.reading(self, ledger: Ledger, timing: Timing) -> Reading {
+  Reading { value: @value_at(ledger, timing), other_units: @other_units(ledger, timing) }
+}
+
+pub fn Reading.is_same(self, other: Reading) -> Bool {
+  claim if @other_units != other.other_units {
+    not result
+  } else if @value is some(first) and other.value is some(second) {
     result == (first.top() * second.bottom() == second.top() * first.bottom())
   } else {
-    result == (a is none and b is none)
+    result == (@value is none and other.value is none)
   }
 
-  if a is some(first) and b is some(second) {
+  if @other_units != other.other_units { return false }
+  if @value is some(first) and other.value is some(second) {
     first.equals(second)
   } else {
-    a is none and b is none
+    @value is none and other.value is none
   }
 }
 
@@ -111,8 +151,7 @@ pub fn Usage.needs(self, need: Need, place: Place, ledger: Ledger, rules: Rules)
   // A live page that's wrong now needs an update, unless a correction to that very value covers it.
   claim if need is :update and place is :live and not @is_true_at(ledger, :latest, rules) {
     result
-      or (not @was_right(ledger)
-        and same_value(@value_at(ledger, @timing), @value_at(ledger, :latest)))
+      or (not @was_right(ledger) and @reading(ledger, @timing).is_same(@reading(ledger, :latest)))
   }
 
   match need {

@@ -23,4 +23,8 @@ proof fn ignores_other_figures(
       identical(was, now)
     }
   }
+
+  prove every timing: Timing {
+    identical(passage.usage.other_units(before, timing), passage.usage.other_units(after, timing))
+  }
 }
