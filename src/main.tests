@@ -153,6 +153,14 @@ test "plain takes the tags out of copy, and nothing else" with scenarios {
   })
 }
 
+test "a tag in single brackets is refused, with its line" with scenarios {
+  in_newsroom(() => {
+    input = "Repairs will cost [[£12m|cost]].\nThe reservoir is [95%|full] full.\n"
+    command = each("draft evening -", "publish evening -", "plain -")
+    expect refused(2, command, input).starts_with("line 2: ")
+  })
+}
+
 test "the story remembers which copy used which version" with scenarios {
   in_newsroom(() => {
     _ = ok("update roads 15 --source police --as-of 12:00")
