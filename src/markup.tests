@@ -40,6 +40,48 @@ test "no brackets are left in copy that's accepted" (pieces: List<Piece>) {
   expect markup.tags.size == pieces.count(piece => piece is :tag)
 }
 
+table Bit | text: Str {
+  tag     | "[[1|a]]"
+  single  | "[nearly 40% | a / (b@1 + 2)]"
+  opening | "[12|"
+  closing | "roads]"
+  inside  | "twelve|roads"
+  ordinal | "[twenty-fifth|day]"
+  link    | "[the council|https://example.org]"
+  sic     | "[sic]"
+  open    | "["
+  close   | "]"
+  space   | " "
+  word    | "é"
+  newline | "\n"
+}
+
+// Tries every pair of brackets on the line, by doubling them.
+fn has_single_tag(line: Str) -> Bool {
+  for open in 0..line.size {
+    for close in open + 1..line.size {
+      if line[open] != '[' or line[close] != ']' { continue }
+      inside = line[open + 1..close]
+      if inside.has('[') or inside.has(']') { continue }
+      _ = parse("[[{inside}]]") catch _ { continue }
+      return true
+    }
+  }
+
+  false
+}
+
+test "single brackets are refused just when they hold a tag" (bits: List<Bit>) {
+  text = bits.map(bit => bit.text).join("")
+  prose = text.replace(Bit.tag.text, "#")
+  if prose.contains("[[") or prose.contains("]]") or prose.contains("[#") { return }
+  if prose.split('\n').list().find_where(has_single_tag) is some(at) {
+    expect parse(text) fails BadTag(bad) and bad.line == at + 1
+  } else {
+    expect parse(text).plain == text.replace(Bit.tag.text, "1")
+  }
+}
+
 test "no ordinal is taken for another number" {
   tens = each("", "twenty", "thirty", "forty", "fifty", "sixty", "seventy", "eighty", "ninety")
   gap = if tens.is_empty() { "" } else { each("-", " ") }
