@@ -16,7 +16,6 @@
   to 12, the printed correction is wrong. Only tagged copy is followed.
 - **Is a new sentence with an old tag a rewrite?** It's taken to be one, if a sentence with that tag
   has gone, so it inherits any `--keep`. Sentences that are word for word the same go by order.
-- **Should `[12|roads]` be refused?** With no `[[` or `]]` it's taken as prose, and isn't followed.
 - **Does moving a report's time correct an article that states none?** Not if it's moved to after
   the article was published. The report still counts, since it had been logged by then.
 - **Which version should `correct` assume?** The one that's latest in time, which isn't the last one
@@ -51,6 +50,8 @@ Figures
 
 Copy
 - A mistyped tag, or one that names a figure with no report for the copy's time, refuses the filing.
+- Single brackets within one line are a mistyped tag, in `plain` too, if what's between them would be
+  read as a tag in double ones, whether or not its figure exists. All other brackets are prose.
 - `publish` refuses new wording that's untrue, unless it's given `--anyway`. A draft is just listed.
 - Copy with no tags is refused if the article's present copy, draft or published, has any, unless
   it's given `--untagged`. A closed draft has no present copy. On other filings the option has no

@@ -154,7 +154,7 @@ proved that every command leaves them in agreement. A hand edit that does so too
 
 Only tested:
 - Reading wording, numbers, units, formulas and times, and turning a command's options into a change.
-- That valid copy is accepted.
+- That valid copy is accepted, and that a tag in single brackets is refused.
 - Which sentence is which, when an article that has the same tag twice is filed again.
 - Whether a tag that's still true is the same use in a live page's next edition, or a new one.
 - The text that's printed, and the list of what's merely overtaken.

@@ -157,7 +157,7 @@ test "a tag in single brackets is refused, with its line" with scenarios {
   in_newsroom(() => {
     input = "Repairs will cost [[£12m|cost]].\nThe reservoir is [95%|full] full.\n"
     command = each("draft evening -", "publish evening -", "plain -")
-    expect refused(2, command, input).starts_with("line 2: ")
+    expect refused(2, command, input) == "line 2: a tag needs double brackets, as in [[95%|full]]"
   })
 }
 

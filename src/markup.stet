@@ -32,7 +32,9 @@ pub fn parse(text: Str) -> Markup {
 
     proof counts_opening(rest)
     (prose, opened) = rest.cut_text("[[")
-    if prose.cut_text("]]") is (before, some(_)) {
+    (before, stray) = prose.cut_text("]]")
+    check_single_brackets(before, line)
+    if stray is not none {
       fail BadTag { line: line + before.count("\n"), reason: "this ]] has no [[ before it" }
     }
 
@@ -57,6 +59,18 @@ pub fn parse(text: Str) -> Markup {
   }
 
   Markup { plain, tags }
+}
+
+// Brackets are prose, as in [sic], unless they'd make a tag if they were doubled.
+fn check_single_brackets(prose: Str, first_line: Size) {
+  for offset, text in prose.lines() {
+    line = first_line + offset
+    for opened in text.split('[').list()[1..] {
+      (inside, some(_)) = opened.cut(']') else continue
+      _ = parse_tag(inside, line) catch _ { continue }
+      fail BadTag { line, reason: "a tag needs double brackets, as in [[{inside}]]" }
+    }
+  }
 }
 
 fn unclosed(line: Size) -> BadTag { BadTag { line, reason: "this [[ has no ]] after it" } }

@@ -18,6 +18,8 @@ test "a no-break space can be part of the wording, and stays in the copy" {
   expect markup.tags[0].excerpt == "Cost: [$4.5 million]"
 }
 
+expect parse("[12|\nroads] [1|2] [12 roads|a] [twenty-fifth|day] [12|a +] [a [[1|a]] b]") succeeds
+expect parse("\r\n[see [12|roads] here]\n]]") fails BadTag { line: 2, .. }
 expect parse("No figures [here].") == Markup { plain: "No figures [here].", tags: [] }
 
 test "a mistyped tag is refused, with its line" {
