@@ -2,26 +2,14 @@
 
 ## Open questions about the spec
 
-- **What is the stated time of an article that states none?** It's taken to speak of the latest
-  figures that had been logged when it was published. So no update can put it down for a correction,
-  not even one that's logged late and dated before it.
-- **Does a late update correct an article that does state a time?** Yes. If it says "12 roads as of
-  14:00", and we later learn that 15 were closed from 13:30, it wasn't right at its stated time.
-- **Does wrong wording that has since been replaced need a correction?** Yes, since readers saw it.
-- **What are the house rules?** The spec gives none. README.md has the defaults, and a story can
-  change its margins. By default "more than 10" stays true however far the figure rises.
-- **Who is an editor?** Whoever can save the story's file. Names are recorded, but not checked.
-- **Does a correction that ran need another if the first figure was right after all?** Nothing is
-  listed. If "12" is corrected to 10 in print and resolved with `--keep`, and the figure goes back
-  to 12, the printed correction is wrong. Only tagged copy is followed.
-- **Is a new sentence with an old tag a rewrite?** It's taken to be one, if a sentence with that tag
-  has gone, so it inherits any `--keep`. Sentences that are word for word the same go by order.
-- **Does moving a report's time correct an article that states none?** Not if it's moved to after
-  the article was published. The report still counts, since it had been logged by then.
-- **Which version should `correct` assume?** The one that's latest in time, which isn't the last one
-  logged if that came late. It could ask for `--version` then.
-- **When is "almost none" true?** Never, since nothing falls short of zero. And "zero", like "0",
-  is true of 0.4, though "no" and "none" aren't.
+- **Should an older story's history be searched for keeps that would have lapsed?** It isn't. One
+  lapses at the next change if its wording is true then. If the wording came true and went back to
+  the kept value before the upgrade, the keep stands. `show` and `history` have the times to
+  compare.
+- **Should resolving without `--keep` lapse too?** It doesn't. If "12" is mended to 10 and resolved,
+  and the figure is corrected to 12 and back to 10, the "12" that's gone isn't listed again. An
+  older story doesn't record `--keep`, so its decisions count as keeps while the wording is in the
+  copy.
 
 ## Rules that must always hold
 
@@ -42,34 +30,45 @@
 Figures
 - No figure or copy can be as of a time that's still to come.
 - Two reports of a figure can't be for the same moment. The second has to be logged as a correction.
-- `correct` changes one version alone, and with `--as-of` it moves its time too.
-- An update has to be in the unit of the version that's latest in time, even if it's dated before it.
+- `correct` changes one version alone, and with `--as-of` it moves its time too. With no `--version`
+  it's the one that's latest in time, which isn't the last one logged if that came late.
+- An update has to be in the unit of the version that's latest in time, even if it's dated before
+  it.
 - Nothing is deleted. To undo a report, correct it to the value that did hold.
 - A number that could be misread is refused, such as `1,5`, `twenty-fifth`, or `4.2m` with no
   currency sign. A number can have up to 5,000 digits.
 
 Copy
 - A mistyped tag, or one that names a figure with no report for the copy's time, refuses the filing.
-- Single brackets within one line are a mistyped tag, in `plain` too, if what's between them would be
-  read as a tag in double ones, whether or not its figure exists. All other brackets are prose.
+- Single brackets within one line are a mistyped tag, in `plain` too, if what's between them would
+  be read as a tag in double ones, whether or not its figure exists. All other brackets are prose.
 - `publish` refuses new wording that's untrue, unless it's given `--anyway`. A draft is just listed.
 - Copy with no tags is refused if the article's present copy, draft or published, has any, unless
   it's given `--untagged`. A closed draft has no present copy. On other filings the option has no
   effect.
 - Overtaken wording that's taken out and then put back is new, so it's refused, or needs a
   correction with `--anyway`.
+- An article that states no time speaks of the latest figures that had been logged when it was
+  published. No update can put it down for a correction, not even a late one that's dated before it.
+  A report that had been logged by then still counts if its time is moved to after the article's.
 - A passage is recorded as using the versions that held for its time when it was filed.
 - Publishing an article again keeps its time, unless `--as-of` gives a new one. Each edition of a
   live page or a draft has its own time.
 - An unchanged tag is the same passage in the next edition. It becomes a new use if the edition
   states a new time, or if it's on a live page and is true of newer reports.
 - Tags that are spelled alike are told apart by the words around them, and failing that by order.
+- A new sentence with an old tag is a rewrite if a sentence with that tag has gone, so it inherits
+  any `--keep`.
 - A page stays live until it's closed, and what has been published can't go back to being a draft.
 - A draft that states a time is judged at that time. One that doesn't is judged by the latest figures.
 
 Lists
 - Wording is untrue if its value can't be worked out, as after a division by zero.
 - A value that's halfway rounds away from zero, and "nearly" means nearer to zero.
+- "Almost none" is never true. "Zero", like "0", is true of 0.4, though "no" and "none" aren't.
+- A late update corrects an article that states a time which it covers. "12 roads as of 14:00"
+  wasn't right if we later learn that 15 were closed from 13:30.
+- Wrong wording that has since been replaced still needs a correction, since readers saw it.
 - Corrections go by the house rules that held when the passage was filed. Updates and drafts go by
   today's.
 - A live page that was wrong from the start needs only a correction, until its value moves on.
@@ -79,16 +78,17 @@ Lists
 - Untrue wording that's still in the copy can only be resolved with `--keep`. A closed page's update
   doesn't need it.
 - A resolved passage is listed again if it's untrue of a value other than the one last resolved.
-- The same number is another value if the units that clash with the wording's have changed. So "$12m"
-  that's kept at £15m is listed again at €15m, or at $15m.
+- The same number is another value if the units that clash with the wording's have changed. So
+  "$12m" that's kept at £15m is listed again at €15m, or at $15m.
 - A `--keep` lapses as soon as the wording is true again for that list, whatever made it so. The
-  passage is then listed whenever it's untrue, and `show` still prints the decision. Resolving
-  wording that has been taken out needs no `--keep`, and without one it doesn't lapse.
+  passage is then listed whenever it's untrue, and `show` still prints the decision.
 - If one id in a `resolve` is refused, none is resolved.
 
 The story's file
+- An editor is whoever can save it. Names are recorded, but not checked.
 - A file that can't be read, or whose parts don't agree, is refused and left as it is.
-- A story whose figure already mixes units still opens.
+- A story whose figure already mixes units still opens. Copy in the wrong unit is listed at the next
+  update, correction, filing or change of rules, even if it was resolved before units counted.
 
 Times
 - A local time that the clocks skip or show twice is refused, and so is a date with no time.

@@ -49,6 +49,13 @@ Stale drafts: 0
 Overtaken by events, no action needed: 0
 ```
 
+A correction that runs in print is only followed if it's filed as copy of its own. This one is
+listed if v1 is corrected again, even back to 75:
+
+```sh
+echo 'We said 75 roads were shut. It was [[73|closed@1]].' | figures publish correction -
+```
+
 ## Commands
 
 | Command | What it does |
@@ -94,7 +101,8 @@ The **wording** is a number, such as `1,200`, `$4.5m`, `2 million`, `40 per cent
 | at least, no fewer than, no less than | isn't below it | `--beyond`, if set |
 | at most, up to, no more than | isn't above it | `--beyond`, if set |
 
-A margin is a percentage of the number in the copy. NOTES.md has the finer points.
+A margin is a percentage of the number in the copy. By default "more than 10" stays true however far
+the figure rises. NOTES.md has the finer points.
 
 Each currency sign is a **unit**, and shares such as `40%`, `a third` or `one in five` are one more.
 Any other number has none. Wording is untrue if it has one unit and a figure that it uses has
@@ -125,7 +133,8 @@ Proved, of what's listed:
 - After an update, a correction, a filing or a change of rules, no `--keep` still stands on wording
   that's true for its list. Nothing else ends one, short of a later decision, and none comes back.
   So an untrue live page is on a list, unless an editor chose to leave it live at that value and no
-  change has left it true since.
+  change has left it true since. That doesn't cover changes made by a version from before keeps
+  lapsed, as NOTES.md explains.
 - Only resolving takes a passage off a list, and it takes off only those that were named. Whatever
   is listed can be resolved with `--keep`.
 - The report has an entry for every listed passage. What an entry says is only tested.
@@ -153,7 +162,8 @@ Checked each time the story is read: that its parts agree, which some of those p
 proved that every command leaves them in agreement. A hand edit that does so too isn't detected.
 
 Only tested:
-- Reading wording, numbers, units, formulas and times, and turning a command's options into a change.
+- Reading wording, numbers, units, formulas and times, and turning a command's options into a
+  change.
 - That valid copy is accepted, and that a tag in single brackets is refused.
 - Which sentence is which, when an article that has the same tag twice is filed again.
 - Whether a tag that's still true is the same use in a live page's next edition, or a new one.

@@ -393,6 +393,18 @@ test "a keep has lapsed if its wording was true again when it was saved" with sc
   })
 }
 
+test "a correction that ran in print is followed if it's filed as copy" with scenarios {
+  in_newsroom(() => {
+    _ = ok("publish print -", input: "[[12|roads]]")
+    _ = ok("update roads 15 --source police")
+    _ = ok("correct roads 10 --version 1 --source mayor")
+    _ = ok("resolve C1 --keep --note 'ran on page 2'")
+    _ = ok("publish correction -", input: "It was [[10|roads@1]].")
+    _ = ok("correct roads 12 --version 1 --source council")
+    expect listed() == "C2"
+  })
+}
+
 test "once wording is taken out, a keep lapses and a plain resolve doesn't" with scenarios {
   in_newsroom(() => {
     _ = ok("publish print -", input: "[[12|roads]], or [[twelve|roads]]")
