@@ -635,15 +635,12 @@ test "a correction doesn't stand in for an update in another unit" with scenario
   })
 }
 
-test "a story whose figure mixes units opens, and its copy is listed at the next change"
-    with scenarios {
+// A version that ignored units let that cost be updated to £12m, as of before the article.
+const mixed_units: [u8] = embed "golden/mixed_units.json"
+
+test "a story that mixes units opens, and its copy is listed at the next change" with scenarios {
   in_newsroom(() => {
-    first = `"corrections":[]}],"full"`
-    second =
-      `"corrections":[]},{"serial":2,"original":{"amount":"£12m","as_of":"2026-11-03T09:30:00Z",`
-        + `"source":"Mayor","logged":{"by":"ed","at":"2026-11-03T12:00:00Z"}},"corrections":[]}],"full"`
-    mixed = cost_and_reservoir.replace(first, second)
-    write_file("figures.json", mixed.replace(`"report_count":2`, `"report_count":3`))
+    write_file("figures.json", mixed_units)
     expect refused(1, "update cost '$13m' --source Council").starts_with("cost is £12m, and")
     _ = ok("update cost £13m --source Council")
     expect listed() == "C1"
