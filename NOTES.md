@@ -2,20 +2,20 @@
 
 ## Open questions about the spec
 
-- **Should an older story's history be searched for keeps that would have lapsed?** It isn't. One
-  lapses at the next change if its wording is true then. If the wording came true and went back to
-  the kept value before the upgrade, the keep stands. `show` and `history` have the times to
-  compare.
-- **Should resolving without `--keep` lapse too?** It doesn't. If "12" is mended to 10 and resolved,
-  and the figure is corrected to 12 and back to 10, the "12" that's gone isn't listed again. An
-  older story doesn't record `--keep`, so its decisions count as keeps while the wording is in the
-  copy.
+- **Is the same moment, spelled another way, the same mark?** It isn't. If `[[as of 2027-01-08
+  10:00]]` becomes `[[as of 2027-01-08T10:00Z]]`, its tags are new uses with no `--keep`.
+- **Should `plain` refuse a time that's still to come?** It doesn't. It reads no story, so it can't
+  tell whether a mark was published from another time zone.
+- **Should one old stretch be able to hold up a whole blog?** It can, as an article's time does. If
+  a figure's first report is moved to after the stretch's time, the tag is listed for a correction,
+  and every edition is refused until it's mended or taken out, even with `--anyway`.
 
 ## Rules that must always hold
 
 1. An article that was right at its stated time never gets a correction because events moved on.
 2. Every published passage that was wrong at its stated time is listed for a correction, and every
-   live page or draft that's wrong now is listed too, even through a sum or a percentage.
+   live page or draft that's wrong now is listed too, even through a sum or a percentage. Here and
+   in rule 6, a live page means its copy outside posts and stretches.
 3. Rounded wording is flagged only when it isn't true under the house rules.
 4. A listed passage stays listed until an editor resolves it.
 5. No version of a figure, and no use of one, is ever forgotten, even if the machine crashes or two
@@ -24,6 +24,9 @@
    been true since.
 7. No filing takes the last tag out of an article's copy without `--untagged`.
 8. Wording in one unit never passes as true of a figure, or a plain sum of figures, in another.
+9. No update lists a published post that was right, except for a stretch whose time it covers.
+10. Adding, removing, moving or editing other posts never changes what a post is judged against.
+11. Copy with no marks, and stories that were saved before there were marks, behave as before.
 
 ## Other rules
 
@@ -54,13 +57,30 @@ Copy
 - A passage is recorded as using the versions that held for its time when it was filed.
 - Publishing an article again keeps its time, unless `--as-of` gives a new one. Each edition of a
   live page or a draft has its own time.
-- An unchanged tag is the same passage in the next edition. It becomes a new use if the edition
-  states a new time, or if it's on a live page and is true of newer reports.
+- Outside posts and stretches, an unchanged tag is the same passage in the next edition. It becomes
+  a new use if the edition states a new time, or if it's on a live page and is true of newer reports.
 - Tags that are spelled alike are told apart by the words around them, and failing that by order.
 - A new sentence with an old tag is a rewrite if a sentence with that tag has gone, so it inherits
   any `--keep`.
 - A page stays live until it's closed, and what has been published can't go back to being a draft.
 - A draft that states a time is judged at that time. One that doesn't is judged by the latest figures.
+
+Posts and stretches
+- A mark is in lower case, and has no bar. One in single brackets is prose.
+- In a mark, any run of spaces counts as one, and those at its ends as none. A line break counts as
+  a space, except inside a label, where it's refused. Labels that differ in case are different.
+- A post speaks of the figures that had been logged when it was first published, even if it had no
+  tags then, and whatever time its article has. A label that wasn't in the last published edition is
+  a new post, so one that's taken out and put back is new. Closing a page ends none of its posts.
+- In a draft, a post follows the latest figures, even with `--as-of`.
+- A stretch's time needs a date, so `now` is refused. It's checked even if the stretch has no tags.
+- An `as of` mark that's spelled as in the last published edition keeps its moment, even in a time
+  zone whose clocks skipped that time or haven't reached it. A draft's marks are read afresh.
+- A published tag in a post or a stretch is treated like one in a published article of that time.
+- An unchanged tag is the same passage only in the same post and under the same `as of` mark.
+  Anywhere else it's a new use with no `--keep`, and the old one has been taken out.
+- Marks aren't tags, for the count or for `--untagged`.
+- If refused tags are both under marks and outside them, the advice names both ways to give a time.
 
 Lists
 - Wording is untrue if its value can't be worked out, as after a division by zero.
@@ -82,6 +102,8 @@ Lists
   "$12m" that's kept at £15m is listed again at €15m, or at $15m.
 - A `--keep` lapses as soon as the wording is true again for that list, whatever made it so. The
   passage is then listed whenever it's untrue, and `show` still prints the decision.
+- Resolving without `--keep` never lapses. If "12" is mended to 10 and resolved, and the figure is
+  corrected to 12 and back to 10, the "12" that's gone isn't listed again.
 - If one id in a `resolve` is refused, none is resolved.
 
 The story's file
@@ -89,6 +111,9 @@ The story's file
 - A file that can't be read, or whose parts don't agree, is refused and left as it is.
 - A story whose figure already mixes units still opens. Copy in the wrong unit is listed at the next
   update, correction, filing or change of rules, even if it was resolved before units counted.
+- An older story's history isn't searched for keeps that would have lapsed. One lapses at the next
+  change if its wording is true then, and otherwise stands. Such a story doesn't record `--keep`, so
+  its decisions count as keeps while the wording is in the copy.
 
 Times
 - A local time that the clocks skip or show twice is refused, and so is a date with no time.
