@@ -1,19 +1,22 @@
 // Reporters' copy, in which each figure is tagged as in [[more than 1,200|north + south]].
 part proofs/markup
 
+import unicode
 import ./formula { Formula }
+import ./marks { Mark, Outline, Scope }
 import ./quantity
 import ./wording { Wording }
 
 pub data Tag {
   wording: Wording,
   formula: Formula,
+  scope: Scope,
   line: Size,
   excerpt: Text,  // The wording in square brackets, with the words around it.
 }
 
 // `plain` is the copy as readers see it.
-pub data Markup { plain: Text, tags: List<Tag> }
+pub data Markup { plain: Text, tags: List<Tag>, marks: List<Mark> }
 
 pub data BadTag { line: Size, reason: Text }
 
@@ -23,12 +26,13 @@ pub BadTag is Shown {
 
 // A tag that's mistyped is refused, since its figure would otherwise go out untracked.
 pub fn parse(text: Str) -> Markup {
-  claim if succeeds { result.tags.size == text.count("[[") }
+  claim if succeeds { result.tags.size + result.marks.size == text.count("[[") }
 
   var plain = "", line = 1, rest = text
   var tags = List<Tag>(), spans = List<(Size, Size)>()
+  var outline = Outline.new(), mark_offsets = List<Size>()
   loop {
-    invariant tags.size + rest.count("[[") == text.count("[[")
+    invariant tags.size + outline.marks.size + rest.count("[[") == text.count("[[")
 
     proof counts_opening(rest)
     (prose, opened) = rest.cut_text("[[")
@@ -45,11 +49,17 @@ pub fn parse(text: Str) -> Markup {
     rest = closed else fail unclosed(line)
     proof counts_past_tag(opened else "", inside, rest)
 
-    tag = parse_tag(inside, line)
-    as_typed = inside.cut('|').0.trim()
-    spans.push((plain.size, plain.size + as_typed.size))
-    plain.add(as_typed)
-    tags.push(tag)
+    found = marks.read(inside) catch e { fail bad_mark(line, e) }
+    if found is some(mark) {
+      outline.add(mark) catch e { fail bad_mark(line, e) }
+      mark_offsets.push(plain.size)
+    } else {
+      tags.push(parse_tag(inside, outline.scope, line))
+      as_typed = inside.cut('|').0.trim()
+      spans.push((plain.size, plain.size + as_typed.size))
+      plain.add(as_typed)
+    }
+
     line += inside.count("\n")
   }
 
@@ -58,7 +68,21 @@ pub fn parse(text: Str) -> Markup {
     tags[at].excerpt = excerpt.replace("\t", " ")
   }
 
-  Markup { plain, tags }
+  Markup { plain: without_mark_lines(plain, mark_offsets), tags, marks: outline.marks }
+}
+
+// Drops each line that held only marks and spaces. The offsets, in order, are where the marks were.
+fn without_mark_lines(text: Str, mark_offsets: [Size]) -> Text {
+  var kept = "", start = 0
+  for line in text.split('\n') {
+    end = start + line.size
+    next_mark = mark_offsets.get(mark_offsets.partition_point(offset => offset < start))
+    is_dropped = next_mark is some(offset) and offset <= end and unicode.trim(line).is_empty()
+    if not is_dropped { kept.add(text[start..min(end + 1, text.size)]) }
+    start = end + 1
+  }
+
+  kept
 }
 
 // Brackets are prose, as in [sic], unless they'd make a tag if they were doubled.
@@ -67,7 +91,7 @@ fn check_single_brackets(prose: Str, first_line: Size) {
     line = first_line + offset
     for opened in text.split('[').list()[1..] {
       (inside, some(_)) = opened.cut(']') else continue
-      _ = parse_tag(inside, line) catch _ { continue }
+      _ = parse_tag(inside, Scope {}, line) catch _ { continue }
       fail BadTag { line, reason: "a tag needs double brackets, as in [[{inside}]]" }
     }
   }
@@ -75,7 +99,9 @@ fn check_single_brackets(prose: Str, first_line: Size) {
 
 fn unclosed(line: Size) -> BadTag { BadTag { line, reason: "this [[ has no ]] after it" } }
 
-fn parse_tag(inside: Str, line: Size) -> Tag {
+fn bad_mark(line: Size, reason: marks.BadMark) -> BadTag { BadTag { line, reason: "{reason}" } }
+
+fn parse_tag(inside: Str, scope: Scope, line: Size) -> Tag {
   (words, some(source)) = inside.cut('|')
     else fail BadTag { line, reason: "a tag has wording, a bar and a figure, as in [[12|roads]]" }
 
@@ -92,7 +118,7 @@ fn parse_tag(inside: Str, line: Size) -> Tag {
     fail BadTag { line, reason: "can't read \"{source.trim()}\": {e.reason}" }
   }
 
-  Tag { wording, formula: parsed, line, excerpt: "" }
+  Tag { wording, formula: parsed, scope, line, excerpt: "" }
 }
 
 // An excerpt has about this much on each side of its wording, and stays within one line.

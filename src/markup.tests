@@ -20,7 +20,7 @@ test "a no-break space can be part of the wording, and stays in the copy" {
 
 expect parse("[12|\nroads] [1|2] [12 roads|a] [twenty-fifth|day] [12|a +] [a [[1|a]] b]") succeeds
 expect parse("\r\n[see [12|roads] here]\n]]") fails BadTag { line: 2, .. }
-expect parse("No figures [here].") == Markup { plain: "No figures [here].", tags: [] }
+expect parse("No figures [here].") == Markup { plain: "No figures [here].", tags: [], marks: [] }
 
 test "a mistyped tag is refused, with its line" {
   tag = each("[[12|a", "[12|a]]", "[[12|a] [[5|b]]", "[[12]]", "[[12 roads|a]]", "[[12|a +]]")
@@ -95,3 +95,81 @@ test "no ordinal is taken for another number" {
 }
 
 expect parse("[[{each("a third", "one-fifth", "two-third", "twenty fifths")}|a]]").tags.size == 1
+
+// Gives each tag's line, the marks that it's under, and its excerpt.
+fn places(text: Str) -> List<Text> {
+  parse(text).tags.map(tag => "{tag.line} {tag.scope.post else "-"}: {tag.excerpt}")
+}
+
+test "a post runs to the next one, its end or the end of the copy" {
+  text = """
+    Now [[1|a]].
+    [[post 13:00]]
+    Up to [[2|a]]
+    [[post 09:00]] Only [[3|a]][[end]], or [[4|a]]
+    [[post
+    last word]]
+    [[5|a]]
+    """
+  expect places(text) == [
+    "1 -: Now [1].",
+    "3 13:00: Up to [2]",
+    "4 09:00: Only [3], or 4",
+    "4 -: Only 3, or [4]",
+    "7 last word: [5]",
+  ]
+}
+
+test "spacing within a mark doesn't count" {
+  gap = each(" ", "  ", "\t", "\u{a0}")
+  expect parse("[[{gap}post{gap}9{gap}am{gap}]][[{gap}end{gap}]]").marks == [:post("9 am"), :end]
+}
+
+test "a mark that can't be used is refused, with its line" {
+  mark = each(
+    "[[post]]",
+    "[[post \u{a0}]]",
+    "[[post  a ]]",
+    "[[post b|c]]",
+    "[[post b[c]]",
+    "[[post b]c]]",
+    "[[post b\nc]]",
+    "[[postb]]",
+    "[[Post b]]",
+    "[[end]]",
+    "[[post b]][[end b]]",
+  )
+  expect parse("[[post a]][[end]]\n{mark}\n") fails BadTag { line: 2, .. }
+}
+
+expect parse("[post a] [end] [post]").plain == "[post a] [end] [post]"
+
+table Scrap | text: Str | plain: Str {
+  mark      | ""        | ""
+  tag       | "[[1|a]]" | "1"
+  word      | "é"       | "é"
+  space     | " "       | " "
+  tab       | "\t"      | "\t"
+}
+
+test "plain drops just the lines that held only marks and spaces" (
+  lines: List<List<Scrap>>,
+  is_crlf: Bool,
+  ends_last_line: Bool,
+) {
+  var text = "", plain = ""
+  for number, scraps in lines {
+    is_ended = number < lines.size - 1 or ends_last_line
+    ending = if not is_ended { "" } else if is_crlf { "\r\n" } else { "\n" }
+    for at, scrap in scraps {
+      text.add(if scrap is :mark { "[[post {number}.{at}]]" } else { scrap.text })
+    }
+
+    text.add(ending)
+    if not scraps.has(:mark) or scraps.has(:tag) or scraps.has(:word) {
+      plain.add(scraps.map(scrap => scrap.plain).join("") + ending)
+    }
+  }
+
+  expect parse(text).plain == plain
+}

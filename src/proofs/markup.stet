@@ -1,4 +1,4 @@
-// Lemmas for the claim that each [[ in the copy begins a tag.
+// Lemmas for the claim that each [[ in the copy begins a tag or a mark.
 part of markup
 
 proof fn skips_unopened(text: [u8], size: Int) {
