@@ -3,7 +3,7 @@ import zone { Zone }
 import ./edition { Filing, is_in }
 import ./house { Rules }
 import ./ledger { Amount, Name, Stamp, Version, VersionId }
-import ./markup { Tag }
+import ./markup { Markup }
 import ./options { Correcting, Drafting, Margins, Publishing, Resolving, Sourcing }
 import ./passage { Decision }
 import ./story { Item, Story }
@@ -75,16 +75,17 @@ pub fn Session.draft(
   self,
   edit story: Story,
   article: Str,
-  tags: [Tag],
+  markup: Markup,
   drafting: Drafting,
 ) -> Text {
   claim if succeeds {
-    story.passages.count(passage => is_in(passage, article)) == tags.size
+    story.passages.count(passage => is_in(passage, article)) == markup.tags.size
   }
 
   @file(edit story, Filing {
     article,
-    tags,
+    tags: markup.tags,
+    marks: markup.marks,
     status: :draft,
     stated: @time(drafting.as_of),
     allows_untagged: drafting.untagged,
@@ -96,16 +97,17 @@ pub fn Session.publish(
   self,
   edit story: Story,
   article: Str,
-  tags: [Tag],
+  markup: Markup,
   publishing: Publishing,
 ) -> Text {
   claim if succeeds {
-    story.passages.count(passage => is_in(passage, article)) == tags.size
+    story.passages.count(passage => is_in(passage, article)) == markup.tags.size
   }
 
   filing = Filing {
     article,
-    tags,
+    tags: markup.tags,
+    marks: markup.marks,
     status: if publishing.live { :live } else { :fixed },
     stated: @time(publishing.as_of),
     allows_untrue: publishing.anyway,

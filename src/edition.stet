@@ -2,6 +2,7 @@
 import json { Json }
 import ./house { Rules }
 import ./ledger { Ledger, Reference, Stamp, Timing, VersionId }
+import ./marks { Mark, Scope }
 import ./markup { Tag }
 import ./pairing { Mention, Spelling }
 import ./passage { Passage, remembers }
@@ -15,22 +16,44 @@ pub table Status | place: Place {
 
 claim every status: Status { status.place.name == status.name }
 
-pub data Article { status: Status, timing: Timing }
+// Copy under marks has a time of its own, so it never has to keep up with events.
+pub fn Status.place_in(self, scope: Scope) -> Place {
+  if self is :live and scope.is_marked() { :fixed } else { @place }
+}
 
-pub Article is Json
+// An article's latest edition.
+pub data Article {
+  status: Status,
+  timing: Timing,                  // This is for the copy that's under no marks.
+  posts: Map<Text, Size> = Map(),  // How many reports had been logged when each was published.
+}
 
-// A passage in the copy is live if its page is. Only an edition that states no time can keep one
-// that speaks of an earlier point.
+pub Article is Json { omits_defaults = true }
+
+// The point that copy under these marks speaks of, or none if the edition hasn't got them.
+pub fn Article.timing_in(self, scope: Scope) -> Timing? {
+  label = scope.post else return @timing
+  if @status is :draft { :latest } else { :logged(try @posts.get(label)) }
+}
+
+// A passage in the copy has the place and the timing that its marks give it.
 pub fn Article.fits(self, passage: Passage) -> Bool {
+  usage = passage.usage
   not passage.place.is_in_copy
-    or (passage.place == @status.place
-      and (@timing is :logged(_) or passage.usage.timing == @timing))
+    or (passage.place == @status.place_in(usage.scope()) and @can_keep(usage))
+}
+
+// Only unmarked copy that states no time can keep a use that speaks of an earlier point.
+fn Article.can_keep(self, usage: Usage) -> Bool {
+  @timing_in(usage.scope()) == usage.timing
+    or (not usage.scope().is_marked() and @timing is :logged(_))
 }
 
 // Copy that's being handed in.
 pub data Filing {
   article: Text,
   tags: List<Tag>,
+  marks: List<Mark>,
   status: Status,
   stated: Moment? = none,
   allows_untrue: Bool = false,
@@ -83,7 +106,20 @@ pub fn Filing.applied_to(self, earlier: Article?, ledger: Ledger) -> Article {
     :logged(ledger.report_count)
   }
 
-  Article { status, timing }
+  published = if was is :draft { none } else { earlier }
+  Article { status, timing, posts: @posts(published, ledger) }
+}
+
+// A post keeps the point that it had in the last published edition. A draft's have none yet.
+fn Filing.posts(self, published: Article?, ledger: Ledger) -> Map<Text, Size> {
+  var posts = Map<Text, Size>()
+  if @status is :draft { return posts }
+  for mark in @marks {
+    :post(label) = mark else continue
+    posts[label] = published?.posts.get(label) else ledger.report_count
+  }
+
+  posts
 }
 
 // Copy that has lost all its tags is likelier to come from a failed pipe, or from `plain`.
@@ -97,15 +133,22 @@ pub fn Filing.check_tagged(self, passages: [Passage]) {
 // One tag of the new edition, and the position of the passage that it continues, if any.
 pub data Entry { tag: Tag, usage: Usage, continues: Size? }
 
-// The use has the tag's own words, the versions that hold at that point and today's house rules.
-pub spec fn records(usage: Usage, tag: Tag, timing: Timing, ledger: Ledger, rules: Rules) -> Bool {
+// The use has the tag's own words, the versions that hold at its marks' point and today's rules.
+pub spec fn records(
+  usage: Usage,
+  tag: Tag,
+  article: Article,
+  ledger: Ledger,
+  rules: Rules,
+) -> Bool {
   identical(usage.wording, tag.wording)
     and identical(usage.formula, tag.formula)
-    and usage.timing == timing
+    and usage.scope() == tag.scope
+    and article.timing_in(tag.scope) == usage.timing
     and usage.rules == rules
     and usage.versions.size == tag.formula.references.size
     and every at, reference in tag.formula.references {
-      ledger.version_of(reference, timing) == usage.versions[at]
+      ledger.version_of(reference, usage.timing) == usage.versions[at]
     }
 }
 
@@ -127,8 +170,7 @@ pub fn Filing.entries(
 ) -> List<Entry> {
   claim if succeeds {
     result.size == @tags.size and every index, entry in result {
-      identical(entry.tag, @tags[index])
-        and records(entry.usage, entry.tag, article.timing, ledger, rules)
+      identical(entry.tag, @tags[index]) and records(entry.usage, entry.tag, article, ledger, rules)
     }
   }
 
@@ -138,7 +180,7 @@ pub fn Filing.entries(
         at < passages.size
           and @follows(passages[at], article.status)
           and spelling_of(passages[at]) == spelling_of_tag(entry.tag)
-          and (article.timing is :logged(_) or passages[at].usage.timing == article.timing)
+          and article.can_keep(passages[at].usage)
       }
     }
   }
@@ -167,8 +209,7 @@ pub fn Filing.entries(
   for index, tag in @tags {
     invariant entries.size == index
     invariant every i, entry in entries {
-      identical(entry.tag, @tags[i])
-        and records(entry.usage, entry.tag, article.timing, ledger, rules)
+      identical(entry.tag, @tags[i]) and records(entry.usage, entry.tag, article, ledger, rules)
     }
 
     invariant every i, entry in entries { entry.continues is none or entry.continues == twins[i] }
@@ -187,19 +228,19 @@ pub fn Filing.entries(
     }
 
     invariant every entry in entries {
-      if entry.continues is some(at) {
-        at < passages.size
-          and (article.timing is :logged(_) or passages[at].usage.timing == article.timing)
-      }
+      if entry.continues is some(at) { at < passages.size and article.can_keep(passages[at].usage) }
     }
 
+    timing =
+      article.timing_in(tag.scope) else panic("the edition has the marks that a tag is under")
     usage = Usage {
       wording: tag.wording,
       formula: tag.formula,
-      timing: article.timing,
-      versions: versions_for(tag, article.timing, ledger),
+      timing,
+      versions: versions_for(tag, timing, ledger),
       rules,
       filed: @stamp,
+      post: tag.scope.post,
     }
 
     is_true = usage.was_right(ledger)
@@ -227,29 +268,34 @@ fn Filing.follows(self, passage: Passage, status: Status) -> Bool {
 }
 
 pub fn spelling_of_tag(tag: Tag) -> Spelling {
-  Spelling { wording: tag.wording.written, formula: tag.formula.written }
+  Spelling { wording: tag.wording.written, formula: tag.formula.written, scope: tag.scope }
 }
 
 pub fn spelling_of(passage: Passage) -> Spelling {
-  Spelling { wording: passage.usage.wording.written, formula: passage.usage.formula.written }
+  usage = passage.usage
+  Spelling { wording: usage.wording.written, formula: usage.formula.written, scope: usage.scope() }
 }
 
-// The edition states no time, or the same one as the passages that it follows.
+// The edition gives no new time to any of the passages that it follows.
 spec fn Filing.keeps_time(self, article: Article, passages: [Passage]) -> Bool {
-  article.timing is :logged(_) or every passage in passages {
-    if @follows(passage, article.status) { passage.usage.timing == article.timing }
+  every passage in passages {
+    if @follows(passage, article.status) and article.timing_in(passage.usage.scope()) is not none {
+      article.can_keep(passage.usage)
+    }
   }
 }
 
-// It has more tags that are spelled this way than the last edition had.
+// It has more tags that are spelled this way, under these marks, than the last edition had.
 pub spec fn Filing.adds(self, spelling: Spelling, status: Status, passages: [Passage]) -> Bool {
   count_spelled(@tags, spelling) > @count_standing(spelling, status, passages)
 }
 
 spec fn count_spelled(tags: [Tag], spelling: Spelling) -> Int {
-  tags.count(
-    tag => tag.wording.written == spelling.wording and tag.formula.written == spelling.formula
-  )
+  tags.count(tag => {
+    tag.wording.written == spelling.wording
+      and tag.formula.written == spelling.formula
+      and tag.scope == spelling.scope
+  })
 }
 
 spec fn Filing.count_standing(
@@ -263,6 +309,7 @@ spec fn Filing.count_standing(
       and (passage.place is :draft) == (status is :draft)
       and passage.usage.wording.written == spelling.wording
       and passage.usage.formula.written == spelling.formula
+      and passage.usage.scope() == spelling.scope
   })
 }
 
@@ -331,7 +378,7 @@ fn versions_for(tag: Tag, timing: Timing, ledger: Ledger) -> List<VersionId> {
 // Whether an unchanged tag is the same use as before, or a new one that rests on something else.
 fn is_same_use(before: Usage, now: Usage, is_true_now: Bool) -> Bool {
   if before.timing == now.timing { return true }
-  if now.timing is not :logged(_) { return false }
+  if now.scope().is_marked() or now.timing is not :logged(_) { return false }
 
   // Wording that was overtaken and has been left alone mustn't turn into a mistake.
   if not is_true_now { return true }
@@ -343,9 +390,10 @@ pub spec fn is_in(passage: Passage, article: Str) -> Bool {
   passage.article == article and passage.place is :draft | :live | :fixed
 }
 
-pub spec fn stands_for(passage: Passage, tag: Tag, article: Str, place: Place) -> Bool {
+pub spec fn stands_for(passage: Passage, tag: Tag, article: Str, status: Status) -> Bool {
   passage.article == article
-    and passage.place == place
+    and passage.place == status.place_in(tag.scope)
+    and passage.usage.scope() == tag.scope
     and passage.usage.wording.written == tag.wording.written
     and passage.usage.formula.written == tag.formula.written
     and passage.line == tag.line
@@ -362,24 +410,25 @@ pub spec fn keeps_earlier(was: [Passage], now: [Passage], article: Str) -> Bool 
   }
 }
 
-pub spec fn is_new_from(passage: Passage, entries: [Entry], article: Str, place: Place) -> Bool {
+pub spec fn is_new_from(passage: Passage, entries: [Entry], article: Str, status: Status) -> Bool {
   passage.flags.is_empty() and passage.resolutions.is_empty() and any entry in entries {
     entry.continues is none
-      and stands_for(passage, entry.tag, article, place)
+      and stands_for(passage, entry.tag, article, status)
       and identical(passage.usage, entry.usage)
   }
 }
 
 // Puts the entries in place of the article's last edition.
-pub fn install(edit passages: List<Passage>, article: Str, place: Place, entries: [Entry]) {
-  proved require place.is_in_copy and continue_apart(entries)
+pub fn install(edit passages: List<Passage>, article: Str, status: Status, entries: [Entry]) {
+  proved require continue_apart(entries)
   proved require every entry in entries {
     entry.usage.wording.written == entry.tag.wording.written
       and entry.usage.formula.written == entry.tag.formula.written
+      and entry.usage.scope() == entry.tag.scope
       and if entry.continues is some(at) {
         at < passages.size
           and passages[at].article == article
-          and passages[at].place.is_published == place.is_published
+          and passages[at].place.is_published == status.place.is_published
           and spelling_of(passages[at]) == spelling_of_tag(entry.tag)
       }
   }
@@ -387,17 +436,18 @@ pub fn install(edit passages: List<Passage>, article: Str, place: Place, entries
   claim keeps_earlier(old passages, passages, article)
   claim every at in 0..(old passages).size {
     if is_in(passages[at], article) {
-      passages[at].place == place and any entry in entries { entry.continues == at }
+      passages[at].place == status.place_in(passages[at].usage.scope())
+        and any entry in entries { entry.continues == at }
     }
   }
 
   claim passages.count(passage => is_in(passage, article)) == entries.size
   claim every entry in entries {
-    any passage in passages { stands_for(passage, entry.tag, article, place) }
+    any passage in passages { stands_for(passage, entry.tag, article, status) }
   }
 
   claim every at in (old passages).size..passages.size {
-    is_new_from(passages[at], entries, article, place)
+    is_new_from(passages[at], entries, article, status)
   }
 
   for edit passage in passages {
@@ -411,13 +461,14 @@ pub fn install(edit passages: List<Passage>, article: Str, place: Place, entries
     }
 
     invariant homes.size == index and every done, home in homes {
-      0 <= home < passages.size and stands_for(passages[home], entries[done].tag, article, place)
+      0 <= home < passages.size and stands_for(passages[home], entries[done].tag, article, status)
     }
 
     // Each entry puts just one passage in the copy.
     invariant passages.count(passage => is_in(passage, article)) == index
 
     spec homes = homes + [entry.continues else passages.size]
+    place = status.place_in(entry.tag.scope)
     if entry.continues is some(at) {
       passages[at].carry_over(place, entry.tag)
     } else {

@@ -37,6 +37,7 @@ fn page(edits: [Edit], is_second: Bool, layout: Layout) -> Filing {
   Filing {
     article: "a",
     tags,
+    marks: [],
     status: :live,
     allows_untrue: true,
     allows_untagged: true,

@@ -68,12 +68,12 @@ fn run(options: Options) -> Text {
     :list => views.figures(storage.load(desk.path), desk.zone)
     :history(name) => views.history(storage.load(desk.path), name, desk.zone)
     :draft(article, file, drafting) => {
-      tags = read_copy(file).tags
-      desk.change((session, edit story) => session.draft(edit story, article, tags, drafting))
+      markup = read_copy(file)
+      desk.change((session, edit story) => session.draft(edit story, article, markup, drafting))
     }
     :publish(article, file, publishing) => {
-      tags = read_copy(file).tags
-      desk.change((session, edit story) => session.publish(edit story, article, tags, publishing))
+      markup = read_copy(file)
+      desk.change((session, edit story) => session.publish(edit story, article, markup, publishing))
     }
     :close(article) => desk.change((_, edit story) => commands.close(edit story, article))
     :show(article) => commands.show(storage.load(desk.path), article, desk.zone)

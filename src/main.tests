@@ -665,6 +665,78 @@ test "wording whose value can no longer be worked out is listed, with the reason
   })
 }
 
+test "a post is overtaken, and only the rest of a live page needs an update" with scenarios {
+  in_newsroom(() => {
+    blog = "[[post 09:00]]\n[[12|roads]] are shut.\n[[end]]\nNow [[12|roads]]."
+    expect ok("publish blog - --live", blog) == "blog is a live page, with 2 tagged passages.\n"
+    _ = ok("update roads 15 --source police{each("", " --as-of 09:30")}")
+    expect listed() == "U2"
+    expect ok("report --overtaken").contains("-   blog, post 09:00, line 2: [12] are shut.\n")
+    expect ok("history roads").contains("used by blog, post 09:00, line 2: 12\n")
+    _ = ok("publish blog -", input: "Now [[15|roads]].")
+    _ = ok("correct roads 10 --version 1 --source council")
+    expect ok("report").contains("C1  blog, post 09:00, line 2 (since taken out): [12] are")
+  })
+}
+
+test "a post keeps its time, even if it had no tags, until it's taken out" with scenarios {
+  in_newsroom(() => {
+    _ = ok("publish blog -{each("", " --live")}", input: "[[post a]] Rain.")
+    _ = ok("update roads 15 --source police")
+    blog = "[[post b]] [[15|roads]]\n[[post a]] [[12|roads]]"
+    _ = ok("publish blog -{each("", " --live", " --as-of 08:00")}", blog)
+    _ = ok("correct roads 10 --version 1 --source council")
+    expect listed() == "C2"
+    _ = ok("publish blog -", input: "[[post b]] [[15|roads]]")
+    expect refused(1, "publish blog -", input: "[[post a]] [[10|roads]]").contains("roads v2 = 15")
+  })
+}
+
+test "a draft's posts follow the latest figures until they're published" with scenarios {
+  in_newsroom(() => {
+    _ = ok("draft blog -{each("", " --as-of 10:00")}", input: "[[post a]] [[12|roads]]")
+    expect ok("update roads 15 --source police").contains("D1  blog, post a, line 1 (draft): [12]")
+    expect refused(1, "publish blog -", input: "[[post a]] [[12|roads]]").contains("isn't true")
+    _ = ok("publish blog -", input: "[[post a]] [[15|roads]]")
+  })
+}
+
+test "a keep stays with its post, and is lost by a tag that moves" with scenarios {
+  in_newsroom(() => {
+    _ = ok("publish blog - --live", input: "[[post a]] [[12|roads]]\n[[post b]] Rain.")
+    _ = ok("correct roads 10 --source council")
+    _ = ok("resolve C1 --keep --note 'a quote'")
+    _ = ok("publish blog -", input: "[[post b]] Rain.\n[[post a]] She said [[12|roads]].")
+    expect listed() == ""
+    moved = each("[[post b]] [[12|roads]]\n[[post a]]", "[[post a]][[end]] [[12|roads]]")
+    expect refused(1, "publish blog -", moved).contains("isn't true")
+    _ = ok("publish blog - --anyway", moved)
+    expect listed() == "C2"
+    expect ok("show blog").contains("blog, post a, line 2 (since taken out): She said [12].")
+  })
+}
+
+test "marks don't stand in for tags" with scenarios {
+  in_newsroom(() => {
+    _ = ok("publish blog - --live", input: "[[post a]] [[12|roads]]")
+    expect refused(1, "publish blog -", input: "[[post a]] 12").contains("--untagged")
+    expect ok("publish blog - --untagged", input: "[[post a]] 12").contains("0 tagged passages")
+  })
+}
+
+test "a label that's used twice is refused, with its line" with scenarios {
+  in_newsroom(() => {
+    blog = """
+      [[post 09:00]]
+      Still [[12|roads]] roads are shut.
+      [[post  09:00]]
+      So far [[12|roads]] roads are shut.
+      """
+    expect refused(2, each("publish blog - --live", "draft blog -", "plain -"), blog)
+      == "line 3: there's a post 09:00 already, so give this one another label"
+  })
+}
+
 const reads: List<Text> = ["list", "show", "report"]
 
 fn with_correction_listed(scene: fn()) {

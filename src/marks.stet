@@ -6,6 +6,8 @@ pub type Mark = post(label: Text) | end
 // The marks that a point in the copy is under.
 pub data Scope { post: Text? = none }
 
+pub fn Scope.is_marked(self) -> Bool { @post is not none }
+
 pub type BadMark = no_label | bad_label | label_taken(Text) | nothing_open
 
 pub BadMark is Shown {

@@ -275,6 +275,7 @@ fn filing(page: Size, sent: Edition) -> Filing {
   Filing {
     article: "{page}",
     tags: markup.parse(sent.phrases.map(phrase => phrase.tag).join("\n")).tags,
+    marks: [],
     status: sent.status,
     stated: sent.time.map(time => hour(time.number)),
     allows_untrue: sent.anyway,

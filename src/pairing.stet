@@ -2,8 +2,10 @@
 // alike, the words around them tell them apart.
 part proofs/pairing
 
-// A tag's wording and formula, as they're written.
-pub data Spelling { wording: Text, formula: Text }
+import ./marks { Scope }
+
+// A tag's wording and formula, and the marks that it's under, as they're written.
+pub data Spelling { wording: Text, formula: Text, scope: Scope }
 
 // A tag in its place in the copy.
 pub type Mention {

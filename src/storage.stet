@@ -68,6 +68,12 @@ fn inconsistency(story: Story) -> Text? {
     if article.status is not :draft and not ledger.has_reached(article.timing) {
       return "{name} was published at no known point"
     }
+
+    for label, count in article.posts {
+      if count > ledger.report_count {
+        return "{name}, post {label} was published at no known point"
+      }
+    }
   }
 
   for at, passage in story.passages {

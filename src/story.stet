@@ -82,7 +82,8 @@ pub type Story {
 pub spec fn Story.is_whole(self) -> Bool {
   @ledger.is_whole()
     and every _, article in @articles {
-      article.status is :draft or @ledger.has_reached(article.timing)
+      (article.status is :draft or @ledger.has_reached(article.timing))
+        and every _, count in article.posts { count <= @ledger.report_count }
     }
     and every passage in @passages {
       versions_exist(@ledger, passage.usage)
@@ -237,9 +238,7 @@ pub fn Story.file(edit self, filing: Filing) {
   // Each tag becomes a passage of its own, and the article's copy has no others.
   claim if succeeds {
     @articles.get(filing.article) is some(article) and every tag in filing.tags {
-      any passage in @passages {
-        stands_for(passage, tag, filing.article, article.status.place)
-      }
+      any passage in @passages { stands_for(passage, tag, filing.article, article.status) }
     }
   }
 
@@ -265,8 +264,8 @@ pub fn Story.file(edit self, filing: Filing) {
     @articles.get(filing.article) is some(article)
       and every at in (old @passages).size..@passages.size {
         any tag in filing.tags {
-          stands_for(@passages[at], tag, filing.article, article.status.place)
-            and records(@passages[at].usage, tag, article.timing, @ledger, @rules)
+          stands_for(@passages[at], tag, filing.article, article.status)
+            and records(@passages[at].usage, tag, article, @ledger, @rules)
         }
       }
   }
@@ -304,7 +303,7 @@ pub fn Story.file(edit self, filing: Filing) {
   article = filing.applied_to(@articles.get(filing.article), @ledger)
   filing.check_tagged(@passages)
   entries = filing.entries(article, @passages, @ledger, @rules)
-  edition.install(edit @passages, filing.article, article.status.place, entries)
+  edition.install(edit @passages, filing.article, article.status, entries)
   @articles[filing.article] = article
   @review(filing.stamp.at)
 }

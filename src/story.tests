@@ -10,7 +10,8 @@ fn flood() -> Story {
 }
 
 fn filing(status: Status, text: Str, stated: Moment? = none) -> Filing {
-  Filing { article: "a", tags: markup.parse(text).tags, status, stated, stamp: stamp() }
+  markup.Markup { tags, marks, .. } = markup.parse(text)
+  Filing { article: "a", tags, marks, status, stated, stamp: stamp() }
 }
 
 fn Story.uses(self) -> List<Text> {

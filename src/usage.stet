@@ -4,6 +4,7 @@ import ./formula { Formula, agrees }
 import ./fraction { Fraction }
 import ./house { Rules }
 import ./ledger { Ledger, Stamp, Timing, VersionId }
+import ./marks { Scope }
 import ./quantity { Unit }
 import ./wording { Wording }
 
@@ -15,9 +16,12 @@ pub data Usage {
   versions: List<VersionId>,  // One for each of the formula's references.
   rules: Rules,               // The house rules at the time.
   filed: Stamp,
+  post: Text? = none,  // The label of the post that it's in.
 }
 
 pub Usage is Json
+
+pub fn Usage.scope(self) -> Scope { Scope { post: @post } }
 
 // The formula's value at a point in the story, with every correction that's known by now.
 pub fn Usage.value_at(self, ledger: Ledger, timing: Timing) -> Fraction? {
@@ -104,7 +108,7 @@ pub fn Reading.is_same(self, other: Reading) -> Bool {
 }
 
 // Where a use stands now. Wording that was published and has since been taken out is `replaced`,
-// and wording that was taken out of a draft is `discarded`.
+// and wording that was taken out of a draft is `discarded`. Under marks, a live page is `fixed`.
 pub table Place | is_published: Bool | is_in_copy: Bool {
   draft         | false              | true
   live          | true               | true

@@ -83,7 +83,8 @@ pub fn location(passage: Passage) -> Text {
     :replaced | :discarded => " (since taken out)"
   }
 
-  "{passage.article}, line {passage.line}{state}"
+  post = if passage.usage.post is some(label) { ", post {label}" } else { "" }
+  "{passage.article}{post}, line {passage.line}{state}"
 }
 
 // Shows how a passage's number follows from these versions of its figures.
