@@ -90,6 +90,7 @@ pub fn Session.draft(
     stated: @time(drafting.as_of),
     allows_untagged: drafting.untagged,
     stamp: @stamp,
+    zone: @zone,
   })
 }
 
@@ -113,13 +114,14 @@ pub fn Session.publish(
     allows_untrue: publishing.anyway,
     allows_untagged: publishing.untagged,
     stamp: @stamp,
+    zone: @zone,
   }
 
   @file(edit story, filing)
 }
 
 fn Session.file(self, edit story: Story, filing: Filing) -> Text {
-  story.file(filing) catch e { fail Refused { message: views.refusal(story, e) } }
+  story.file(filing) catch edition.Refusal(e) { fail Refused { message: views.refusal(story, e) } }
   views.heading(story, filing.article, @zone)
 }
 

@@ -1,5 +1,6 @@
 // Works out how a new edition of an article relates to the one before it.
 import json { Json }
+import zone { Zone }
 import ./house { Rules }
 import ./ledger { Ledger, Reference, Stamp, Timing, VersionId }
 import ./marks { Mark, Scope }
@@ -24,14 +25,16 @@ pub fn Status.place_in(self, scope: Scope) -> Place {
 // An article's latest edition.
 pub data Article {
   status: Status,
-  timing: Timing,                  // This is for the copy that's under no marks.
+  timing: Timing,  // This is for the copy that's under no marks.
   posts: Map<Text, Size> = Map(),  // How many reports had been logged when each was published.
+  stretches: Map<Text, Moment> = Map(),  // The moment of each `as of` mark, by its spelling.
 }
 
 pub Article is Json { omits_defaults = true }
 
 // The point that copy under these marks speaks of, or none if the edition hasn't got them.
 pub fn Article.timing_in(self, scope: Scope) -> Timing? {
+  if scope.stretch is some(time) { return :stated(try @stretches.get(time)) }
   label = scope.post else return @timing
   if @status is :draft { :latest } else { :logged(try @posts.get(label)) }
 }
@@ -59,6 +62,7 @@ pub data Filing {
   allows_untrue: Bool = false,
   allows_untagged: Bool = false,
   stamp: Stamp,
+  zone: Zone,
 }
 
 pub type Refusal =
@@ -67,6 +71,7 @@ pub type Refusal =
   | not_open(Text)
   | untagged(Text)
   | in_future
+  | mark_in_future(line: Size)
   | no_version(line: Size, reference: Reference)
   | untrue(List<(Tag, Usage)>)
 
@@ -107,7 +112,7 @@ pub fn Filing.applied_to(self, earlier: Article?, ledger: Ledger) -> Article {
   }
 
   published = if was is :draft { none } else { earlier }
-  Article { status, timing, posts: @posts(published, ledger) }
+  Article { status, timing, posts: @posts(published, ledger), stretches: @stretches(published) }
 }
 
 // A post keeps the point that it had in the last published edition. A draft's have none yet.
@@ -120,6 +125,23 @@ fn Filing.posts(self, published: Article?, ledger: Ledger) -> Map<Text, Size> {
   }
 
   posts
+}
+
+// A mark that was in the last published edition isn't read again, as the time zone may differ.
+fn Filing.stretches(self, published: Article?) -> Map<Text, Moment> {
+  var stretches = Map<Text, Moment>()
+  for mark in @marks {
+    :as_of(time, line) = mark else continue
+    stretches[time] = published?.stretches.get(time) else @new_moment(time, line)
+  }
+
+  stretches
+}
+
+fn Filing.new_moment(self, time: Str, line: Size) -> Moment {
+  moment = markup.moment_of(time, line, @zone)
+  if moment > @stamp.at { fail Refusal.mark_in_future(line) }
+  moment
 }
 
 // Copy that has lost all its tags is likelier to come from a failed pipe, or from `plain`.
@@ -241,6 +263,7 @@ pub fn Filing.entries(
       rules,
       filed: @stamp,
       post: tag.scope.post,
+      stretch: tag.scope.stretch,
     }
 
     is_true = usage.was_right(ledger)

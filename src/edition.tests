@@ -42,6 +42,7 @@ fn page(edits: [Edit], is_second: Bool, layout: Layout) -> Filing {
     allows_untrue: true,
     allows_untagged: true,
     stamp: stamp(),
+    zone: Zone.new_utc(),
   }
 }
 

@@ -85,7 +85,11 @@ fn run(options: Options) -> Text {
     } else {
       desk.change((session, edit story) => session.set_margins(edit story, margins))
     }
-    :plain(file) => read_copy(file).plain
+    :plain(file) => {
+      markup = read_copy(file)
+      markup.check_times(desk.zone)
+      markup.plain
+    }
   }
 }
 

@@ -737,6 +737,126 @@ test "a label that's used twice is refused, with its line" with scenarios {
   })
 }
 
+// 12 roads were shut at 08:30 on 3 November.
+const twelve_roads: [u8] = embed "golden/twelve_roads.json"
+
+test "a live blog is followed through its posts and stretches" with scenarios {
+  in_newsroom(() => {
+    write_file("figures.json", twelve_roads)
+    first = "[[post 09:00]]\nSo far [[12|roads]] roads are shut.\n"
+    expect ok("publish blog - --live", input: "Now [[12|roads]] roads are shut.\n{first}")
+      == "blog is a live page, with 2 tagged passages.\n"
+    expect ok("update roads 15 --source Police --as-of '2026-11-03 12:30'") == """
+      roads v2 is 15 as of 2026-11-03 12:30.
+
+      New live updates needed: 1
+      U1  blog, line 1 (live): Now [12] roads are shut.
+          used:  roads v1 = 12 (County)
+          now:   roads v2 = 15 (Police)
+
+      """
+    blog = """
+      Now [[15|roads]] roads are shut.
+      [[post 13:00]]
+      It's [[15|roads]], up from [[as of 2026-11-03 10:00]][[12|roads]][[end]] at 10am.
+      That's [[more than a dozen|roads]].
+      {first}
+      """
+    expect ok("publish blog -", blog) == "blog is a live page, with 5 tagged passages.\n"
+    late = """
+      C5  blog, post 13:00, line 3: It's 15, up from [12] at 10am.
+          used:  roads v1 = 12 (County), as of 2026-11-03 10:00
+          right: roads v3 = 14 (Highways)
+      """
+    expect ok("update roads 14 --source Highways --as-of '2026-11-03 08:45'")
+      == "roads v3 is 14 as of 2026-11-03 08:45.\n\nNew corrections needed: 1\n{late}\n"
+    wrong = """
+      C3  blog, line 1 (live): Now [15] roads are shut.
+          used:  roads v2 = 15 (Police)
+          right: roads v2.1 = 16 (Police)
+      C4  blog, post 13:00, line 3: It's [15], up from 12 at 10am.
+          used:  roads v2 = 15 (Police)
+          right: roads v2.1 = 16 (Police)
+      """
+    expect ok("correct roads 16 --source Police") == """
+      roads v2.1 is 16 as of 2026-11-03 12:30, correcting 15.
+
+      New corrections needed: 2
+      {wrong}
+
+      """
+    expect ok("report --overtaken") == """
+      Corrections needed: 3
+      {wrong}
+      {late}
+
+      Live updates needed: 1
+      U1  blog, line 1 (since taken out): Now [12] roads are shut.
+          used:  roads v1 = 12 (County)
+          now:   roads v2.1 = 16 (Police)
+
+      Stale drafts: 0
+
+      Overtaken by events, no action needed: 1
+      -   blog, post 09:00, line 6: So far [12] roads are shut.
+          used:  roads v1 = 12 (County)
+          now:   roads v2.1 = 16 (Police)
+
+      """
+    expect ok("plain -", input: "{blog}[[end]]\nSend us your pictures [end].\n") == """
+      Now 15 roads are shut.
+      It's 15, up from 12 at 10am.
+      That's more than a dozen.
+      So far 12 roads are shut.
+      Send us your pictures [end].
+
+      """
+  })
+}
+
+const london = "TZ=GMT0BST,M3.5.0/1,M10.5.0"
+
+test "a published mark keeps its moment in another time zone, and a draft's doesn't"
+    with scenarios {
+  in_newsroom(() => {
+    _ = ok("update roads 15 --source police --as-of 12:00")
+    (bare, tagged) = ("[[as of 2027-01-09 13:00]]", "[[as of  2027-01-09 13:00]] [[15|roads]]")
+    _ = ok("draft blog -", bare)
+    expect refused(1, "TZ=EET-2 publish blog -", tagged).contains("but roads v1 = 12")
+
+    // The clocks in London showed this time twice.
+    autumn = "[[as of 2026-10-25 01:30]]"
+    _ = ok("publish blog -", autumn + bare)
+    _ = ok("{each("TZ=EET-2", "TZ=HST10", london)} publish blog -", autumn + tagged)
+
+    // Once it's been left out of an edition, it's read afresh.
+    _ = ok("publish blog - --untagged", input: "Rain.")
+    expect refused(1, "TZ=EET-2 publish blog -", tagged).contains("but roads v1 = 12")
+  })
+}
+
+test "a mark whose time can't be used is refused, with its line" with scenarios {
+  in_newsroom(() => {
+    command = each("publish blog - --anyway", "draft blog -", "plain -")
+    (time, reason) = each(
+      ("10:00", "isn't a date and a time"),
+      ("2026-10-25 01:30", "twice"),
+      ("2026-03-29 01:30", "skipped"),
+    )
+    message = refused(2, "{london} {command}", input: "Rain.\n[[as of {time}]]")
+    expect message.starts_with("line 2: ") and message.contains(reason)
+  })
+}
+
+test "a mark can't be filed before its time" with scenarios {
+  in_newsroom(() => {
+    blog = "Rain.\n[[as of 2027-01-09 19:00]]"
+    expect refused(1, each("publish blog - --anyway", "draft blog -"), blog)
+      == "line 2: copy can't be as of a time that's still to come"
+    expect ok("plain -", blog) == "Rain.\n"
+  })
+}
+
 const reads: List<Text> = ["list", "show", "report"]
 
 fn with_correction_listed(scene: fn()) {

@@ -2,9 +2,11 @@
 part proofs/markup
 
 import unicode
+import zone { Zone }
 import ./formula { Formula }
 import ./marks { Mark, Outline, Scope }
 import ./quantity
+import ./times
 import ./wording { Wording }
 
 pub data Tag {
@@ -49,7 +51,7 @@ pub fn parse(text: Str) -> Markup {
     rest = closed else fail unclosed(line)
     proof counts_past_tag(opened else "", inside, rest)
 
-    found = marks.read(inside) catch e { fail bad_mark(line, e) }
+    found = marks.read(inside, line) catch e { fail bad_mark(line, e) }
     if found is some(mark) {
       outline.add(mark) catch e { fail bad_mark(line, e) }
       mark_offsets.push(plain.size)
@@ -69,6 +71,17 @@ pub fn parse(text: Str) -> Markup {
   }
 
   Markup { plain: without_mark_lines(plain, mark_offsets), tags, marks: outline.marks }
+}
+
+// Reads the time in an `as of` mark.
+pub fn moment_of(time: Str, line: Size, local: Zone) -> Moment {
+  times.parse_dated(time, local) catch e { fail BadTag { line, reason: "{e}" } }
+}
+
+pub fn Markup.check_times(self, local: Zone) {
+  for mark in @marks {
+    if mark is :as_of(time, line) { _ = moment_of(time, line, local) }
+  }
 }
 
 // Drops each line that held only marks and spaces. The offsets, in order, are where the marks were.

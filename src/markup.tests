@@ -120,9 +120,28 @@ test "a post runs to the next one, its end or the end of the copy" {
   ]
 }
 
+test "a stretch runs to the next mark, and its end leaves its post open" {
+  (ten, noon) = ("2026-11-03 10:00", "2026-11-03T12:00+01:00")
+  text = """
+    [[as of {ten}]] [[1|a]] [[post a]] [[2|a]] [[as of {ten}]] [[3|a]] [[as of {noon}]] [[4|a]]
+    [[end]] [[5|a]] [[end]] [[6|a]] [[as of {noon}]] [[7|a]]
+    """
+  expect parse(text).tags.map(tag => tag.scope) == [
+    Scope { stretch: ten },
+    Scope { post: "a" },
+    Scope { post: "a", stretch: ten },
+    Scope { post: "a", stretch: noon },
+    Scope { post: "a" },
+    Scope {},
+    Scope { stretch: noon },
+  ]
+}
+
 test "spacing within a mark doesn't count" {
   gap = each(" ", "  ", "\t", "\u{a0}")
   expect parse("[[{gap}post{gap}9{gap}am{gap}]][[{gap}end{gap}]]").marks == [:post("9 am"), :end]
+  expect parse("[[{gap}as{gap}of{gap}2026-11-03\n{gap}10:00{gap}]]").marks
+    == [:as_of("2026-11-03 10:00", 1)]
 }
 
 test "a mark that can't be used is refused, with its line" {
@@ -138,11 +157,17 @@ test "a mark that can't be used is refused, with its line" {
     "[[Post b]]",
     "[[end]]",
     "[[post b]][[end b]]",
+    "[[as of]]",
+    "[[as of now]]",
+    "[[as of 10:00]]",
+    "[[as of 2026-11-03]]",
+    "[[as of 2026-11-31 10:00]]",
+    "[[as of 2026-11-03 10:00]][[end]][[end]]",
   )
   expect parse("[[post a]][[end]]\n{mark}\n") fails BadTag { line: 2, .. }
 }
 
-expect parse("[post a] [end] [post]").plain == "[post a] [end] [post]"
+expect parse("[post a] [end] [as of 10:00]").plain == "[post a] [end] [as of 10:00]"
 
 table Scrap | text: Str | plain: Str {
   mark      | ""        | ""

@@ -281,6 +281,7 @@ fn filing(page: Size, sent: Edition) -> Filing {
     allows_untrue: sent.anyway,
     allows_untagged: sent.untagged,
     stamp: stamp(),
+    zone: Zone.new_utc(),
   }
 }
 

@@ -1,3 +1,4 @@
+import zone { Zone }
 import ./edition { Status }
 import ./markup
 import ./samples { hour, stamp, version }
@@ -11,7 +12,7 @@ fn flood() -> Story {
 
 fn filing(status: Status, text: Str, stated: Moment? = none) -> Filing {
   markup.Markup { tags, marks, .. } = markup.parse(text)
-  Filing { article: "a", tags, marks, status, stated, stamp: stamp() }
+  Filing { article: "a", tags, marks, status, stated, stamp: stamp(), zone: Zone.new_utc() }
 }
 
 fn Story.uses(self) -> List<Text> {

@@ -1,6 +1,6 @@
 // Times as the newsroom's clocks show them.
 import time
-import zone { LocalTime, Zone }
+import zone { LocalResult, LocalTime, ParsedTime, Zone }
 
 pub type BadTime = unreadable(Text) | ambiguous(Text) | skipped(Text)
 
@@ -17,14 +17,23 @@ pub BadTime is Shown {
 // A time with no date is today's. A date with no time is refused, and not taken to be midnight.
 pub fn parse(text: Str, local: Zone, now: Moment) -> Moment {
   if text == "now" { return now }
-  if not text.has(':') { fail BadTime.unreadable(text) }
   padded = if text.find(':') == 1 { "0{text}" } else { "{text}" }
-  found = if time.TimeOfDay.parse(padded) is some(time_of_day) {
-    local.to_moment(LocalTime { date: local.to_local(now).date, time: time_of_day })
-  } else {
-    (zone.parse_iso8601(text) else fail BadTime.unreadable(text)).moment_in(local)
-  }
+  time_of_day = time.TimeOfDay.parse(padded) else return parse_dated(text, local)
+  only_moment(text, local.to_moment(LocalTime {
+    date: local.to_local(now).date,
+    time: time_of_day,
+  }))
+}
 
+pub fn parse_dated(text: Str, local: Zone) -> Moment {
+  only_moment(text, (date_and_time(text) else fail BadTime.unreadable(text)).moment_in(local))
+}
+
+pub fn date_and_time(text: Str) -> ParsedTime? {
+  if text.has(':') { zone.parse_iso8601(text) } else { none }
+}
+
+fn only_moment(text: Str, found: LocalResult) -> Moment {
   match found {
     :unique(moment) => if time.parse(time.format(moment)) == moment {
       moment

@@ -16,12 +16,13 @@ pub data Usage {
   versions: List<VersionId>,  // One for each of the formula's references.
   rules: Rules,               // The house rules at the time.
   filed: Stamp,
-  post: Text? = none,  // The label of the post that it's in.
+  post: Text? = none,     // The label of the post that it's in.
+  stretch: Text? = none,  // The time in the `as of` mark that it's under, as that's spelled.
 }
 
 pub Usage is Json
 
-pub fn Usage.scope(self) -> Scope { Scope { post: @post } }
+pub fn Usage.scope(self) -> Scope { Scope { post: @post, stretch: @stretch } }
 
 // The formula's value at a point in the story, with every correction that's known by now.
 pub fn Usage.value_at(self, ledger: Ledger, timing: Timing) -> Fraction? {

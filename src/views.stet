@@ -190,6 +190,7 @@ pub fn refusal(story: Story, reason: edition.Refusal) -> Text {
     :not_open(name) => "{name} isn't a live page or a draft"
     :untagged(name) => "this copy has no tags, and {name} has some: add --untagged if that's meant"
     :in_future => "copy can't be as of a time that's still to come"
+    :mark_in_future(line) => "line {line}: copy can't be as of a time that's still to come"
     :no_version(line, reference) => "line {line}: "
       + if not story.ledger.figures.has(reference.name) {
         "{ledger.Refusal.no_figure(reference.name)}"
