@@ -72,7 +72,7 @@ pub type Refusal =
   | untagged(Text)
   | in_future
   | mark_in_future(line: Size)
-  | no_version(line: Size, reference: Reference)
+  | no_version(line: Size, reference: Reference, scope: Scope)
   | untrue(List<(Tag, Usage)>)
 
 // Returns the article as it stands once this is filed.
@@ -394,7 +394,8 @@ fn versions_for(tag: Tag, timing: Timing, ledger: Ledger) -> List<VersionId> {
   }
 
   tag.formula.references.map(reference => {
-    ledger.version_of(reference, timing) else fail Refusal.no_version(tag.line, reference)
+    ledger.version_of(reference, timing)
+      else fail Refusal.no_version(tag.line, reference, tag.scope)
   })
 }
 

@@ -857,6 +857,28 @@ test "a mark can't be filed before its time" with scenarios {
   })
 }
 
+test "the advice for a tag under marks names the as of mark" with scenarios {
+  in_newsroom(() => {
+    mark = each("[[post a]]", "[[as of 2027-01-09 10:00]]")
+    _ = ok("publish blog -", mark)
+    _ = ok("add homes 5 --source council")
+    expect refused(1, "publish blog -", input: "{mark}\n[[11|roads]] are shut.") == """
+      this copy isn't true of the time that it speaks of:
+        line 2: [11] are shut.
+          but roads v1 = 12 (council)
+      Mend it, give its time with an [[as of TIME]] mark, or add --anyway if it has gone out like this.
+      """
+    expect refused(1, "publish blog -", input: "{mark}\n[[5|homes]]")
+      == "line 2: homes has no report for the time that this copy speaks of, which an"
+        + " [[as of TIME]] mark sets"
+    expect refused(1, "publish blog -", input: "[[5|homes]] {mark}").ends_with("which --as-of sets")
+    expect refused(1, "publish blog -", input: "[[11|roads]] {mark} [[12|roads]]")
+      .contains("with --as-of, or")
+    expect refused(1, "publish blog -", input: "[[11|roads]] {mark} [[11|roads]]")
+      .contains("with an [[as of TIME]] mark (or --as-of, outside posts and stretches), or")
+  })
+}
+
 const reads: List<Text> = ["list", "show", "report"]
 
 fn with_correction_listed(scene: fn()) {

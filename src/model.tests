@@ -291,7 +291,7 @@ fn file_in_both(page: Size, sent: Edition, edit story: Story, edit model: Model)
     :filed => expect story.file(real) succeeds
     :published => expect story.file(real) fails :published(_)
     :untagged => expect story.file(real) fails :untagged(_)
-    :no_report => expect story.file(real) fails :no_version(_, _)
+    :no_report => expect story.file(real) fails :no_version(_, _, _)
     :untrue => expect story.file(real) fails :untrue(_)
   }
 }
@@ -411,7 +411,7 @@ fn compare(steps: [Step]) {
   for at, page in model.pages {
     time = Hour.all.first_where(it => page.point == :at(it.number))
     sent = Edition { status: page.status, phrases: page.phrases, time, anyway: true }
-    story.file(filing(at, sent)) catch edition.Refusal(:no_version(_, _)) {
+    story.file(filing(at, sent)) catch edition.Refusal(:no_version(_, _, _)) {
       expect time is not none  // Its report has since been moved to a later time.
     }
   }

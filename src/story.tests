@@ -70,9 +70,9 @@ test "a tag that's used twice is two passages" {
 
 test "copy that's refused changes nothing" {
   var story = flood()
-  expect story.file(filing(:draft, "[[1|homes]]")) fails :no_version(1, _)
-  expect story.file(filing(:draft, "[[12|roads@2]]")) fails :no_version(1, _)
-  expect story.file(filing(:fixed, "[[12|roads]]", stated: hour(8))) fails :no_version(1, _)
+  expect story.file(filing(:draft, "[[1|homes]]")) fails :no_version(1, _, _)
+  expect story.file(filing(:draft, "[[12|roads@2]]")) fails :no_version(1, _, _)
+  expect story.file(filing(:fixed, "[[12|roads]]", stated: hour(8))) fails :no_version(1, _, _)
   expect story.file(filing(:fixed, "[[12|roads]]", stated: hour(101))) fails :in_future
   expect story.file(filing(:live, "[[12|roads]] [[11|roads]]")) fails :untrue([_])
   expect story == flood()

@@ -4,6 +4,7 @@ import zone { Zone }
 import ./edition
 import ./house { Margin, Rules }
 import ./ledger { Reference, Timing, Version, VersionId }
+import ./marks { Scope }
 import ./passage { Passage }
 import ./story { Item, Story }
 import ./times
@@ -191,21 +192,30 @@ pub fn refusal(story: Story, reason: edition.Refusal) -> Text {
     :untagged(name) => "this copy has no tags, and {name} has some: add --untagged if that's meant"
     :in_future => "copy can't be as of a time that's still to come"
     :mark_in_future(line) => "line {line}: copy can't be as of a time that's still to come"
-    :no_version(line, reference) => "line {line}: "
+    :no_version(line, reference, scope) => "line {line}: "
       + if not story.ledger.figures.has(reference.name) {
         "{ledger.Refusal.no_figure(reference.name)}"
       } else if reference.pin is some(pin) {
         "{ledger.Refusal.no_report(reference.name, pin)}"
       } else {
-        "{reference.name} has no report for the time that this copy speaks of, which --as-of sets"
+        "{reference.name} has no report for the time that this copy speaks of, which"
+          + " {ways_to_give_time([scope])} sets"
       }
     :untrue(passages) => {
       lines = passages.map(((tag, usage)) => {
         "  line {tag.line}: {tag.excerpt}\n    but {working_as_filed(story, usage)}\n"
       })
 
+      ways = ways_to_give_time(passages.map(((tag, _)) => tag.scope))
       "this copy isn't true of the time that it speaks of:\n{lines.join("")}"
-        + "Mend it, give its time with --as-of, or add --anyway if it has gone out like this."
+        + "Mend it, give its time with {ways}, or add --anyway if it has gone out like this."
     }
   }
+}
+
+// The option doesn't reach copy that's under marks.
+fn ways_to_give_time(scopes: [Scope]) -> Str {
+  if not scopes.any(scope => scope.is_marked()) { return "--as-of" }
+  if scopes.all(scope => scope.is_marked()) { return "an [[as of TIME]] mark" }
+  "an [[as of TIME]] mark (or --as-of, outside posts and stretches)"
 }
