@@ -57,12 +57,19 @@ type Phrases = List<Phrase> where it.size <= 3
 
 data Edition { status: Status, phrases: Phrases, time: Hour?, anyway: Bool, untagged: Bool = false }
 
+// A line of copy, with the post and the stretch that it's in.
+data Line { post: Few? = none, stretch: Hour? = none, phrase: Phrase? }
+
+// What a new edition does to the lines that follow an article's phrases.
+type Rework = add(Line) | drop(Few) | move(Few, post: Few?, stretch: Hour?) | turn_over
+
 type Step =
   | update(Figure, Value, Hour)
   | correct(Figure, Few, Value, Hour?)
   | file(Edition)
   | replace(Few, Edition)
   | file_again(Few, Phrase?)  // The same copy with no time, and perhaps one more tag.
+  | rework(Few, Rework, time: Hour?, anyway: Bool)
   | take_out(Few)
   | close(Few)
   | resolve(Few, keeps_wording: Bool)
@@ -76,13 +83,21 @@ data Worth { top: Int, bottom: Int = 1, signs: Text = "" }
 // What copy speaks of: a time, the reports that were known, or the latest figures.
 type Point = at(Int) | known(Size) | now
 
-data Page { status: Status, point: Point, phrases: Phrases }
+// `posts` has the point of each post that readers can see.
+data Page {
+  status: Status,
+  point: Point,
+  phrases: Phrases,
+  lines: List<Line>,
+  posts: Map<Few, Point>,
+}
 
 // One passage. Its lists are C, U and D, in that order.
 data Piece {
   page: Size,
   status: Status,
   phrase: Phrase,
+  line: Line,
   point: Point,
   reports: List<Size>,
   was_strict: Bool,
@@ -210,17 +225,33 @@ fn Model.listed(self) -> List<Item> {
 
 type Outcome = filed | published | untagged | no_report | untrue
 
-fn Model.file(edit self, page: Size, sent: Edition) -> Outcome {
+// The whole copy, with each post's lines together.
+fn all_lines(phrases: [Phrase], lines: [Line]) -> List<Line> {
+  phrases.map(phrase => Line { phrase })
+    + lines.sorted_by(line => lines.find_where(it => it.post == line.post) else panic("it's there"))
+}
+
+fn has_tags(phrases: [Phrase], lines: [Line]) -> Bool {
+  all_lines(phrases, lines).any(line => line.phrase is not none)
+}
+
+fn Model.file(edit self, page: Size, sent: Edition, lines: [Line]) -> Outcome {
   was = @pages.get(page)?.status else :draft
   if sent.status is :draft and was is not :draft { return :published }
-  had_tags = @pages.get(page) is some(last) and not last.phrases.is_empty()
-  if had_tags and sent.phrases.is_empty() and not sent.untagged { return :untagged }
+  had_tags = @pages.get(page) is some(last) and has_tags(last.phrases, last.lines)
+  if had_tags and not has_tags(sent.phrases, lines) and not sent.untagged { return :untagged }
   status = if was is :live { was } else { sent.status }
-  point: Point = match (sent.time, was, status) {
+  page_point: Point = match (sent.time, was, status) {
     (some(time), _, _) => :at(time.number)
     (none, _, :draft) => :now
     (none, :fixed, :fixed) => @pages[page].point
     else => :known(@known.size)
+  }
+
+  var posts = Map<Few, Point>()
+  for label in lines.filter_map(line => line.post) {
+    first_published = @pages.get(page)?.posts.get(label) else :known(@known.size)
+    if status is not :draft { posts[label] = first_published }
   }
 
   var pieces = copy @pieces, paired = Set<Size>(), is_refused = false
@@ -228,33 +259,42 @@ fn Model.file(edit self, page: Size, sent: Edition) -> Outcome {
     if piece.page == page { piece.is_in_copy = false }
   }
 
-  for phrase in sent.phrases {
+  for line in all_lines(sent.phrases, lines) {
+    phrase = line.phrase else continue
+    (point, kind): (Point, Status) = match (line.post, line.stretch, status) {
+      (none, none, _) => (page_point, status)
+      (_, some(time), :draft) => (:at(time.number), :draft)
+      (_, some(time), _) => (:at(time.number), :fixed)
+      (some(_), none, :draft) => (:now, :draft)
+      (some(label), none, _) => (posts[label], :fixed)
+    }
+
     reports = @reports(phrase, point) else return :no_report
     is_right = is_true(phrase, @value(phrase, @known_at(point)), @is_strict)
-    if @twin(page, status, phrase, paired) is some(at) {
+    if @twin(page, status, line, paired) is some(at) {
       paired.add(at)
       twin = @pieces[at]
       has_same_reports = twin.point is :known(_) and twin.reports == reports
       if twin.point == point or (point is :known(_) and (not is_right or has_same_reports)) {
-        pieces[at] = Piece { ..twin, status }
+        pieces[at] = Piece { ..twin, status: kind }
         continue
       }
     }
 
     if not is_right and status is not :draft and not sent.anyway { is_refused = true }
-    pieces.push(Piece { page, status, phrase, point, reports, was_strict: @is_strict })
+    pieces.push(Piece { page, status: kind, phrase, line, point, reports, was_strict: @is_strict })
   }
 
   if is_refused { return :untrue }
   @pieces = pieces
-  filed = Page { status, point, phrases: sent.phrases }
+  filed = Page { status, point: page_point, phrases: sent.phrases, lines, posts }
   if page < @pages.size { @pages[page] = filed } else { @pages.push(filed) }
   :filed
 }
 
-fn Model.twin(self, page: Size, status: Status, phrase: Phrase, paired: Set<Size>) -> Size? {
+fn Model.twin(self, page: Size, status: Status, line: Line, paired: Set<Size>) -> Size? {
   for at, piece in @pieces {
-    if piece.page != page or piece.phrase != phrase or not piece.is_in_copy { continue }
+    if piece.page != page or piece.line != line or not piece.is_in_copy { continue }
     if (piece.status is :draft) == (status is :draft) and not paired.has(at) { return at }
   }
 
@@ -271,11 +311,28 @@ fn Piece.place(self) -> usage.Place {
   }
 }
 
-fn filing(page: Size, sent: Edition) -> Filing {
+fn written(lines: [Line]) -> Text {
+  var text = "", open: Few? = none
+  for line in lines {
+    if line.post != open {
+      text.add(if line.post is some(label) { "[[post {label.name}]]" } else { "[[end]]" })
+      open = line.post
+    }
+
+    if line.stretch is some(time) { text.add("[[as of 1970-01-01 0{time.number}:00]]") }
+    text.add(line.phrase?.tag else "")
+    text.add(if line.stretch is none { "\n" } else { "[[end]]\n" })
+  }
+
+  text
+}
+
+fn filing(page: Size, sent: Edition, lines: [Line]) -> Filing {
+  markup.Markup { tags, marks, .. } = markup.parse(written(all_lines(sent.phrases, lines)))
   Filing {
     article: "{page}",
-    tags: markup.parse(sent.phrases.map(phrase => phrase.tag).join("\n")).tags,
-    marks: [],
+    tags,
+    marks,
     status: sent.status,
     stated: sent.time.map(time => hour(time.number)),
     allows_untrue: sent.anyway,
@@ -285,15 +342,28 @@ fn filing(page: Size, sent: Edition) -> Filing {
   }
 }
 
-fn file_in_both(page: Size, sent: Edition, edit story: Story, edit model: Model) {
-  real = filing(page, sent)
-  match model.file(page, sent) {
+fn file_in_both(page: Size, sent: Edition, lines: [Line], edit story: Story, edit model: Model) {
+  real = filing(page, sent, lines)
+  match model.file(page, sent, lines) {
     :filed => expect story.file(real) succeeds
     :published => expect story.file(real) fails :published(_)
     :untagged => expect story.file(real) fails :untagged(_)
     :no_report => expect story.file(real) fails :no_version(_, _, _)
     :untrue => expect story.file(real) fails :untrue(_)
   }
+}
+
+fn reworked(take lines: List<Line>, rework: Rework) -> List<Line> {
+  match rework {
+    :add(line) => lines.insert(0, line)
+    :drop(at) => if at.number < lines.size { _ = lines.remove(at.number) }
+    :move(at, post, stretch) => if edit lines.get(at.number) is some(line) {
+      line = Line { post, stretch, phrase: line.phrase }
+    }
+    :turn_over => lines.reverse()
+  }
+
+  lines
 }
 
 fn take_step(step: Step, edit story: Story, edit model: Model) {
@@ -320,25 +390,35 @@ fn take_step(step: Step, edit story: Story, edit model: Model) {
       _ = story.correct_figure(figure.name, report.number, version(value.written(), right.hour))
       model.known = model.known.map(it => if it == wrong { right } else { it })
     }
-    :file(sent) => file_in_both(model.pages.size, sent, edit story, edit model)
+    :file(sent) => file_in_both(model.pages.size, sent, [], edit story, edit model)
     :replace(article, sent) =>
-      file_in_both(min(article.number, model.pages.size), sent, edit story, edit model)
+      file_in_both(min(article.number, model.pages.size), sent, [], edit story, edit model)
     :file_again(article, added) => {
-      Page { status, phrases, .. } = model.pages.get(article.number) else return
+      Page { status, phrases, lines, .. } = model.pages.get(article.number) else return
       longer = if added is some(phrase) { Phrases.of(phrases + [phrase]) } else { none }
       sent = Edition { status, phrases: longer else phrases, time: none, anyway: true }
-      file_in_both(article.number, sent, edit story, edit model)
+      file_in_both(article.number, sent, lines, edit story, edit model)
+    }
+    :rework(article, rework, time, anyway) => {
+      Page { status, phrases, lines, .. } = model.pages.get(article.number) else return
+      sent = Edition { status, phrases, time, anyway }
+      file_in_both(article.number, sent, reworked(lines, rework), edit story, edit model)
     }
     :take_out(article) => {
       status = model.pages.get(article.number)?.status else return
       sent = Edition { status, phrases: [], time: none, anyway: false, untagged: true }
-      file_in_both(article.number, sent, edit story, edit model)
+      file_in_both(article.number, sent, [], edit story, edit model)
     }
     :close(article) => {
       edit page = model.pages.get(article.number) else return
       if page.status is :fixed { return }
       story.close("{article.number}")
-      if page.status is :live { page.status = :fixed } else { page.phrases = [] }
+      if page.status is :live {
+        page.status = :fixed
+      } else {
+        page = Page { ..page, phrases: [], lines: [] }
+      }
+
       for edit piece in model.pieces {
         if piece.page != article.number { continue }
         if piece.status is :draft { piece.is_in_copy = false } else { piece.status = :fixed }
@@ -411,8 +491,9 @@ fn compare(steps: [Step]) {
   for at, page in model.pages {
     time = Hour.all.first_where(it => page.point == :at(it.number))
     sent = Edition { status: page.status, phrases: page.phrases, time, anyway: true }
-    story.file(filing(at, sent)) catch edition.Refusal(:no_version(_, _, _)) {
-      expect time is not none  // Its report has since been moved to a later time.
+    story.file(filing(at, sent, page.lines)) catch edition.Refusal(:no_version(_, _, _)) {
+      // Its report has since been moved to a later time.
+      expect time is not none or page.lines.any(line => line.stretch is not none)
     }
   }
 
@@ -446,4 +527,24 @@ test "the lists match the model's when a kept value comes back" (
   keep_all = List.filled(6, Step.resolve(:first, true))
   come_true: List<Step> = if is_true_between { [:correct(:north, :first, :ten, none)] } else { [] }
   compare(opening + go_wrong + keep_all + steps + come_true + go_wrong)
+}
+
+data Round { rework: Rework, anyway: Bool, then: Step }
+
+// Nor does it stay with one blog. This one goes through edition after edition as events move on.
+test "the lists match the model's as a blog is reworked" (status: Status, rounds: List<Round>) {
+  lines = [
+    Line { post: :first, phrase: :ten },
+    Line { post: :first, stretch: :three, phrase: :ten },
+    Line { post: :second, phrase: none },
+  ]
+
+  var steps: List<Step> = [:file(Edition { status, phrases: [:ten], time: none, anyway: false })]
+  for line in lines { steps.push(:rework(:first, :add(line), none, false)) }
+  steps.push(:update(:north, :eleven, :four))
+  for round in rounds {
+    steps += [Step.rework(:first, round.rework, none, round.anyway), round.then]
+  }
+
+  compare(steps)
 }
