@@ -19,6 +19,9 @@ claim every status: Status { status.place.name == status.name }
 
 // Copy under marks has a time of its own, so it never has to keep up with events.
 pub fn Status.place_in(self, scope: Scope) -> Place {
+  claim result.is_in_copy and (result is :draft) == (self is :draft)
+  claim (result is :live) == (self is :live and scope.post is none and scope.stretch is none)
+
   if self is :live and scope.is_marked() { :fixed } else { @place }
 }
 
@@ -34,6 +37,8 @@ pub Article is Json { omits_defaults = true }
 
 // The point that copy under these marks speaks of, or none if the edition hasn't got them.
 pub fn Article.timing_in(self, scope: Scope) -> Timing? {
+  claim if scope.post is none and scope.stretch is none { result == @timing }
+
   if scope.stretch is some(time) { return :stated(try @stretches.get(time)) }
   label = scope.post else return @timing
   if @status is :draft { :latest } else { :logged(try @posts.get(label)) }
@@ -75,6 +80,11 @@ pub type Refusal =
   | no_version(line: Size, reference: Reference, scope: Scope)
   | untrue(List<(Tag, Usage)>)
 
+// The point that copy under these marks spoke of, if they were in the last published edition.
+pub spec fn published_timing(earlier: Article?, scope: Scope) -> Timing? {
+  if earlier is some(last) and last.status is not :draft { last.timing_in(scope) } else { none }
+}
+
 // Returns the article as it stands once this is filed.
 pub fn Filing.applied_to(self, earlier: Article?, ledger: Ledger) -> Article {
   claim if succeeds {
@@ -93,6 +103,35 @@ pub fn Filing.applied_to(self, earlier: Article?, ledger: Ledger) -> Article {
     } else {
       result.timing == :logged(ledger.report_count)
     }
+  }
+
+  // A post speaks of what had been logged when it was first published, whatever is around it.
+  claim every label: Text {
+    if succeeds and @marks.has(:post(label)) {
+      if @status is :draft {
+        result.timing_in(Scope { post: label }) == :latest
+      } else if published_timing(earlier, Scope { post: label }) is some(kept) {
+        result.timing_in(Scope { post: label }) == kept
+      } else {
+        result.timing_in(Scope { post: label }) == :logged(ledger.report_count)
+      }
+    }
+  }
+
+  // Marks keep the point that they were published with, and a new stretch's time has come.
+  claim every scope: Scope {
+    if succeeds and scope.is_marked() and result.timing_in(scope) is some(timing) {
+      if published_timing(earlier, scope) is some(kept) {
+        timing == kept
+      } else if scope.stretch is not none {
+        timing is :stated(moment) and moment <= @stamp.at
+      }
+    }
+  }
+
+  // It remembers no post that it hasn't published, so a label that comes back is a new post.
+  claim if succeeds {
+    every label, _ in result.posts { @status is not :draft and @marks.has(:post(label)) }
   }
 
   if @stated is some(time) and time > @stamp.at { fail Refusal.in_future }
@@ -117,6 +156,15 @@ pub fn Filing.applied_to(self, earlier: Article?, ledger: Ledger) -> Article {
 
 // A post keeps the point that it had in the last published edition. A draft's have none yet.
 fn Filing.posts(self, published: Article?, ledger: Ledger) -> Map<Text, Size> {
+  claim every label: Text {
+    result.get(label)
+      == if @status is not :draft and @marks.has(:post(label)) {
+        some(published?.posts.get(label) else ledger.report_count)
+      } else {
+        none
+      }
+  }
+
   var posts = Map<Text, Size>()
   if @status is :draft { return posts }
   for mark in @marks {
@@ -129,6 +177,16 @@ fn Filing.posts(self, published: Article?, ledger: Ledger) -> Map<Text, Size> {
 
 // A mark that was in the last published edition isn't read again, as the time zone may differ.
 fn Filing.stretches(self, published: Article?) -> Map<Text, Moment> {
+  claim if succeeds {
+    every time, moment in result {
+      if published?.stretches.get(time) is some(kept) {
+        moment == kept
+      } else {
+        moment <= @stamp.at
+      }
+    }
+  }
+
   var stretches = Map<Text, Moment>()
   for mark in @marks {
     :as_of(time, line) = mark else continue
@@ -139,6 +197,8 @@ fn Filing.stretches(self, published: Article?) -> Map<Text, Moment> {
 }
 
 fn Filing.new_moment(self, time: Str, line: Size) -> Moment {
+  claim if succeeds { result <= @stamp.at }
+
   moment = markup.moment_of(time, line, @zone)
   if moment > @stamp.at { fail Refusal.mark_in_future(line) }
   moment
@@ -222,6 +282,7 @@ pub fn Filing.entries(
     every entry in result { entry.continues is not none or entry.usage.was_right(ledger) }
   }
 
+  claim never fails :untagged(_)
   claim if fails :untrue(_) and @keeps_time(article, passages) {
     any tag in @tags { @adds(spelling_of_tag(tag), article.status, passages) }
   }
@@ -300,7 +361,7 @@ pub fn spelling_of(passage: Passage) -> Spelling {
 }
 
 // The edition gives no new time to any of the passages that it follows.
-spec fn Filing.keeps_time(self, article: Article, passages: [Passage]) -> Bool {
+pub spec fn Filing.keeps_time(self, article: Article, passages: [Passage]) -> Bool {
   every passage in passages {
     if @follows(passage, article.status) and article.timing_in(passage.usage.scope()) is not none {
       article.can_keep(passage.usage)

@@ -116,6 +116,25 @@ test "a story whose parts don't agree is refused as damaged" with scenarios {
   })
 }
 
+test "a blog whose parts don't agree is refused as damaged" with scenarios {
+  (intact, broken) = each(
+    (`"posts":{"a":1,"b":1}`, `"posts":{"b":1}`),
+    (`"posts":{"a":1,"b":1}`, `"posts":{"a":0,"b":1}`),
+    (`"posts":{"a":1,"b":1}`, `"posts":{"a":1,"b":2}`),
+    (`10:00":"2027-01-09T10`, `10:00":"2027-01-09T11`),
+    (`"place":"fixed"`, `"place":"live"`),
+    (`"post":"gone"`, `"stretch":"gone"`),
+  )
+  in_newsroom(() => {
+    _ = ok("publish a - --live", input: "[[post gone]] [[12|roads]]")
+    blog = "[[post a]] [[12|roads]] [[as of 2027-01-09 10:00]] [[12|roads]] [[post b]]"
+    _ = ok("publish a -", blog)
+    saved = read_file("figures.json") else panic("it has just been saved")
+    write_file("figures.json", saved.replace(intact, broken))
+    expect refused(2, "report").starts_with("the story's file is damaged")
+  })
+}
+
 // The program's first version saved this.
 const first_layout: [u8] = embed "golden/first_layout.json"
 

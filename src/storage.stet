@@ -79,6 +79,7 @@ fn inconsistency(story: Story) -> Text? {
   for at, passage in story.passages {
     article = story.articles.get(passage.article) else return "passage {at + 1} has no article"
     if not has_versions(ledger, passage.usage) { return "passage {at + 1} uses a missing version" }
+    if not passage.usage.suits_marks() { return "passage {at + 1} doesn't agree with its marks" }
     if not article.fits(passage) { return "passage {at + 1} doesn't agree with its article" }
     if passage.place.is_published and not ledger.has_reached(passage.usage.timing) {
       return "passage {at + 1} was published at no known point"

@@ -8,6 +8,7 @@ import ./ledger { Ledger, Name, Timing, Version, VersionId, keeps_versions }
 import ./passage { Decision, Passage, Unresolved, is_left_to_editors, remembers }
 import ./passage { lapses_only_if_true }
 import ./usage { Need, Usage }
+import ./marks
 
 pub type Story {
   pub readonly ledger: Ledger,
@@ -52,6 +53,7 @@ pub type Story {
   claim every method except [add_figure, update_figure, correct_figure] {
     identical(@ledger, old @ledger)
   }
+  claim every method except [file, close] { identical(@articles, old @articles) }
   claim every method except [set_rules] { @rules == old @rules }
 
   // Only a change to a figure can put wording that was right down for a correction.
@@ -87,6 +89,7 @@ pub spec fn Story.is_whole(self) -> Bool {
     }
     and every passage in @passages {
       versions_exist(@ledger, passage.usage)
+        and passage.usage.suits_marks()
         and (not passage.place.is_published or @ledger.has_reached(passage.usage.timing))
         and @articles.get(passage.article) is some(article)
         and article.fits(passage)
@@ -198,6 +201,23 @@ pub fn Story.update_figure(edit self, name: Str, version: Version) -> VersionId 
     }
   }
 
+  // It puts a published post that was right on no list at all, except for a stretch that it covers.
+  claim every at, was in old @passages {
+    every need: Need {
+      if (old self).is_whole()
+          and was.usage.scope().is_marked()
+          and was.place.is_published
+          and was.usage.was_right(old @ledger)
+          and not was.is_listed(need)
+          and @passages[at].is_listed(need) {
+        need is :correction
+          and was.usage.stretch is not none
+          and was.usage.timing is :stated(time)
+          and version.as_of <= time
+      }
+    }
+  }
+
   id = @ledger.update(name, version)
 
   // What was right still has the same values, so the review finds nothing to correct in it.
@@ -295,16 +315,55 @@ pub fn Story.file(edit self, filing: Filing) {
     if @passages[at].is_listed(:correction) { filing.allows_untrue }
   }
 
+  // Whatever is done to the other posts, a published post's tags, old and new, are judged against
+  // the same point as before. So are a stretch's.
+  claim every was in old @passages {
+    every now in @passages {
+      if (old self).is_whole()
+          and was.place.is_published
+          and was.usage.scope().is_marked()
+          and is_in(was, now.article)
+          and now.place.is_in_copy
+          and now.usage.scope() == was.usage.scope() {
+        now.usage.timing == was.usage.timing
+      }
+    }
+  }
+
   // Other articles stay where they were.
+  claim every name: Text {
+    name == filing.article or identical(@articles.get(name), (old @articles).get(name))
+  }
+
   claim every at, was in old @passages {
     if was.article != filing.article { @passages[at].place == was.place }
   }
 
   article = filing.applied_to(@articles.get(filing.article), @ledger)
+  prove every was in @passages {
+    if @is_whole()
+        and is_in(was, filing.article)
+        and was.place.is_published
+        and was.usage.scope().is_marked()
+        and article.timing_in(was.usage.scope()) is some(timing) {
+      timing == was.usage.timing
+    }
+  }
+
+  prove if @is_whole() and @is_same_time(filing) { filing.keeps_time(article, @passages) }
+  prove if @is_whole() {
+    every _, count in article.posts { count <= @ledger.report_count }
+  }
+
   filing.check_tagged(@passages)
   entries = filing.entries(article, @passages, @ledger, @rules)
   edition.install(edit @passages, filing.article, article.status, entries)
+  prove every passage in @passages {
+    if passage.article == filing.article { article.fits(passage) }
+  }
+
   @articles[filing.article] = article
+  prove if (old self).is_whole() { @is_whole() }
   @review(filing.stamp.at)
 }
 
@@ -328,6 +387,11 @@ pub fn Story.close(edit self, name: Str) {
       @passages[at].place is not :live | :draft
         and (@passages[at].place is :fixed) == (was.place is :live | :fixed)
     }
+  }
+
+  // Every post and stretch keeps its time.
+  claim every other: Text, scope: marks.Scope {
+    @articles.get(other)?.timing_in(scope) == (old @articles).get(other)?.timing_in(scope)
   }
 
   edit article = @articles.get(name) else fail edition.Refusal.no_article(name)

@@ -24,6 +24,11 @@ pub Usage is Json
 
 pub fn Usage.scope(self) -> Scope { Scope { post: @post, stretch: @stretch } }
 
+// A stretch states a time, and the rest of a post never does.
+pub fn Usage.suits_marks(self) -> Bool {
+  not @scope().is_marked() or (@timing is :stated(_)) == (@stretch is not none)
+}
+
 // The formula's value at a point in the story, with every correction that's known by now.
 pub fn Usage.value_at(self, ledger: Ledger, timing: Timing) -> Fraction? {
   claim agrees(
