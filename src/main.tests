@@ -903,6 +903,7 @@ const reads: List<Text> = ["list", "show", "report"]
 fn with_correction_listed(scene: fn()) {
   in_newsroom(() => {
     write_file("copy.txt", "[[12|roads]]")
+    write_file("blog.txt", "[[post a]] [[12|roads]] [[as of 2027-01-09 10:00]] [[12|roads]]")
     _ = ok("publish a - --live --anyway", input: "[[11|roads]] [[12|roads]]")
     scene()
   })
@@ -913,6 +914,7 @@ table Concurrent | arguments: Str {
   update         | "update roads 15 --source x --as-of 12:00"
   correct        | "correct roads 10 --source x"
   publish        | "publish b copy.txt --as-of 10:00"
+  blog           | "publish c blog.txt --live"
   resolve        | "resolve C1 --keep --note x"
   report         | "report"
   list           | "list"
