@@ -58,7 +58,8 @@ Copy
 - Publishing an article again keeps its time, unless `--as-of` gives a new one. Each edition of a
   live page or a draft has its own time.
 - Outside posts and stretches, an unchanged tag is the same passage in the next edition. It becomes
-  a new use if the edition states a new time, or if it's on a live page and is true of newer reports.
+  a new use if the edition states a new time, or if it's on a live page and is true of newer
+  reports.
 - Tags that are spelled alike are told apart by the words around them, and failing that by order.
 - A new sentence with an old tag is a rewrite if a sentence with that tag has gone, so it inherits
   any `--keep`.
@@ -111,6 +112,8 @@ The story's file
 - A file that can't be read, or whose parts don't agree, is refused and left as it is.
 - A story whose figure already mixes units still opens. Copy in the wrong unit is listed at the next
   update, correction, filing or change of rules, even if it was resolved before units counted.
+- Once a story has marks, everyone needs this version. An older one refuses it as damaged, or saves
+  it without its posts and stretches.
 - An older story's history isn't searched for keeps that would have lapsed. One lapses at the next
   change if its wording is true then, and otherwise stands. Such a story doesn't record `--keep`, so
   its decisions count as keeps while the wording is in the copy.

@@ -56,6 +56,64 @@ listed if v1 is corrected again, even back to 75:
 echo 'We said 75 roads were shut. It was [[73|closed@1]].' | figures publish correction -
 ```
 
+## A live blog
+
+Posts have times of their own, so old ones never need an update. This is a story of its own:
+
+```sh
+mkdir homes && cd homes
+figures add flooded 12 --source County --as-of '2027-01-08 08:30'
+figures publish blog - --live <<'END'
+Now [[12|flooded]] homes are flooded.
+[[post 09:00]]
+So far [[12|flooded]] homes are flooded.
+END
+
+# Only the summary on line 1 needs an update.
+figures update flooded 15 --source Police --as-of '2027-01-08 12:30'
+figures publish blog - <<'END'
+Now [[15|flooded]] homes are flooded.
+[[post 13:00]]
+It's [[15|flooded]], up from [[as of 2027-01-08 10:00]][[12|flooded]][[end]] at 10am.
+[[post 09:00]]
+So far [[12|flooded]] homes are flooded.
+END
+figures resolve U1 --note 'Summary updated'
+
+# A late report shows what was so at 10am. The 09:00 post gave the latest that had been logged.
+figures update flooded 14 --source Council --as-of '2027-01-08 08:45'
+figures report --overtaken
+```
+
+That report is:
+
+```text
+Corrections needed: 1
+C5  blog, post 13:00, line 3: It's 15, up from [12] at 10am.
+    used:  flooded v1 = 12 (County), as of 2027-01-08 10:00
+    right: flooded v3 = 14 (Council)
+
+Live updates needed: 0
+
+Stale drafts: 0
+
+Overtaken by events, no action needed: 1
+-   blog, post 09:00, line 5: So far [12] homes are flooded.
+    used:  flooded v1 = 12 (County)
+    now:   flooded v2 = 15 (Police)
+```
+
+| Mark | What it does |
+|-|-|
+| `[[post LABEL]]` | Starts a post, up to the next post or its `[[end]]`. It speaks of the figures that had been logged when it was first published, or of the latest in a draft. |
+| `[[as of TIME]]` | Starts a stretch that states its time, up to the next mark. The time needs a date. It can be inside a post or outside. |
+| `[[end]]` | Ends the stretch if one is open, and otherwise the post. |
+
+Marks work in drafts, articles and live pages. `--as-of` and live updates only apply to the copy
+that's outside them. A label is any text on one line with no bar or square bracket, and can't be
+used twice. It's only a name, but it's how a post is known in the next edition: one that's renamed
+is a new post, which speaks of the latest figures.
+
 ## Commands
 
 | Command | What it does |
@@ -69,7 +127,7 @@ echo 'We said 75 roads were shut. It was [[73|closed@1]].' | figures publish cor
 | `report` | Print the three lists. `--overtaken` adds the articles that need nothing. |
 | `resolve ID... --note TEXT` | Take passages off the lists. `--keep` leaves untrue wording as it is. |
 | `rules` | Print the house rules, or change a margin, as in `figures rules --nearly 5`. |
-| `plain FILE` | Print copy without its tags. |
+| `plain FILE` | Print copy without its tags and marks. |
 
 `figures COMMAND --help` has the options. The story is kept in figures.json, or the file that
 `--story` names, and several people can work on it at once. Changes are signed with `--by` or $USER.
@@ -114,7 +172,8 @@ another. `update` can't change, add or drop a figure's unit, but `correct` can. 
 
 ## What's proved, and what's tested
 
-The proofs are about calls that return, so they don't rule out a panic.
+The proofs are about calls that return, so they don't rule out a panic. Here a live page means its
+copy outside posts and stretches.
 
 Proved, of what's listed:
 - An update never lists a correction for a passage that was right, unless the passage states a time
@@ -122,8 +181,11 @@ Proved, of what's listed:
   list one for a passage that was right.
 - Filing the same tags again never turns overtaken wording into a mistake. Unless the edition states
   a new time, it's only refused as untrue if it adds a tag, and only an added tag can need a
-  correction. A tag that was taken out and is put back counts as added. New wording only needs a
-  correction as it's filed if `--anyway` let it through.
+  correction. A tag that was taken out and is put back counts as added, and so does one that has
+  moved to other marks. New wording only needs a correction as it's filed if `--anyway` let it
+  through.
+- An update puts a published post that was right on no list at all, except for a stretch whose time
+  it covers.
 - A passage is only listed for a correction if it was published and was wrong at its stated time,
   and only for an update or as stale if it's untrue on a live page or in a draft.
 - Every published passage that was wrong at its stated time is listed, and so is every untrue live
@@ -148,10 +210,14 @@ Proved, of figures and wording:
   value holds from its own time until the next report's, and a correction changes one report.
 - An edition speaks of the time that it states. With none, published copy speaks of the figures
   logged by then, a mended article keeps its time, and a draft follows the latest figures.
+- A new post speaks of the figures logged when it's published, or of the latest in a draft. A post
+  or a stretch that was in the last published edition keeps its time, whatever is done to the rest
+  of the copy, and no other command changes that time. A new stretch's time has come.
 
 Proved, of what's remembered:
-- Copy that's accepted has a tag for every `[[`, and each tag becomes a passage of its own. A new
-  passage records the versions that held for its time. Filing an article moves no other's passages.
+- Copy that's accepted has a tag or a mark for every `[[`, and each tag becomes a passage of its
+  own, under the same marks. A new passage records the versions that held for its time. Filing an
+  article moves no other's passages.
 - No filing takes the last tag out of an article's copy without `--untagged`, and no other filing is
   refused for want of that option.
 - A passage that was published stays published, even after it's taken out of the copy.
@@ -164,6 +230,8 @@ proved that every command leaves them in agreement. A hand edit that does so too
 Only tested:
 - Reading wording, numbers, units, formulas and times, and turning a command's options into a
   change.
+- Reading marks and their times, which marks a tag is under, and leaving marks out of `plain` and
+  excerpts.
 - That valid copy is accepted, and that a tag in single brackets is refused.
 - Which sentence is which, when an article that has the same tag twice is filed again.
 - Whether a tag that's still true is the same use in a live page's next edition, or a new one.
@@ -171,5 +239,5 @@ Only tested:
 - Writing the story as JSON and reading it back, and saving, which is tried with crashes, power
   cuts, failing disks and two commands at once.
 
-The lists and the report are also compared with a plain model's, on random stories whose articles go
-through several editions. With 20,000 passages, a command takes under half a second.
+The lists and the report are also compared with a plain model's, on random stories whose articles
+and blogs go through several editions. With 20,000 passages, a command takes under half a second.

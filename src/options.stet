@@ -26,7 +26,7 @@ pub type Command =
   | report(Reporting)  // list corrections, live pages to update and stale drafts
   | resolve(ids: Items, Resolving)  // take passages off the lists
   | rules(Margins)  // print the house rules, or change their margins
-  | plain(file: cli.FileOrDash)  // print copy without its tags
+  | plain(file: cli.FileOrDash)  // print copy without its tags and marks
 
 pub data Sourcing {
   source: Words,  // who gave the figure
