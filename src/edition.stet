@@ -397,7 +397,8 @@ spec fn Filing.count_standing(
   })
 }
 
-// Pairs each tag with a passage of the last edition that's spelled alike, if one is left for it.
+// Pairs each tag with a passage of the last edition that's spelled alike and under the same marks,
+// if one is left for it.
 fn Filing.twins(self, status: Status, passages: [Passage]) -> List<Size?> {
   claim result.size == @tags.size
   claim every index, twin in result {

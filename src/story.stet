@@ -5,10 +5,10 @@ import json { Json }
 import ./edition { Article, Filing, is_in, records, spelling_of, spelling_of_tag, stands_for }
 import ./house { Rules }
 import ./ledger { Ledger, Name, Timing, Version, VersionId, keeps_versions }
+import ./marks { Scope }
 import ./passage { Decision, Passage, Unresolved, is_left_to_editors, remembers }
 import ./passage { lapses_only_if_true }
 import ./usage { Need, Usage }
-import ./marks
 
 pub type Story {
   pub readonly ledger: Ledger,
@@ -390,7 +390,7 @@ pub fn Story.close(edit self, name: Str) {
   }
 
   // Every post and stretch keeps its time.
-  claim every other: Text, scope: marks.Scope {
+  claim every other: Text, scope: Scope {
     @articles.get(other)?.timing_in(scope) == (old @articles).get(other)?.timing_in(scope)
   }
 
