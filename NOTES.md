@@ -2,13 +2,12 @@
 
 ## Open questions about the spec
 
-- **Is the same moment, spelled another way, the same mark?** It isn't. If `[[as of 2027-01-08
-  10:00]]` becomes `[[as of 2027-01-08T10:00Z]]`, its tags are new uses with no `--keep`.
-- **Should `plain` refuse a time that's still to come?** It doesn't. It reads no story, so it can't
-  tell whether a mark was published from another time zone.
-- **Should one old stretch be able to hold up a whole blog?** It can, as an article's time does. If
-  a figure's first report is moved to after the stretch's time, the tag is listed for a correction,
-  and every edition is refused until it's mended or taken out, even with `--anyway`.
+- **Should a report that's dated after publication, but within the stated minute, bring a
+  correction?** It doesn't, since rule 1 outranks "the latest holds". "14 roads at 10.45am", right
+  when it's published at 10:45:20, is only overtaken by a count of 15 at 10:45:42. That report does
+  count for drafts, and for any tag that's filed later.
+- **Should copy that was filed before minutes counted take in its minute?** It doesn't, or wording
+  that was right could need a correction. "The story's file" below has the details.
 
 ## Rules that must always hold
 
@@ -26,7 +25,11 @@
 8. Wording in one unit never passes as true of a figure, or a plain sum of figures, in another.
 9. No update lists a published post that was right, except for a stretch whose time it covers.
 10. Adding, removing, moving or editing other posts never changes what a post is judged against.
-11. Copy with no marks, and stories that were saved before there were marks, behave as before.
+11. Copy with no marks, and stories that were saved before there were marks, behave as before,
+    except that a time with no seconds now takes in its minute when copy is filed.
+12. Copy that rightly gives the latest figure of the minute that it states is accepted.
+13. No report that's dated after that minute counts for it.
+14. Taking a stated time as a minute changes no figure's own time.
 
 ## Other rules
 
@@ -77,6 +80,12 @@ Posts and stretches
 - A stretch's time needs a date, so `now` is refused. It's checked even if the stretch has no tags.
 - An `as of` mark that's spelled as in the last published edition keeps its moment, even in a time
   zone whose clocks skipped that time or haven't reached it. A draft's marks are read afresh.
+- The same moment, spelled another way, is another mark. If `[[as of 2027-01-08 10:00]]` becomes
+  `[[as of 2027-01-08T10:00Z]]`, its tags are new uses with no `--keep`.
+- `plain` accepts a time that's still to come. It reads no story, so it can't tell whether a mark
+  was published from another time zone.
+- If a figure's first report is moved to after a stretch's time, the tag is listed for a correction,
+  and every edition is refused until it's mended or taken out, even with `--anyway`.
 - A published tag in a post or a stretch is treated like one in a published article of that time.
 - An unchanged tag is the same passage only in the same post and under the same `as of` mark.
   Anywhere else it's a new use with no `--keep`, and the old one has been taken out.
@@ -114,6 +123,12 @@ The story's file
   update, correction, filing or change of rules, even if it was resolved before units counted.
 - Once a story has marks, everyone needs this version. An older one refuses it as damaged, or saves
   it without its posts and stretches.
+- Once copy has stated a minute, everyone needs this version. An older one refuses it as damaged.
+- A passage that was filed before minutes counted keeps its exact moment while its tag is unchanged,
+  even if the same time is given again. It only becomes a new use if it's wrong at that moment and
+  right for the minute that `--as-of` now gives.
+- A new tag under an older mark with no seconds gets the whole minute. One in an older article gets
+  it once `--as-of` is given again, since the story didn't record whether that had seconds.
 - An older story's history isn't searched for keeps that would have lapsed. One lapses at the next
   change if its wording is true then, and otherwise stands. Such a story doesn't record `--keep`, so
   its decisions count as keeps while the wording is in the copy.
@@ -121,3 +136,8 @@ The story's file
 Times
 - A local time that the clocks skip or show twice is refused, and so is a date with no time.
 - Times are shown rounded up to a second.
+- Copy's time with no seconds is that whole minute, which can be stated as soon as it has begun. The
+  latest report within it holds. A time with seconds, `now` and a figure's own time are exact.
+- `--as-of 10:45` and `--as-of 10:45:00` are different times for copy, though they're shown alike.
+- Wording that's published before its minute is over is right if it's true of the whole minute, or
+  of the moment when it was published.
