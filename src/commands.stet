@@ -2,7 +2,7 @@
 import zone { Zone }
 import ./edition { Filing, is_in }
 import ./house { Rules }
-import ./ledger { Amount, Name, Stamp, Version, VersionId }
+import ./ledger { Amount, Name, Stamp, StatedTime, Version, VersionId }
 import ./markup { Markup }
 import ./options { Correcting, Drafting, Margins, Publishing, Resolving, Sourcing }
 import ./passage { Decision }
@@ -15,6 +15,8 @@ import ./views
 pub data Session { stamp: Stamp, zone: Zone }
 
 fn Session.time(self, typed: Text?) -> Moment? { times.parse(try typed, @zone, @stamp.at) }
+
+fn Session.stated(self, typed: Text?) -> StatedTime? { times.stated(try typed, try @time(typed)) }
 
 fn Session.version(self, amount: Amount, sourcing: Sourcing) -> Version {
   as_of = @time(sourcing.as_of) else @stamp.at
@@ -87,7 +89,7 @@ pub fn Session.draft(
     tags: markup.tags,
     marks: markup.marks,
     status: :draft,
-    stated: @time(drafting.as_of),
+    stated: @stated(drafting.as_of),
     allows_untagged: drafting.untagged,
     stamp: @stamp,
     zone: @zone,
@@ -110,7 +112,7 @@ pub fn Session.publish(
     tags: markup.tags,
     marks: markup.marks,
     status: if publishing.live { :live } else { :fixed },
-    stated: @time(publishing.as_of),
+    stated: @stated(publishing.as_of),
     allows_untrue: publishing.anyway,
     allows_untagged: publishing.untagged,
     stamp: @stamp,

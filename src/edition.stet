@@ -2,7 +2,7 @@
 import json { Json }
 import zone { Zone }
 import ./house { Rules }
-import ./ledger { Ledger, Reference, Stamp, Timing, VersionId }
+import ./ledger { Ledger, Reference, Stamp, StatedTime, Timing, VersionId }
 import ./marks { Mark, Scope }
 import ./markup { Tag }
 import ./pairing { Mention, Spelling }
@@ -63,7 +63,7 @@ pub data Filing {
   tags: List<Tag>,
   marks: List<Mark>,
   status: Status,
-  stated: Moment? = none,
+  stated: StatedTime? = none,
   allows_untrue: Bool = false,
   allows_untagged: Bool = false,
   stamp: Stamp,
@@ -95,7 +95,7 @@ pub fn Filing.applied_to(self, earlier: Article?, ledger: Ledger) -> Article {
   // It speaks of the time that it states. With none, a mended article keeps its own.
   claim if succeeds {
     if @stated is some(time) {
-      result.timing == :stated(time)
+      result.timing == time
     } else if @status is :draft {
       result.timing is :latest
     } else if earlier is some(mended) and mended.status is :fixed and @status is :fixed {
@@ -134,14 +134,14 @@ pub fn Filing.applied_to(self, earlier: Article?, ledger: Ledger) -> Article {
     every label, _ in result.posts { @status is not :draft and @marks.has(:post(label)) }
   }
 
-  if @stated is some(time) and time > @stamp.at { fail Refusal.in_future }
+  if @stated?.start() is some(time) and time > @stamp.at { fail Refusal.in_future }
   was = earlier?.status else :draft
   if @status is :draft and was is not :draft { fail Refusal.published(@article) }
 
   // A page stays live until it's closed, so that a forgotten option can't stop its updates.
   status = if was is :live { was } else { @status }
   timing: Timing = if @stated is some(time) {
-    :stated(time)
+    time
   } else if earlier is some(article) and was is :fixed and status is :fixed {
     article.timing  // Mending an article doesn't change the time that it speaks of.
   } else if status is :draft {

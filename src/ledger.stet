@@ -50,13 +50,25 @@ pub VersionId is Shown {
 
 // The point in the story that some copy speaks of.
 pub type Timing =
-  | stated(Moment)  // The copy gives this time.
+  | stated(Moment)  // The copy gives this exact time.
+  | minute(Moment)  // It gives a time with no seconds, and so the whole minute that starts here.
   | logged(Size)    // It gives none, and was published when this many reports had been logged.
   | latest
+
+pub type StatedTime = Timing where it is :stated(_) | :minute(_)
+
+// The time that the copy gives, if it gives one.
+pub fn Timing.start(self) -> Moment? {
+  match self {
+    :stated(time) | :minute(time) => time
+    :logged(_) | :latest => none
+  }
+}
 
 pub fn Timing.covers(self, report: Report) -> Bool {
   match self {
     :stated(time) => report.current().as_of <= time
+    :minute(start) => report.current().as_of < start + 1m
     :logged(count) => report.serial < count
     :latest => true
   }
@@ -120,7 +132,7 @@ pub fn Ledger.new() -> Ledger { Ledger {} }
 // Whether it's a fixed point in the story, which reports that are logged from now on come after.
 pub fn Ledger.has_reached(self, timing: Timing) -> Bool {
   match timing {
-    :stated(_) => true
+    :stated(_) | :minute(_) => true
     :logged(count) => count <= @report_count
     :latest => false
   }
@@ -218,6 +230,8 @@ pub spec fn lasts_until(start: Moment, timing: Timing, others: [Report]) -> Bool
   match timing {
     :stated(time) => start <= time
       and every report in others { not (start < report.current().as_of <= time) }
+    :minute(first) => start < first + 1m
+      and every report in others { not (start < report.current().as_of < first + 1m) }
     :latest => every report in others { report.current().as_of < start }
     :logged(_) => false
   }
@@ -242,6 +256,7 @@ pub fn Ledger.add(edit self, name: Name, take version: Version) {
 pub spec fn Ledger.precedes(self, timing: Timing, update_as_of: Moment) -> Bool {
   match timing {
     :stated(time) => time < update_as_of
+    :minute(start) => start + 1m <= update_as_of
     :logged(count) => count <= @report_count
     :latest => false
   }

@@ -23,6 +23,17 @@ test "an update holds from its own time on" {
   expect ledger.roads(:latest, pin: 2) is none
 }
 
+test "a minute takes in its last instant, and not the next minute's first" {
+  var ledger = flood()
+  _ = ledger.update("roads", Version { ..version("18", 12), as_of: hour(12) + 1m })
+  expect ledger.roads(:minute(hour(12) - 1m)) == "v1 12"
+  expect ledger.roads(:minute(hour(12))) == "v2 15"
+  _ = ledger.update("roads", Version { ..version("17", 12), as_of: hour(12) + 1m - 1us })
+  _ = ledger.update("roads", Version { ..version("16", 12), as_of: hour(12) + 30s })
+  expect ledger.roads(:minute(hour(12))) == "v4 17"
+  expect ledger.roads(:stated(hour(12))) == "v2 15"
+}
+
 test "a correction changes the past, and leaves later reports alone" {
   var ledger = flood()
   _ = ledger.correct("roads", 0, version("10", 9))

@@ -898,6 +898,88 @@ test "the advice for a tag under marks names the as of mark" with scenarios {
   })
 }
 
+// On 3 November, roads was 12 at 08:30, 14 at 10:45:10, 15 at 10:45:42 and 18 at 10:46. The first
+// report of homes is 40, at 11:20:59.
+const busy_minute: [u8] = embed "golden/busy_minute.json"
+
+test "copy that states a minute speaks of the latest report within it" with scenarios {
+  in_newsroom(() => {
+    write_file("figures.json", busy_minute)
+    expect ok(
+      "publish morning - --as-of '2026-11-03 10:45'",
+      input: "At 10.45am [[15|roads]] roads were shut.\n",
+    ) == "morning is published, as of 2026-11-03 10:45, with 1 tagged passage.\n"
+    expect refused(
+      1,
+      "publish ahead - --as-of '2026-11-03 10:45'",
+      input: "At 10.45am [[18|roads]] roads were shut.\n",
+    ).contains("roads v3 = 15 (Police)")
+    expect ok(
+      "publish exact - --as-of '2026-11-03 10:45:30'",
+      input: "Then [[14|roads]] roads were shut.\n",
+    ) == "exact is published, as of 2026-11-03 10:45:30, with 1 tagged passage.\n"
+    expect ok(
+      "draft recap - --as-of 2026-11-03T11:45+01:00",
+      input: "By then [[15|roads]] roads were shut.\n",
+    ) == "recap is a draft, as of 2026-11-03 10:45, with 1 tagged passage.\n"
+    expect ok("correct roads 16 --version 3 --source Police") == """
+      roads v3.1 is 16 as of 2026-11-03 10:45:42, correcting 15.
+
+      New corrections needed: 1
+      C1  morning, line 1: At 10.45am [15] roads were shut.
+          used:  roads v3 = 15 (Police), as of 2026-11-03 10:45
+          right: roads v3.1 = 16 (Police)
+
+      New stale drafts: 1
+      D3  recap, line 1 (draft): By then [15] roads were shut.
+          used:  roads v3 = 15 (Police), as of 2026-11-03 10:45
+          right: roads v3.1 = 16 (Police)
+
+      """
+    expect ok("publish morning -", input: "At 10.45am [[16|roads]] roads were shut.\n")
+      == "morning is published, as of 2026-11-03 10:45, with 1 tagged passage.\n"
+    expect ok("list") == """
+      roads  v4  18  as of 2026-11-03 10:46     County
+      homes  v1  40  as of 2026-11-03 11:20:59  Council
+
+      """
+  })
+}
+
+test "a minute can be stated as soon as it has begun" with scenarios {
+  in_newsroom(() => {
+    _ = ok("add homes 40 --source council")
+    command = each("publish a -", "draft a -")
+    expect refused(1, "{command} --as-of {each("18:01", "18:00:59")}").contains("still to come")
+    expect refused(1, "{command} --as-of 18:00:00", input: "[[40|homes]]").contains("no report")
+    expect ok("{command} --as-of 18:00", input: "[[40|homes]]").contains("2027-01-09 18:00, with")
+  })
+}
+
+test "a late update corrects copy that states its minute, and no earlier one" with scenarios {
+  in_newsroom(() => {
+    _ = ok("publish minute - --as-of 10:45", input: "[[12|roads]]")
+    _ = ok("publish exact - --as-of 10:45:00", input: "[[12|roads]]")
+    _ = ok("update roads 18 --source police --as-of 10:46")
+    expect listed() == ""
+    _ = ok("update roads 15 --source police --as-of 10:45:59.999")
+    expect listed() == "C1"
+
+    // To drop the seconds is to state a new time.
+    expect refused(1, "publish exact - --as-of 10:45", input: "[[12|roads]]").contains("v3 = 15")
+  })
+}
+
+test "a figure's own time is exact, even with no seconds" with scenarios {
+  in_newsroom(() => {
+    _ = ok("update roads 15 --source police --as-of 10:45")
+    _ = ok("update roads 18 --source police --as-of 12:00")
+    _ = ok("correct roads 18 --source police --as-of 11:00")
+    (time, count) = each(("09:00:00", 12), ("10:45:00", 15), ("11:00:00", 18))
+    _ = ok("publish a - --as-of {time}", input: "[[{count}|roads]]")
+  })
+}
+
 const reads: List<Text> = ["list", "show", "report"]
 
 fn with_correction_listed(scene: fn()) {

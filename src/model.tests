@@ -334,7 +334,7 @@ fn filing(page: Size, sent: Edition, lines: [Line]) -> Filing {
     tags,
     marks,
     status: sent.status,
-    stated: sent.time.map(time => hour(time.number)),
+    stated: sent.time.map(time => :stated(hour(time.number))),
     allows_untrue: sent.anyway,
     allows_untagged: sent.untagged,
     stamp: stamp(),

@@ -197,7 +197,8 @@ pub fn Story.update_figure(edit self, name: Str, version: Version) -> VersionId 
         and was.usage.was_right(old @ledger)
         and not was.is_listed(:correction)
         and @passages[at].is_listed(:correction) {
-      was.usage.timing is :stated(time) and version.as_of <= time
+      (was.usage.timing is :stated(time) and version.as_of <= time)
+        or (was.usage.timing is :minute(start) and version.as_of < start + 1m)
     }
   }
 
@@ -371,7 +372,7 @@ pub fn Story.file(edit self, filing: Filing) {
 spec fn Story.is_same_time(self, filing: Filing) -> Bool {
   filing.status is not :draft
     and if filing.stated is some(time) {
-      @articles.get(filing.article) is some(article) and article.timing == :stated(time)
+      @articles.get(filing.article) is some(article) and article.timing == time
     }
 }
 

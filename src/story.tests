@@ -10,7 +10,8 @@ fn flood() -> Story {
   story
 }
 
-fn filing(status: Status, text: Str, stated: Moment? = none) -> Filing {
+fn filing(status: Status, text: Str, time: Moment? = none) -> Filing {
+  stated = time.map(moment => Timing.stated(moment))
   markup.Markup { tags, marks, .. } = markup.parse(text)
   Filing { article: "a", tags, marks, status, stated, stamp: stamp(), zone: Zone.new_utc() }
 }
@@ -40,7 +41,7 @@ test "an article that's mended later still speaks of its own time" {
   expect story.passages[0].line == 2
 
   expect story.file(filing(:fixed, "[[15|roads]]")) fails :untrue(_)
-  story.file(filing(:fixed, "[[15|roads]]", stated: hour(13)))
+  story.file(filing(:fixed, "[[15|roads]]", time: hour(13)))
   expect story.uses() == ["12 v1 replaced", "a dozen v1 replaced", "15 v2 fixed"]
 }
 
@@ -72,8 +73,8 @@ test "copy that's refused changes nothing" {
   var story = flood()
   expect story.file(filing(:draft, "[[1|homes]]")) fails :no_version(1, _, _)
   expect story.file(filing(:draft, "[[12|roads@2]]")) fails :no_version(1, _, _)
-  expect story.file(filing(:fixed, "[[12|roads]]", stated: hour(8))) fails :no_version(1, _, _)
-  expect story.file(filing(:fixed, "[[12|roads]]", stated: hour(101))) fails :in_future
+  expect story.file(filing(:fixed, "[[12|roads]]", time: hour(8))) fails :no_version(1, _, _)
+  expect story.file(filing(:fixed, "[[12|roads]]", time: hour(101))) fails :in_future
   expect story.file(filing(:live, "[[12|roads]] [[11|roads]]")) fails :untrue([_])
   expect story == flood()
 }
@@ -88,7 +89,7 @@ test "untrue copy can be drafted, or recorded as published on purpose" {
 test "a draft that drops its stated time is judged by the latest figures" {
   var story = flood()
   _ = story.update_figure("roads", version("15", 12))
-  story.file(filing(:draft, "[[12|roads]]", stated: hour(10)))
+  story.file(filing(:draft, "[[12|roads]]", time: hour(10)))
   expect story.listed().is_empty()
   story.file(filing(:draft, "[[12|roads]]"))
   expect story.listed() == [Item { need: :redraft, passage: 1 }]

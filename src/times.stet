@@ -1,6 +1,7 @@
 // Times as the newsroom's clocks show them.
 import time
 import zone { LocalResult, LocalTime, ParsedTime, Zone }
+import ./ledger { StatedTime }
 
 pub type BadTime = unreadable(Text) | ambiguous(Text) | skipped(Text)
 
@@ -31,6 +32,20 @@ pub fn parse_dated(text: Str, local: Zone) -> Moment {
 
 pub fn date_and_time(text: Str) -> ParsedTime? {
   if text.has(':') { zone.parse_iso8601(text) } else { none }
+}
+
+// What copy speaks of, if it gives this moment in these words.
+pub fn stated(text: Str, moment: Moment) -> StatedTime {
+  if text == "now" or has_seconds(text) { :stated(moment) } else { :minute(moment) }
+}
+
+const after_date = ascii_set("Tt ")
+const in_clock = ascii_set("0123456789:")
+
+// This counts digits, since an offset may have a colon, and 20270109T140000+01:00 has no other.
+fn has_seconds(text: Str) -> Bool {
+  clock = if text.find_in(after_date) is some(at) { text[at + 1..] } else { text }
+  clock[..clock.skip(0, in_clock)].bytes.count(byte => byte.is_digit()) > 4
 }
 
 fn only_moment(text: Str, found: LocalResult) -> Moment {

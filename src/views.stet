@@ -122,7 +122,7 @@ pub fn working_at(story: Story, usage: Usage, timing: Timing) -> Text {
 }
 
 pub fn stated_time(timing: Timing, local: Zone) -> Text {
-  if timing is :stated(time) { ", as of {times.format(time, local)}" } else { "" }
+  if timing.start() is some(time) { ", as of {times.format(time, local)}" } else { "" }
 }
 
 pub fn heading(story: Story, name: Str, local: Zone) -> Text {
