@@ -51,9 +51,12 @@ pub fn Article.fits(self, passage: Passage) -> Bool {
     or (passage.place == @status.place_in(usage.scope()) and @can_keep(usage))
 }
 
-// Only unmarked copy that states no time can keep a use that speaks of an earlier point.
+// Only unmarked copy that states no time can keep a use that speaks of an earlier point. A use from
+// before minutes counted keeps its exact moment.
 fn Article.can_keep(self, usage: Usage) -> Bool {
-  @timing_in(usage.scope()) == usage.timing
+  timing = @timing_in(usage.scope()) else return false
+  timing == usage.timing
+    or usage.is_older_form_of(timing)
     or (not usage.scope().is_marked() and @timing is :logged(_))
 }
 
@@ -325,11 +328,12 @@ pub fn Filing.entries(
       filed: @stamp,
       post: tag.scope.post,
       stretch: tag.scope.stretch,
+      is_exact: timing is :stated(_),
     }
 
     is_true = usage.was_right(ledger)
     var continues: Size? = none
-    if twins[index] is some(at) and is_same_use(passages[at].usage, usage, is_true) {
+    if twins[index] is some(at) and is_same_use(passages[at].usage, usage, is_true, ledger) {
       continues = at
     }
 
@@ -462,8 +466,11 @@ fn versions_for(tag: Tag, timing: Timing, ledger: Ledger) -> List<VersionId> {
 }
 
 // Whether an unchanged tag is the same use as before, or a new one that rests on something else.
-fn is_same_use(before: Usage, now: Usage, is_true_now: Bool) -> Bool {
+fn is_same_use(before: Usage, now: Usage, is_true_now: Bool, ledger: Ledger) -> Bool {
   if before.timing == now.timing { return true }
+
+  // The minute only takes over from an older story's moment if that puts the wording right.
+  if before.is_older_form_of(now.timing) { return not is_true_now or before.was_right(ledger) }
   if now.scope().is_marked() or now.timing is not :logged(_) { return false }
 
   // Wording that was overtaken and has been left alone mustn't turn into a mistake.

@@ -980,6 +980,36 @@ test "a figure's own time is exact, even with no seconds" with scenarios {
   })
 }
 
+// A version that took every time as exact saved this. roads was 12 at 08:30 and 15 at 10:45:42, and
+// all the copy is as of 10:45. "morning" says 12, "early" says 15, "quote" says 11 and was kept,
+// and a stretch in "blog" says both 12 and 15.
+const before_minutes: [u8] = embed "golden/before_minutes.json"
+
+test "an article from before minutes counted keeps its moment, and its keep" with scenarios {
+  in_newsroom(() => {
+    write_file("figures.json", before_minutes)
+    time = each("", " --as-of '2026-11-03 10:45'")
+    _ = ok("publish morning -{time}", input: "Still [[12|roads]]")
+    _ = ok("publish quote -{time}", input: "Still [[11|roads]]")
+    _ = ok("update roads 14 --source Police --as-of '2026-11-03 10:45:10'")
+    expect listed() == "C2 C5"
+    _ = ok("correct roads 13 --version 1 --source County")
+    expect listed() == "C1 C2 C3 C4 C5"
+  })
+}
+
+test "an older article can give the figure for its minute, once that's stated" with scenarios {
+  in_newsroom(() => {
+    write_file("figures.json", before_minutes)
+    _ = ok("publish morning - --as-of '2026-11-03 10:45'", input: "[[15|roads]]")
+    _ = ok("publish early - --as-of '2026-11-03 10:45'", input: "[[15|roads]]")
+    _ = ok("resolve C2 --note 'it was right'")
+    expect listed() == "C5"
+    _ = ok("correct roads 16 --source Police")
+    expect listed() == "C5 C6 C7"
+  })
+}
+
 const reads: List<Text> = ["list", "show", "report"]
 
 fn with_correction_listed(scene: fn()) {
