@@ -7,6 +7,7 @@ import ./marks { Mark, Scope }
 import ./markup { Tag }
 import ./pairing { Mention, Spelling }
 import ./passage { Passage, remembers }
+import ./times
 import ./usage { Place, Usage }
 
 pub table Status | place: Place {
@@ -39,7 +40,7 @@ pub Article is Json { omits_defaults = true }
 pub fn Article.timing_in(self, scope: Scope) -> Timing? {
   claim if scope.post is none and scope.stretch is none { result == @timing }
 
-  if scope.stretch is some(time) { return :stated(try @stretches.get(time)) }
+  if scope.stretch is some(time) { return times.stated(time, try @stretches.get(time)) }
   label = scope.post else return @timing
   if @status is :draft { :latest } else { :logged(try @posts.get(label)) }
 }
@@ -127,7 +128,7 @@ pub fn Filing.applied_to(self, earlier: Article?, ledger: Ledger) -> Article {
       if published_timing(earlier, scope) is some(kept) {
         timing == kept
       } else if scope.stretch is not none {
-        timing is :stated(moment) and moment <= @stamp.at
+        timing.start() is some(moment) and moment <= @stamp.at
       }
     }
   }
@@ -469,8 +470,12 @@ fn versions_for(tag: Tag, timing: Timing, ledger: Ledger) -> List<VersionId> {
 fn is_same_use(before: Usage, now: Usage, is_true_now: Bool, ledger: Ledger) -> Bool {
   if before.timing == now.timing { return true }
 
-  // The minute only takes over from an older story's moment if that puts the wording right.
-  if before.is_older_form_of(now.timing) { return not is_true_now or before.was_right(ledger) }
+  // A minute only takes over from an older story's moment if --as-of gives it, and it puts the
+  // wording right.
+  if before.is_older_form_of(now.timing) {
+    return now.scope().is_marked() or not is_true_now or before.was_right(ledger)
+  }
+
   if now.scope().is_marked() or now.timing is not :logged(_) { return false }
 
   // Wording that was overtaken and has been left alone mustn't turn into a mistake.

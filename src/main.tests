@@ -918,6 +918,14 @@ test "copy that states a minute speaks of the latest report within it" with scen
       "publish exact - --as-of '2026-11-03 10:45:30'",
       input: "Then [[14|roads]] roads were shut.\n",
     ) == "exact is published, as of 2026-11-03 10:45:30, with 1 tagged passage.\n"
+    blog = """
+      [[post noon]]
+      [[as of 2026-11-03 11:20]]
+      By 11.20am [[40|homes]] homes had flooded.
+      [[as of 2026-11-03 10:45:00]]
+      Earlier [[12|roads]] roads were shut.
+      """
+    expect ok("publish blog - --live", blog) == "blog is a live page, with 2 tagged passages.\n"
     expect ok(
       "draft recap - --as-of 2026-11-03T11:45+01:00",
       input: "By then [[15|roads]] roads were shut.\n",
@@ -931,7 +939,7 @@ test "copy that states a minute speaks of the latest report within it" with scen
           right: roads v3.1 = 16 (Police)
 
       New stale drafts: 1
-      D3  recap, line 1 (draft): By then [15] roads were shut.
+      D5  recap, line 1 (draft): By then [15] roads were shut.
           used:  roads v3 = 15 (Police), as of 2026-11-03 10:45
           right: roads v3.1 = 16 (Police)
 
@@ -953,6 +961,20 @@ test "a minute can be stated as soon as it has begun" with scenarios {
     expect refused(1, "{command} --as-of {each("18:01", "18:00:59")}").contains("still to come")
     expect refused(1, "{command} --as-of 18:00:00", input: "[[40|homes]]").contains("no report")
     expect ok("{command} --as-of 18:00", input: "[[40|homes]]").contains("2027-01-09 18:00, with")
+  })
+}
+
+test "a mark with no seconds states a minute, in this edition and the next" with scenarios {
+  in_newsroom(() => {
+    _ = ok("update roads 15 --source police")
+    mark = each("[[as of 2027-01-09 18:00]]", "[[as of 2027-01-09T19:00+01:00]]")
+    _ = ok("draft blog -", input: "{mark} [[15|roads]]")
+    _ = ok("publish blog -", input: "{mark} [[15|roads]]")
+    move_clock(1m)
+    _ = ok("update roads 18 --source police --as-of 18:01")
+    _ = ok("TZ=HST10 publish blog -", input: "{mark} [[15|roads]], or [[fifteen|roads]]")
+    expect listed() == ""
+    expect refused(1, "publish blog -", input: "{mark} [[18|roads]]").contains("roads v2 = 15")
   })
 }
 
@@ -1007,6 +1029,19 @@ test "an older article can give the figure for its minute, once that's stated" w
     expect listed() == "C5"
     _ = ok("correct roads 16 --source Police")
     expect listed() == "C5 C6 C7"
+  })
+}
+
+test "an older stretch's tags keep their moment, and new ones get its minute" with scenarios {
+  in_newsroom(() => {
+    write_file("figures.json", before_minutes)
+    post = "[[post a]] [[as of 2026-11-03 10:45]] [[12|roads]] [[15|roads]]"
+    _ = ok("publish blog -", input: "[[post b]] Rain.\n{post}")
+    _ = ok("publish blog -", input: "{post} [[fifteen|roads]]")
+    expect refused(1, "publish blog -", input: "{post} [[twelve|roads]]").contains("roads v2 = 15")
+    expect not ok("show blog").contains("taken out")
+    _ = ok("correct roads 16 --source Police")
+    expect listed() == "C2 C5 C6"
   })
 }
 

@@ -177,6 +177,11 @@ pub fn Story.add_figure(edit self, name: Name, version: Version) {
   }
 }
 
+// The copy states a time, and this moment is no later, or is within the same minute.
+spec fn is_by_stated_time(moment: Moment, timing: Timing) -> Bool {
+  (timing is :stated(time) and moment <= time) or (timing is :minute(start) and moment < start + 1m)
+}
+
 pub fn Story.update_figure(edit self, name: Str, version: Version) -> VersionId {
   claim if succeeds { @misses_nothing() and @has_no_stale_keep() }
   claim if succeeds {
@@ -197,8 +202,7 @@ pub fn Story.update_figure(edit self, name: Str, version: Version) -> VersionId 
         and was.usage.was_right(old @ledger)
         and not was.is_listed(:correction)
         and @passages[at].is_listed(:correction) {
-      (was.usage.timing is :stated(time) and version.as_of <= time)
-        or (was.usage.timing is :minute(start) and version.as_of < start + 1m)
+      is_by_stated_time(version.as_of, was.usage.timing)
     }
   }
 
@@ -213,8 +217,7 @@ pub fn Story.update_figure(edit self, name: Str, version: Version) -> VersionId 
           and @passages[at].is_listed(need) {
         need is :correction
           and was.usage.stretch is not none
-          and was.usage.timing is :stated(time)
-          and version.as_of <= time
+          and is_by_stated_time(version.as_of, was.usage.timing)
       }
     }
   }
@@ -317,7 +320,8 @@ pub fn Story.file(edit self, filing: Filing) {
   }
 
   // Whatever is done to the other posts, a published post's tags, old and new, are judged against
-  // the same point as before. So are a stretch's.
+  // the same point as before. So are a stretch's, except that a new tag gets the whole minute where
+  // one from before minutes counted has its start.
   claim every was in old @passages {
     every now in @passages {
       if (old self).is_whole()
@@ -327,6 +331,8 @@ pub fn Story.file(edit self, filing: Filing) {
           and now.place.is_in_copy
           and now.usage.scope() == was.usage.scope() {
         now.usage.timing == was.usage.timing
+          or was.usage.is_older_form_of(now.usage.timing)
+          or now.usage.is_older_form_of(was.usage.timing)
       }
     }
   }
@@ -347,7 +353,7 @@ pub fn Story.file(edit self, filing: Filing) {
         and was.place.is_published
         and was.usage.scope().is_marked()
         and article.timing_in(was.usage.scope()) is some(timing) {
-      timing == was.usage.timing
+      timing == was.usage.timing or was.usage.is_older_form_of(timing)
     }
   }
 

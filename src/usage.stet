@@ -32,7 +32,7 @@ pub fn Usage.is_older_form_of(self, timing: Timing) -> Bool {
 
 // A stretch states a time, and the rest of a post never does.
 pub fn Usage.suits_marks(self) -> Bool {
-  not @scope().is_marked() or (@timing is :stated(_)) == (@stretch is not none)
+  not @scope().is_marked() or (@timing.start() is not none) == (@stretch is not none)
 }
 
 // The formula's value at a point in the story, with every correction that's known by now.
