@@ -992,6 +992,36 @@ test "a late update corrects copy that states its minute, and no earlier one" wi
   })
 }
 
+test "events that move on later in the minute only overtake what was published" with scenarios {
+  in_newsroom(() => {
+    stretch = "[[as of 2027-01-09 18:00]] [[12|roads]]"
+    move_clock(20s)
+    _ = ok("publish morning - --as-of 18:00", input: "[[12|roads]]")
+    _ = ok("publish latest - --as-of 18:00 --live", input: "[[12|roads]] [[post a]] {stretch}")
+    _ = ok("draft evening - --as-of 18:00", input: "[[12|roads]]")
+    move_clock(each(22s, 1h))
+    _ = ok("update roads 15 --source police --as-of 18:00:42")
+    expect listed() == "U2 D4"
+    expect ok("report").contains("no action needed: 2")
+
+    // The report counts for every tag that's filed from now on.
+    _ = ok("publish morning - --as-of 18:00", input: "[[12|roads]], and then [[15|roads]]")
+    expect refused(1, "publish late - --as-of 18:00", input: "[[12|roads]]").contains("v2 = 15")
+
+    // This one shows that they were wrong as they went out.
+    _ = ok("update roads 14 --source police --as-of 18:00:10")
+    expect listed() == "C1 C2 C3 U2 D4"
+  })
+}
+
+test "wording that's published just ahead of its report is right for the minute" with scenarios {
+  in_newsroom(() => {
+    _ = ok("publish a - --as-of 18:00 --anyway", input: "[[15|roads]]")
+    _ = ok("update roads 15 --source police")
+    expect ok("resolve C1 --note 'it was right'") == "C1 is resolved.\n"
+  })
+}
+
 test "a figure's own time is exact, even with no seconds" with scenarios {
   in_newsroom(() => {
     _ = ok("update roads 15 --source police --as-of 10:45")

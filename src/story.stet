@@ -196,6 +196,13 @@ pub fn Story.update_figure(edit self, name: Str, version: Version) -> VersionId 
     }
   }
 
+  // Nor does one that was right as it went out, if they move on before its minute is over.
+  claim every at, was in old @passages {
+    if was.usage.was_right_mid_minute(old @ledger) and was.usage.filed.at < version.as_of {
+      @passages[at].is_listed(:correction) == was.is_listed(:correction)
+    }
+  }
+
   // The only way is a report that comes late, and shows what was so at the time that it states.
   claim every at, was in old @passages {
     if (old self).is_whole()

@@ -79,11 +79,25 @@ pub fn Usage.is_true_at(self, ledger: Ledger, timing: Timing, rules: Rules) -> B
 // Whether it was right at its stated time. Stricter house rules don't reach back.
 pub fn Usage.was_right(self, ledger: Ledger) -> Bool {
   claim result
-    == (@value_at(ledger, @timing) is some(value)
-      and @wording.is_true_of(value, @rules)
-      and @fits_units(ledger, @timing))
+    == ((@value_at(ledger, @timing) is some(value)
+        and @wording.is_true_of(value, @rules)
+        and @fits_units(ledger, @timing))
+      or @was_right_mid_minute(ledger))
 
-  @is_true_at(ledger, @timing, @rules)
+  @is_true_at(ledger, @timing, @rules) or @was_right_mid_minute(ledger)
+}
+
+// Whether it was filed before the minute that it states was over, and was right at that moment.
+// What happens in the rest of the minute can then only overtake it.
+pub fn Usage.was_right_mid_minute(self, ledger: Ledger) -> Bool {
+  claim result
+    == (@timing is :minute(start)
+      and 0s <= @filed.at - start < 1m
+      and @is_true_at(ledger, :stated(@filed.at), @rules))
+
+  @timing is :minute(start)
+    and start <= @filed.at < start + 1m
+    and @is_true_at(ledger, :stated(@filed.at), @rules)
 }
 
 // Whether the wording is untrue of the latest figures. If it was wrong all along and its value
