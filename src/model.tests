@@ -4,11 +4,13 @@ import json
 import zone { Zone }
 import ./edition { Filing, Status }
 import ./house { Rules }
+import ./ledger { Stamp, Version }
 import ./lists
 import ./markup
 import ./passage { Decision }
 import ./samples { hour, stamp, version }
 import ./story { Item, Story }
+import ./times
 import ./usage
 
 table Figure | position: Size {
@@ -29,12 +31,37 @@ table Value   | sign: Str | number: Int {
 
 fn Value.written(self) -> Text { "{@sign}{@number}" }
 
-table Hour | number: Int {
-  one      | 1
-  two      | 2
-  three    | 3
-  four     | 4
-  five     | 5
+// A report's time, in seconds from midnight.
+table Dated   | second: Int {
+  one         | 3600
+  two         | 7200
+  two_00_01   | 7201
+  three       | 10800
+  three_00_59 | 10859
+  three_01    | 10860
+  four        | 14400
+  five        | 18000
+  five_00_40  | 18040
+}
+
+// A time that copy states, and the last second that it takes in.
+table Stated  | clock: Str | until: Int {
+  one         | "01:00"    | 3659
+  two         | "02:00"    | 7259
+  two_sharp   | "02:00:00" | 7200
+  three       | "03:00"    | 10859
+  three_00_30 | "03:00:30" | 10830
+  four        | "04:00"    | 14459
+  five        | "05:00"    | 18059
+}
+
+fn Stated.written(self) -> Text { "1970-01-01 {@clock}" }
+
+// All copy is filed at 05:00:20, before the last of those minutes is over.
+const filed_second = 18020
+
+fn version_at(amount: Str, second: Int) -> Version {
+  Version { ..version(amount, 0), as_of: Moment.from_seconds(second) }
 }
 
 table Few | number: Size {
@@ -55,27 +82,33 @@ table Phrase | tag: Str {
 
 type Phrases = List<Phrase> where it.size <= 3
 
-data Edition { status: Status, phrases: Phrases, time: Hour?, anyway: Bool, untagged: Bool = false }
+data Edition {
+  status: Status,
+  phrases: Phrases,
+  time: Stated?,
+  anyway: Bool,
+  untagged: Bool = false,
+}
 
 // A line of copy, with the post and the stretch that it's in.
-data Line { post: Few? = none, stretch: Hour? = none, phrase: Phrase? }
+data Line { post: Few? = none, stretch: Stated? = none, phrase: Phrase? }
 
 // What a new edition does to the lines that follow an article's phrases.
-type Rework = add(Line) | drop(Few) | move(Few, post: Few?, stretch: Hour?) | turn_over
+type Rework = add(Line) | drop(Few) | move(Few, post: Few?, stretch: Stated?) | turn_over
 
 type Step =
-  | update(Figure, Value, Hour)
-  | correct(Figure, Few, Value, Hour?)
+  | update(Figure, Value, Dated)
+  | correct(Figure, Few, Value, Dated?)
   | file(Edition)
   | replace(Few, Edition)
   | file_again(Few, Phrase?)  // The same copy with no time, and perhaps one more tag.
-  | rework(Few, Rework, time: Hour?, anyway: Bool)
+  | rework(Few, Rework, time: Stated?, anyway: Bool)
   | take_out(Few)
   | close(Few)
   | resolve(Few, keeps_wording: Bool)
   | set_strict(Bool)
 
-data Known { figure: Figure, value: Value, hour: Int }
+data Known { figure: Figure, value: Value, second: Int }
 
 // `bottom` is 0 if there's no value. `signs` has the currencies that are at odds with the phrase.
 data Worth { top: Int, bottom: Int = 1, signs: Text = "" }
@@ -116,7 +149,7 @@ data Model {
 
 fn Model.known_at(self, point: Point) -> List<Known> {
   match point {
-    :at(time) => @known.filter(it => it.hour <= time)
+    :at(time) => @known.filter(it => it.second <= time)
     :known(count) => copy @known[..count]
     :now => @known
   }
@@ -127,7 +160,7 @@ fn Model.reports(self, phrase: Phrase, point: Point) -> List<Size>? {
   var positions = List<Size>()
   for figure in Figure.all {
     if not phrase.tag.contains(figure.name) { continue }
-    used = try @known_at(point).filter(it => it.figure == figure).max_by(it => it.hour)
+    used = try @known_at(point).filter(it => it.figure == figure).max_by(it => it.second)
     positions.push(try @known.find(used))
   }
 
@@ -135,8 +168,8 @@ fn Model.reports(self, phrase: Phrase, point: Point) -> List<Size>? {
 }
 
 fn Model.value(self, phrase: Phrase, known: [Known]) -> Worth {
-  north = known.filter(it => it.figure is :north).max_by(it => it.hour)?.value
-  south = known.filter(it => it.figure is :south).max_by(it => it.hour)?.value
+  north = known.filter(it => it.figure is :north).max_by(it => it.second)?.value
+  south = known.filter(it => it.figure is :south).max_by(it => it.second)?.value
   not_dollars = [north, south].map(value => (value?.sign else "").replace("$", ""))
   match (phrase, north?.number, south?.number) {
     (:ten, some(n), _) => Worth { top: n }
@@ -166,11 +199,17 @@ fn is_true(phrase: Phrase, value: Worth, is_strict: Bool) -> Bool {
   }
 }
 
+// Copy isn't wrong for what happened after it went out, even within the minute that it states.
+fn Model.is_right(self, phrase: Phrase, point: Point, is_strict: Bool) -> Bool {
+  as_it_went_out: Point = if point is :at(until) { :at(min(until, filed_second)) } else { point }
+  [point, as_it_went_out].any(it => is_true(phrase, @value(phrase, @known_at(it)), is_strict))
+}
+
 // Returns the value that's at odds with the piece, if it belongs on this list.
 fn Model.problem(self, piece: Piece, list: Size) -> Worth? {
   now = @value(piece.phrase, @known)
   then = @value(piece.phrase, @known_at(piece.point))
-  was_wrong = not is_true(piece.phrase, then, piece.was_strict)
+  was_wrong = not @is_right(piece.phrase, piece.point, piece.was_strict)
   if list == 0 and piece.status is not :draft and was_wrong { return then }
   if not piece.is_in_copy { return none }
   if list == 1 and piece.status is :live and not is_true(piece.phrase, now, @is_strict) {
@@ -193,8 +232,12 @@ fn Model.untrue_of(self, piece: Piece, list: Size) -> Worth? {
 }
 
 fn Model.is_true_for(self, piece: Piece, list: Size) -> Bool {
+  if list == 0 {
+    return @is_right(piece.phrase, piece.point, piece.was_strict)
+  }
+
   value = @value(piece.phrase, @known_at(if list == 1 { :now } else { piece.point }))
-  is_true(piece.phrase, value, if list == 0 { piece.was_strict } else { @is_strict })
+  is_true(piece.phrase, value, @is_strict)
 }
 
 fn Model.review(edit self) {
@@ -242,7 +285,7 @@ fn Model.file(edit self, page: Size, sent: Edition, lines: [Line]) -> Outcome {
   if had_tags and not has_tags(sent.phrases, lines) and not sent.untagged { return :untagged }
   status = if was is :live { was } else { sent.status }
   page_point: Point = match (sent.time, was, status) {
-    (some(time), _, _) => :at(time.number)
+    (some(time), _, _) => :at(time.until)
     (none, _, :draft) => :now
     (none, :fixed, :fixed) => @pages[page].point
     else => :known(@known.size)
@@ -263,14 +306,14 @@ fn Model.file(edit self, page: Size, sent: Edition, lines: [Line]) -> Outcome {
     phrase = line.phrase else continue
     (point, kind): (Point, Status) = match (line.post, line.stretch, status) {
       (none, none, _) => (page_point, status)
-      (_, some(time), :draft) => (:at(time.number), :draft)
-      (_, some(time), _) => (:at(time.number), :fixed)
+      (_, some(time), :draft) => (:at(time.until), :draft)
+      (_, some(time), _) => (:at(time.until), :fixed)
       (some(_), none, :draft) => (:now, :draft)
       (some(label), none, _) => (posts[label], :fixed)
     }
 
     reports = @reports(phrase, point) else return :no_report
-    is_right = is_true(phrase, @value(phrase, @known_at(point)), @is_strict)
+    is_right = @is_right(phrase, point, @is_strict)
     if @twin(page, status, line, paired) is some(at) {
       paired.add(at)
       twin = @pieces[at]
@@ -319,7 +362,7 @@ fn written(lines: [Line]) -> Text {
       open = line.post
     }
 
-    if line.stretch is some(time) { text.add("[[as of 1970-01-01 0{time.number}:00]]") }
+    if line.stretch is some(time) { text.add("[[as of {time.written()}]]") }
     text.add(line.phrase?.tag else "")
     text.add(if line.stretch is none { "\n" } else { "[[end]]\n" })
   }
@@ -334,10 +377,12 @@ fn filing(page: Size, sent: Edition, lines: [Line]) -> Filing {
     tags,
     marks,
     status: sent.status,
-    stated: sent.time.map(time => :stated(hour(time.number))),
+    stated: sent.time.map(
+      time => times.stated(time.written(), times.parse_dated(time.written(), Zone.new_utc()))
+    ),
     allows_untrue: sent.anyway,
     allows_untagged: sent.untagged,
-    stamp: stamp(),
+    stamp: Stamp { by: "ed", at: Moment.from_seconds(filed_second) },
     zone: Zone.new_utc(),
   }
 }
@@ -369,25 +414,29 @@ fn reworked(take lines: List<Line>, rework: Rework) -> List<Line> {
 fn take_step(step: Step, edit story: Story, edit model: Model) {
   match step {
     :update(figure, value, time) => {
-      is_taken = model.known.any(it => it.figure == figure and it.hour == time.number)
-      latest = model.known.filter(it => it.figure == figure).max_by(it => it.hour)
+      is_taken = model.known.any(it => it.figure == figure and it.second == time.second)
+      latest = model.known.filter(it => it.figure == figure).max_by(it => it.second)
       is_refused = is_taken or latest?.value.sign != value.sign
-      _ = story.update_figure(figure.name, version(value.written(), time.number)) catch _ {
+      _ = story.update_figure(figure.name, version_at(value.written(), time.second)) catch _ {
         expect is_refused
         return
       }
 
       expect not is_refused
-      model.known.push(Known { figure, value, hour: time.number })
+      model.known.push(Known { figure, value, second: time.second })
     }
     :correct(figure, report, value, time) => {
       wrong = model.known.filter(it => it.figure == figure).get(report.number) else return
-      right = Known { figure, value, hour: time?.number else wrong.hour }
-      if model.known.any(it => it != wrong and it.figure == figure and it.hour == right.hour) {
+      right = Known { figure, value, second: time?.second else wrong.second }
+      if model.known.any(it => it != wrong and it.figure == figure and it.second == right.second) {
         return
       }
 
-      _ = story.correct_figure(figure.name, report.number, version(value.written(), right.hour))
+      _ = story.correct_figure(
+        figure.name,
+        report.number,
+        version_at(value.written(), right.second),
+      )
       model.known = model.known.map(it => if it == wrong { right } else { it })
     }
     :file(sent) => file_in_both(model.pages.size, sent, [], edit story, edit model)
@@ -473,7 +522,7 @@ fn compare(steps: [Step]) {
   var story = Story.new(), model = Model { known: [] }
   for figure in Figure.all {
     story.add_figure(figure.name, version("10", 2))
-    model.known.push(Known { figure, value: :ten, hour: 2 })
+    model.known.push(Known { figure, value: :ten, second: Dated.two.second })
   }
 
   for step in steps {
@@ -489,7 +538,7 @@ fn compare(steps: [Step]) {
 
   // Filing copy again with the same tags, as after mending a typo, changes no list.
   for at, page in model.pages {
-    time = Hour.all.first_where(it => page.point == :at(it.number))
+    time = Stated.all.first_where(it => page.point == :at(it.until))
     sent = Edition { status: page.status, phrases: page.phrases, time, anyway: true }
     story.file(filing(at, sent, page.lines)) catch edition.Refusal(:no_version(_, _, _)) {
       // Its report has since been moved to a later time.
@@ -503,7 +552,7 @@ fn compare(steps: [Step]) {
 test "the lists match a plain model's" (steps: List<Step>) { compare(steps) }
 
 // A random story seldom has true copy to overtake, so this one starts with some of each kind.
-test "the lists match the model's once copy has gone out" (steps: List<Step>, time: Hour?) {
+test "the lists match the model's once copy has gone out" (steps: List<Step>, time: Stated?) {
   opening = [Status.live, :fixed, :draft].map(status => {
     Step.file(Edition { status, phrases: [:ten, :nearly_21, :ten], time, anyway: false })
   })
@@ -547,4 +596,22 @@ test "the lists match the model's as a blog is reworked" (status: Status, rounds
   }
 
   compare(steps)
+}
+
+// Nor does it often put several reports in the minute that some true copy states.
+test "the lists match the model's as reports come in around a stated minute" (
+  time: Stated,
+  updates: List<(Dated, Bool)>,
+  steps: List<Step>,
+) {
+  opening = [Status.live, :fixed, :draft].map(status => {
+    Step.file(Edition { status, phrases: [:ten], time, anyway: false })
+  })
+
+  stretch: List<Step> = [:rework(:first, :add(Line { stretch: time, phrase: :ten }), time, false)]
+  reports = updates.map(((dated, is_ten)) => {
+    Step.update(:north, if is_ten { :ten } else { :eleven }, dated)
+  })
+
+  compare(opening + stretch + reports + steps)
 }
