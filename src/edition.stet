@@ -286,6 +286,15 @@ pub fn Filing.entries(
     every entry in result { entry.continues is not none or entry.usage.was_right(ledger) }
   }
 
+  // Copy isn't refused as untrue if every tag is true of the point that it speaks of.
+  claim if fails :untrue(found) {
+    not found.is_empty() and every (tag, usage) in found {
+      @tags.has(tag)
+        and records(usage, tag, article, ledger, rules)
+        and not usage.is_true_at(ledger, usage.timing, rules)
+    }
+  }
+
   claim never fails :untagged(_)
   claim if fails :untrue(_) and @keeps_time(article, passages) {
     any tag in @tags { @adds(spelling_of_tag(tag), article.status, passages) }

@@ -68,7 +68,7 @@ pub fn Timing.start(self) -> Moment? {
 pub fn Timing.covers(self, report: Report) -> Bool {
   match self {
     :stated(time) => report.current().as_of <= time
-    :minute(start) => report.current().as_of < start + 1m
+    :minute(start) => report.current().as_of - start < 1m
     :logged(count) => report.serial < count
     :latest => true
   }
@@ -83,6 +83,18 @@ pub fn in_force(reports: [Report], timing: Timing) -> Size? {
         report.current().as_of < reports[chosen].current().as_of
           or (report.current().as_of == reports[chosen].current().as_of and at < chosen)
       }
+    }
+  }
+
+  // Every report within a stated minute counts for it, and none that's dated after it does.
+  claim if timing is :minute(start) {
+    if result is some(chosen) {
+      reports[chosen].current().as_of - start < 60s and every report in reports {
+        report.current().as_of <= reports[chosen].current().as_of
+          or report.current().as_of - start >= 60s
+      }
+    } else {
+      every report in reports { report.current().as_of - start >= 60s }
     }
   }
 
@@ -230,8 +242,9 @@ pub spec fn lasts_until(start: Moment, timing: Timing, others: [Report]) -> Bool
   match timing {
     :stated(time) => start <= time
       and every report in others { not (start < report.current().as_of <= time) }
-    :minute(first) => start < first + 1m
-      and every report in others { not (start < report.current().as_of < first + 1m) }
+    :minute(first) => start - first < 1m and every report in others {
+      report.current().as_of <= start or report.current().as_of - first >= 1m
+    }
     :latest => every report in others { report.current().as_of < start }
     :logged(_) => false
   }
@@ -256,21 +269,24 @@ pub fn Ledger.add(edit self, name: Name, take version: Version) {
 pub spec fn Ledger.precedes(self, timing: Timing, update_as_of: Moment) -> Bool {
   match timing {
     :stated(time) => time < update_as_of
-    :minute(start) => start + 1m <= update_as_of
+    :minute(start) => update_as_of - start >= 1m
     :logged(count) => count <= @report_count
     :latest => false
   }
 }
 
-pub fn Ledger.update(edit self, name: Str, take version: Version) -> VersionId {
-  // An update leaves the past as it was.
-  claim every reference: Reference, timing: Timing {
-    if (old self).precedes(timing, (old version).as_of)
-        and (old self).value_of(reference, timing) is not none {
-      @value_of(reference, timing) == (old self).value_of(reference, timing)
-        and @unit_of(reference, timing) == (old self).unit_of(reference, timing)
+// An update as of this moment leaves the past as it was.
+pub spec fn keeps_past(was: Ledger, now: Ledger, as_of: Moment) -> Bool {
+  every reference: Reference, timing: Timing {
+    if was.precedes(timing, as_of) and was.value_of(reference, timing) is not none {
+      now.value_of(reference, timing) == was.value_of(reference, timing)
+        and now.unit_of(reference, timing) == was.unit_of(reference, timing)
     }
   }
+}
+
+pub fn Ledger.update(edit self, name: Str, take version: Version) -> VersionId {
+  claim keeps_past(old self, self, (old version).as_of)
 
   // The new value holds from its own time on, until a later report's.
   claim every timing: Timing {

@@ -4,7 +4,7 @@ part proofs/story
 import json { Json }
 import ./edition { Article, Filing, is_in, records, spelling_of, spelling_of_tag, stands_for }
 import ./house { Rules }
-import ./ledger { Ledger, Name, Timing, Version, VersionId, keeps_versions }
+import ./ledger { Ledger, Name, Timing, Version, VersionId, keeps_past, keeps_versions }
 import ./marks { Scope }
 import ./passage { Decision, Passage, Unresolved, is_left_to_editors, remembers }
 import ./passage { lapses_only_if_true }
@@ -179,7 +179,7 @@ pub fn Story.add_figure(edit self, name: Name, version: Version) {
 
 // The copy states a time, and this moment is no later, or is within the same minute.
 spec fn is_by_stated_time(moment: Moment, timing: Timing) -> Bool {
-  (timing is :stated(time) and moment <= time) or (timing is :minute(start) and moment < start + 1m)
+  (timing is :stated(time) and moment <= time) or (timing is :minute(start) and moment - start < 1m)
 }
 
 pub fn Story.update_figure(edit self, name: Str, version: Version) -> VersionId {
@@ -233,10 +233,20 @@ pub fn Story.update_figure(edit self, name: Str, version: Version) -> VersionId 
 
   // What was right still has the same values, so the review finds nothing to correct in it.
   prove every was in @passages {
+    if was.usage.was_right_mid_minute(old @ledger) and was.usage.filed.at < version.as_of {
+      if was.usage.was_right(@ledger) returns is_right { is_right }
+    }
+  } by {
+    stays_right(was.usage, old @ledger, @ledger, version.as_of)
+  }
+
+  prove every was in @passages {
     if was.usage.was_right(old @ledger)
         and (old @ledger).precedes(was.usage.timing, version.as_of) {
       if was.usage.was_right(@ledger) returns is_right { is_right }
     }
+  } by {
+    stays_right(was.usage, old @ledger, @ledger, version.as_of)
   }
 
   @review(version.logged.at)

@@ -92,11 +92,13 @@ pub fn Usage.was_right(self, ledger: Ledger) -> Bool {
 pub fn Usage.was_right_mid_minute(self, ledger: Ledger) -> Bool {
   claim result
     == (@timing is :minute(start)
-      and 0s <= @filed.at - start < 1m
-      and @is_true_at(ledger, :stated(@filed.at), @rules))
+      and 0s <= @filed.at - start < 60s
+      and @value_at(ledger, :stated(@filed.at)) is some(value)
+      and @wording.is_true_of(value, @rules)
+      and @fits_units(ledger, :stated(@filed.at)))
 
   @timing is :minute(start)
-    and start <= @filed.at < start + 1m
+    and 0s <= @filed.at - start < 1m
     and @is_true_at(ledger, :stated(@filed.at), @rules)
 }
 
