@@ -63,6 +63,7 @@ proof fn stays_right(usage: Usage, before: Ledger, after: Ledger, as_of: Moment)
     is_right
   }
 
+  // It may have been right for its whole time, or just as it went out. Neither has changed.
   stays_true(usage, usage.timing, before, after, as_of)
   stays_true(usage, :stated(usage.filed.at), before, after, as_of)
 }
