@@ -27,6 +27,13 @@ test "$("$PROGRAM" history roads | grep -c 'used by blog, post')" -eq 20001
 test "$("$PROGRAM" show blog | grep -c 'listed since')" -eq 2801
 test "$("$PROGRAM" plain blog | wc -l)" -eq 10000
 
-# The same, all on one line.
+# With the seconds left off, a report at 01:59:59 counts for every stretch from 01:59 on.
+sed 's/\(:[0-9][0-9]\):[0-9][0-9]\]\]/\1]]/' blog > minutes
+"$PROGRAM" add roads 12 --source council --as-of '2020-01-01 00:00' --story minutes.json > /dev/null
+"$PROGRAM" publish blog minutes --live --story minutes.json > /dev/null
+"$PROGRAM" update roads 13 --source council --as-of '2020-01-02 01:59:59' --story minutes.json > out
+grep -qx 'New corrections needed: 2861' out
+
+# The first blog again, all on one line.
 tr '\n' ' ' < blog | "$PROGRAM" draft one_line - > out
 grep -qx 'New stale drafts: 12801' out
