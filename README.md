@@ -131,10 +131,24 @@ is a new post, which speaks of the latest figures.
 
 `figures COMMAND --help` has the options. The story is kept in figures.json, or the file that
 `--story` names, and several people can work on it at once. Changes are signed with `--by` or $USER.
+A negative sum of money goes last, after `--`, as in `-- '-$5m'`. The exit code is 1 if the story
+refuses a command, 2 for input or a file that can't be used, and 3 if output was lost.
+
+## Times
+
 A time is `14:00` (today), `'2027-01-08 14:00'` or `now`. It's in your time zone, unless it has both
-a date and an offset. A negative sum of money goes last, after `--`, as in `-- '-$5m'`.
-The exit code is 1 if the story refuses a command, 2 for input or a file that can't be used, and 3
-if output was lost.
+a date and an offset.
+
+When copy states a time with no seconds, it means that whole minute. This goes for `--as-of` on
+`draft` and `publish`, and for `[[as of TIME]]` marks, with or without an offset.
+- Copy as of `10:45` speaks of the latest report that's dated before 10:46:00, such as one that was
+  logged at 10:45:42.
+- A minute can be stated as soon as it has begun. If copy is right when it's published at 10:45:20,
+  a report at 10:45:42 only overtakes it, and it needs no correction.
+- Tags that were filed before minutes counted keep their exact time. NOTES.md has the details.
+
+A time with seconds, even `10:45:00`, is exact. So is `now`, and so is `--as-of` on `add`, `update`
+and `correct`.
 
 ## Tags
 
@@ -173,12 +187,14 @@ another. `update` can't change, add or drop a figure's unit, but `correct` can. 
 ## What's proved, and what's tested
 
 The proofs are about calls that return, so they don't rule out a panic. Here a live page means its
-copy outside posts and stretches.
+copy outside posts and stretches. Wording that was published before its stated minute was over
+counts as right if it's true of the whole minute, or of the moment when it was published.
 
 Proved, of what's listed:
 - An update never lists a correction for a passage that was right, unless the passage states a time
-  and the update is dated at or before it. Nothing but an update or a correction to a figure can
-  list one for a passage that was right.
+  and the update is dated at or before it, or within that minute. Nor does it if the passage was
+  right as it went out during that minute, and the update is dated later. Nothing but an update or a
+  correction to a figure can list one for a passage that was right.
 - Filing the same tags again never turns overtaken wording into a mistake. Unless the edition states
   a new time, it's only refused as untrue if it adds a tag, and only an added tag can need a
   correction. A tag that was taken out and is put back counts as added, and so does one that has
@@ -208,11 +224,15 @@ Proved, of figures and wording:
 - An update is refused unless it's in the unit of the figure's latest version.
 - A figure's value at a time is that of the latest report that covers it, as last corrected. A new
   value holds from its own time until the next report's, and a correction changes one report.
+- Every report that's dated within a stated minute counts for it, the latest holds, and none that's
+  dated after it counts. Filing copy changes no figure or its time.
+- Copy is only refused as untrue if one of its tags is untrue of the time that it speaks of.
 - An edition speaks of the time that it states. With none, published copy speaks of the figures
   logged by then, a mended article keeps its time, and a draft follows the latest figures.
 - A new post speaks of the figures logged when it's published, or of the latest in a draft. A post
   or a stretch that was in the last published edition keeps its time, whatever is done to the rest
-  of the copy, and no other command changes that time. A new stretch's time has come.
+  of the copy, and no other command changes that time. A new stretch's time has come. The one
+  exception is a mark from before minutes counted, where a new tag gets the whole minute.
 
 Proved, of what's remembered:
 - Copy that's accepted has a tag or a mark for every `[[`, and each tag becomes a passage of its
@@ -230,6 +250,8 @@ proved that every command leaves them in agreement. A hand edit that does so too
 Only tested:
 - Reading wording, numbers, units, formulas and times, and turning a command's options into a
   change.
+- Telling a minute from an exact time, by how it's spelled.
+- That an unchanged tag from before minutes counted stays the same passage while it's right.
 - Reading marks and their times, which marks a tag is under, and leaving marks out of `plain` and
   excerpts.
 - That valid copy is accepted, and that a tag in single brackets is refused.
