@@ -131,6 +131,7 @@ data Piece {
   status: Status,
   phrase: Phrase,
   line: Line,
+  position: Size,  // How far down the copy it is.
   point: Point,
   reports: List<Size>,
   was_strict: Bool,
@@ -302,7 +303,7 @@ fn Model.file(edit self, page: Size, sent: Edition, lines: [Line]) -> Outcome {
     if piece.page == page { piece.is_in_copy = false }
   }
 
-  for line in all_lines(sent.phrases, lines) {
+  for position, line in all_lines(sent.phrases, lines) {
     phrase = line.phrase else continue
     (point, kind): (Point, Status) = match (line.post, line.stretch, status) {
       (none, none, _) => (page_point, status)
@@ -319,13 +320,22 @@ fn Model.file(edit self, page: Size, sent: Edition, lines: [Line]) -> Outcome {
       twin = @pieces[at]
       has_same_reports = twin.point is :known(_) and twin.reports == reports
       if twin.point == point or (point is :known(_) and (not is_right or has_same_reports)) {
-        pieces[at] = Piece { ..twin, status: kind }
+        pieces[at] = Piece { ..twin, status: kind, position }
         continue
       }
     }
 
     if not is_right and status is not :draft and not sent.anyway { is_refused = true }
-    pieces.push(Piece { page, status: kind, phrase, line, point, reports, was_strict: @is_strict })
+    pieces.push(Piece {
+      page,
+      status: kind,
+      phrase,
+      line,
+      position,
+      point,
+      reports,
+      was_strict: @is_strict,
+    })
   }
 
   if is_refused { return :untrue }
@@ -336,7 +346,8 @@ fn Model.file(edit self, page: Size, sent: Edition, lines: [Line]) -> Outcome {
 }
 
 fn Model.twin(self, page: Size, status: Status, line: Line, paired: Set<Size>) -> Size? {
-  for at, piece in @pieces {
+  for at in List.filled_by(@pieces.size, it => it).sorted_by(it => @pieces[it].position) {
+    piece = @pieces[at]
     if piece.page != page or piece.line != line or not piece.is_in_copy { continue }
     if (piece.status is :draft) == (status is :draft) and not paired.has(at) { return at }
   }
@@ -614,4 +625,19 @@ test "the lists match the model's as reports come in around a stated minute" (
   })
 
   compare(opening + stretch + reports + steps)
+}
+
+// The page's first tag becomes a new use, so it was filed after the second, which is then dropped.
+test "the model pairs tags that are alike by their order in the copy" {
+  page = Edition { status: :live, phrases: [:ten], time: none, anyway: false }
+  compare([
+    :file(page),
+    :update(:north, :eleven, :three),
+    :update(:north, :ten, :four),
+    :correct(:north, :third, :nine, none),
+    :file_again(:first, :ten),
+    :correct(:north, :third, :ten, none),
+    :file_again(:first, none),
+    :replace(:first, page),
+  ])
 }
