@@ -186,53 +186,62 @@ another. `update` can't change, add or drop a figure's unit, but `correct` can. 
 
 ## What's proved, and what's tested
 
-The proofs are about calls that return, so they don't rule out a panic. Here a live page means its
-copy outside posts and stretches. Wording that was published before its stated minute was over
-counts as right if it's true of the whole minute, or of the moment when it was published.
+A **passage** is one tag, followed from edition to edition. It was **right** if it was true of the
+time that it speaks of. If it went out during the minute that it states, it's enough that it was
+true at that moment. Here a live page means its copy outside posts and stretches.
 
-Proved, of what's listed:
-- An update never lists a correction for a passage that was right, unless the passage states a time
-  and the update is dated at or before it, or within that minute. Nor does it if the passage was
-  right as it went out during that minute, and the update is dated later. Nothing but an update or a
-  correction to a figure can list one for a passage that was right.
-- Filing the same tags again never turns overtaken wording into a mistake. Unless the edition states
-  a new time, it's only refused as untrue if it adds a tag, and only an added tag can need a
-  correction. A tag that was taken out and is put back counts as added, and so does one that has
-  moved to other marks. New wording only needs a correction as it's filed if `--anyway` let it
-  through.
+The proofs have two gaps that all the rules share:
+- They don't rule out a panic, in which a command stops on a bug of its own.
+- They're about passages, and not sentences. If an article has the same tag twice, which sentence is
+  which in its next edition is only tested, and can go wrong, as REVIEWS.md shows. A listing or a
+  `--keep` then moves to the other sentence, and the untrue one may be on no list.
+
+Proved, of corrections:
+- A passage that was right can only come to need a correction through `correct`, or through an
+  `update` that's dated no later than the time or the minute that the passage states.
+- If it was right as it went out during that minute, an update that's dated after that moment
+  doesn't list it for a correction.
 - An update puts a published post that was right on no list at all, except for a stretch whose time
   it covers.
-- A passage is only listed for a correction if it was published and was wrong at its stated time,
-  and only for an update or as stale if it's untrue on a live page or in a draft.
-- Every published passage that was wrong at its stated time is listed, and so is every untrue live
-  page or draft. That holds after an update, a correction, a filing or a change of rules, and no
-  other change undoes it. There are two exceptions: one that an editor last resolved at that very
-  value, and a live page that's listed for a correction to that same value.
-- After an update, a correction, a filing or a change of rules, no `--keep` still stands on wording
-  that's true for its list. Nothing else ends one, short of a later decision, and none comes back.
-  So an untrue live page is on a list, unless an editor chose to leave it live at that value and no
-  change has left it true since. That doesn't cover changes made by a version from before keeps
-  lapsed, as NOTES.md explains.
+- Unless an edition states a new time, only a tag that it adds can have it refused as untrue, or
+  bring a new correction. A tag counts as added if it was taken out and is put back, or has moved to
+  other marks.
+- New wording only needs a correction as it's filed if `--anyway` let it through.
+
+Proved, of the lists:
+- A passage is only listed for a correction if it was published and wasn't right, and only for an
+  update or as stale if it's untrue on a live page or in a draft.
+- Every published passage that wasn't right is listed, and so is every untrue one on a live page or
+  in a draft, unless an editor last resolved it at that very value. A live page that's listed for a
+  correction needn't be listed for an update to the same value too.
+- A `--keep` lapses as soon as its wording is true again, and never comes back. Until then it stays
+  with its passage, unless there's a later decision. A tag that's filed as a new use, as under a new
+  time or other marks, has none.
+- So an untrue passage on a live page is on a list, unless an editor kept it at that value and it
+  hasn't been true since. That doesn't cover changes made by a version from before keeps lapsed, as
+  NOTES.md explains.
 - Only resolving takes a passage off a list, and it takes off only those that were named. Whatever
   is listed can be resolved with `--keep`.
 - The report has an entry for every listed passage. What an entry says is only tested.
 
 Proved, of figures and wording:
 - Once a formula has been read, its value is worked out exactly, through any sum or percentage.
-- Once wording has been read, it's judged just as the table above says, and it never passes as true
-  of a figure, or a plain sum of figures, in another unit.
+- Once wording has been read, it's judged just as the table above says. If it has a unit, it never
+  passes as true of a figure, or a plain sum of figures, that has another.
 - An update is refused unless it's in the unit of the figure's latest version.
 - A figure's value at a time is that of the latest report that covers it, as last corrected. A new
   value holds from its own time until the next report's, and a correction changes one report.
-- Every report that's dated within a stated minute counts for it, the latest holds, and none that's
-  dated after it counts. Filing copy changes no figure or its time.
+- Every report that's dated within a stated minute counts for it, and the latest holds. None that's
+  dated after it counts, unless the tag names that version, as `closed@2` does.
+- Filing copy changes no figure or its time.
 - Copy is only refused as untrue if one of its tags is untrue of the time that it speaks of.
 - An edition speaks of the time that it states. With none, published copy speaks of the figures
   logged by then, a mended article keeps its time, and a draft follows the latest figures.
-- A new post speaks of the figures logged when it's published, or of the latest in a draft. A post
-  or a stretch that was in the last published edition keeps its time, whatever is done to the rest
-  of the copy, and no other command changes that time. A new stretch's time has come. The one
-  exception is a mark from before minutes counted, where a new tag gets the whole minute.
+- A new post speaks of the figures logged when it's published, or of the latest in a draft. A new
+  stretch can't state a time that's still to come.
+- A published post or stretch keeps its time for as long as it stays in the copy, whatever else is
+  changed. The one exception is a mark from before minutes counted, where a new tag gets the whole
+  minute.
 
 Proved, of what's remembered:
 - Copy that's accepted has a tag or a mark for every `[[`, and each tag becomes a passage of its
@@ -255,11 +264,11 @@ Only tested:
 - Reading marks and their times, which marks a tag is under, and leaving marks out of `plain` and
   excerpts.
 - That valid copy is accepted, and that a tag in single brackets is refused.
-- Which sentence is which, when an article that has the same tag twice is filed again.
 - Whether a tag that's still true is the same use in a live page's next edition, or a new one.
 - The text that's printed, and the list of what's merely overtaken.
 - Writing the story as JSON and reading it back, and saving, which is tried with crashes, power
   cuts, failing disks and two commands at once.
 
 The lists and the report are also compared with a plain model's, on random stories whose articles
-and blogs go through several editions. With 20,000 passages, a command takes under half a second.
+and blogs go through several editions. With 20,000 passages and a few hundred reports, a command
+takes under half a second. It takes a few seconds if each passage draws on thousands of reports.
