@@ -2,12 +2,7 @@
 
 ## Open questions about the spec
 
-- **Should a report that's dated after publication, but within the stated minute, bring a
-  correction?** It doesn't, since rule 1 outranks "the latest holds". "14 roads at 10.45am", right
-  when it's published at 10:45:20, is only overtaken by a count of 15 at 10:45:42. That report does
-  count for drafts, and for any tag that's filed later.
-- **Should copy that was filed before minutes counted take in its minute?** It doesn't, or wording
-  that was right could need a correction. "The story's file" below has the details.
+None.
 
 ## Rules that must always hold
 
@@ -28,7 +23,8 @@
 11. Copy with no marks, and stories that were saved before there were marks, behave as before,
     except that a time with no seconds now takes in its minute when copy is filed.
 12. Copy that rightly gives the latest figure of the minute that it states is accepted.
-13. No report that's dated after that minute counts for it.
+13. No report that's dated after that minute counts for it, unless a tag names that version, as
+    `closed@2` does. Such a tag ignores the stated time.
 14. Taking a stated time as a minute changes no figure's own time.
 
 ## Other rules
@@ -140,4 +136,5 @@ Times
   latest report within it holds. A time with seconds, `now` and a figure's own time are exact.
 - `--as-of 10:45` and `--as-of 10:45:00` are different times for copy, though they're shown alike.
 - Wording that's published before its minute is over is right if it's true of the whole minute, or
-  of the moment when it was published.
+  of the moment when it was published. A report from later in that minute only overtakes it, but
+  does count for drafts, and for any tag that's filed later.
