@@ -833,6 +833,28 @@ test "a live blog is followed through its posts and stretches" with scenarios {
   })
 }
 
+// An article as of 10:00 has one tag of its own, and one in a stretch as of 09:00. Its source has a
+// line break.
+const recap: [u8] = embed "golden/recap.json"
+
+test "show gives a stretch's time, and not its article's" with scenarios {
+  in_newsroom(() => {
+    write_file("figures.json", recap.replace(`\n`, " "))
+    expect ok("show recap") == """
+      recap is published, as of 2026-11-03 10:00, with 2 tagged passages.
+
+      recap, line 1: Some [12] roads are shut.
+        used:  roads v1 = 12 (County highways)
+        filed: by ed at 2026-11-03 10:05
+
+      recap, line 2: At 9am [a dozen] were shut.
+        used:  roads v1 = 12 (County highways), as of 2026-11-03 09:00
+        filed: by ed at 2026-11-03 10:05
+
+      """
+  })
+}
+
 const london = "TZ=GMT0BST,M3.5.0/1,M10.5.0"
 
 test "a published mark keeps its moment in another time zone, and a draft's doesn't"
