@@ -855,6 +855,21 @@ test "show gives a stretch's time, and not its article's" with scenarios {
   })
 }
 
+fn used_line(output: Str) -> Text {
+  (output.cut_text("used:  ").1 else panic("it shows a passage")).cut('\n').0
+}
+
+test "show gives a time as the lists do, for a stretch and for nothing else" with scenarios {
+  in_newsroom(() => {
+    command = each("draft a -", "publish a - --anyway", "publish a - --anyway --live")
+    time = each("", " --as-of 11:00")
+    stretch = each("", "[[as of 2027-01-09 10:00]]", "[[as of 2027-01-09T11:00:30+01:00]]")
+    reply = ok("{command}{time}", input: "{each("", "[[post a]]")}{stretch} [[13|roads]]")
+    expected: Text = if stretch.is_empty() { "roads v1 = 12 (council)" } else { used_line(reply) }
+    expect used_line(ok("show a")) == expected
+  })
+}
+
 const london = "TZ=GMT0BST,M3.5.0/1,M10.5.0"
 
 test "a published mark keeps its moment in another time zone, and a draft's doesn't"
