@@ -123,7 +123,7 @@ is a new post, which speaks of the latest figures.
 | `list`, `history FIGURE` | Print the latest values, or each version and the copy that used it. |
 | `draft`, `publish` | File copy under a name, again for each edition. `--as-of` is the time it states. An edition that drops every tag needs `--untagged`. |
 | `close ARTICLE` | Stop following events for a live page, or for a draft that won't run. |
-| `show [ARTICLE]` | Print the articles, or one's passages and how they were resolved. |
+| `show [ARTICLE]` | Print the articles, or one's passages and how they were resolved. A passage in a stretch is shown with its time. |
 | `report` | Print the three lists. `--overtaken` adds the articles that need nothing. |
 | `resolve ID... --note TEXT` | Take passages off the lists. `--keep` leaves untrue wording as it is. |
 | `rules` | Print the house rules, or change a margin, as in `figures rules --nearly 5`. |

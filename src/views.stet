@@ -151,9 +151,11 @@ pub fn article(story: Story, name: Str, local: Zone) -> Text {
     if passage.article != name { continue }
     was_listed = not passage.flags.is_empty() or not passage.resolutions.is_empty()
     if passage.place is :discarded and not was_listed { continue }
+    usage = passage.usage
+    time = if usage.stretch is none { "" } else { stated_time(usage.timing, local) }
     text.add("\n{location(passage)}: {passage.excerpt}\n")
-    text.add("  used:  {working_as_filed(story, passage.usage)}\n")
-    text.add("  filed: by {signature(passage.usage.filed, local)}\n")
+    text.add("  used:  {working_as_filed(story, usage)}{time}\n")
+    text.add("  filed: by {signature(usage.filed, local)}\n")
     for resolution in passage.resolutions {
       item = Item { need: resolution.flag.need, passage: at }
       text.add("  {item} resolved by {signature(resolution.stamp, local)}: {resolution.note}\n")
