@@ -502,6 +502,17 @@ test "correct mends the report that's latest in time, and not the last one logge
   })
 }
 
+test "an update that isn't the latest in time says which version is" with scenarios {
+  in_newsroom(() => {
+    _ = ok("add homes 12 --source council --as-of 13:47")
+    expect ok("update homes 15 --source police --as-of 13:00") == """
+      homes v2 is 15 as of 2027-01-09 13:00.
+      The latest is still v1, which is 12 as of 2027-01-09 13:47.
+
+      """
+  })
+}
+
 test "a late update only corrects copy that states a time which it covers" with scenarios {
   in_newsroom(() => {
     _ = ok("publish unstated -", input: "[[12|roads]]")
@@ -787,8 +798,14 @@ test "a live blog is followed through its posts and stretches" with scenarios {
           used:  roads v1 = 12 (County), as of 2026-11-03 10:00
           right: roads v3 = 14 (Highways)
       """
-    expect ok("update roads 14 --source Highways --as-of '2026-11-03 08:45'")
-      == "roads v3 is 14 as of 2026-11-03 08:45.\n\nNew corrections needed: 1\n{late}\n"
+    expect ok("update roads 14 --source Highways --as-of '2026-11-03 08:45'") == """
+      roads v3 is 14 as of 2026-11-03 08:45.
+      The latest is still v2, which is 15 as of 2026-11-03 12:30.
+
+      New corrections needed: 1
+      {late}
+
+      """
     wrong = """
       C3  blog, line 1 (live): Now [15] roads are shut.
           used:  roads v2 = 15 (Police)
