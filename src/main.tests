@@ -513,6 +513,34 @@ test "an update that isn't the latest in time says which version is" with scenar
   })
 }
 
+data Logging { is_correction: Bool, hour: EarlyHour }
+type EarlyHour = Int where 7 <= it <= 12
+type Loggings = List<Logging> where it.size <= 6
+
+test "the last version that an update's reply names is the one that holds" (loggings: Loggings)
+    with scenarios {
+  in_newsroom(() => {
+    for value, logging in loggings {
+      command = if logging.is_correction { "correct" } else { "update" }
+      result =
+        run_command("{command} roads {value} --source x --as-of {logging.hour.zero_pad(2)}:00")
+      if result.exit_code == 1 {
+        expect result.stderr.contains("for that very time")
+        continue
+      }
+
+      table_row = ok("list")
+      [_, id, amount, _, _, day, time, _] = table_row.words().list() else panic("it has one row")
+      reply = result.stdout.lines()
+      if logging.is_correction or reply[0].starts_with("roads {id} is") {
+        expect reply.size == 1
+      } else {
+        expect reply[1..] == ["The latest is still {id}, which is {amount} as of {day} {time}."]
+      }
+    }
+  })
+}
+
 test "a late update only corrects copy that states a time which it covers" with scenarios {
   in_newsroom(() => {
     _ = ok("publish unstated -", input: "[[12|roads]]")
