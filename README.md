@@ -118,7 +118,7 @@ is a new post, which speaks of the latest figures.
 
 | Command | What it does |
 |-|-|
-| `add`, `update` | Log a figure's first value, or a later one. These are its v1, v2 and so on. |
+| `add`, `update` | Log a figure's first value, or a later one. These are its v1, v2 and so on. If an update isn't the latest in time, its reply names the version that is. |
 | `correct` | Say that a version was wrong all along. v2's first correction is v2.1. |
 | `list`, `history FIGURE` | Print the latest values, or each version and the copy that used it. |
 | `draft`, `publish` | File copy under a name, again for each edition. `--as-of` is the time it states. An edition that drops every tag needs `--untagged`. |

@@ -42,7 +42,7 @@ pub fn Session.update(
   sourcing: Sourcing,
 ) -> Text {
   id = story.update_figure(name, @version(amount, sourcing))
-  views.logged(story, name, id, @zone)
+  views.updated(story, name, id, @zone)
 }
 
 pub fn Session.correct(

@@ -23,10 +23,24 @@ pub fn logged(story: Story, name: Str, id: VersionId, local: Zone) -> Text {
   "{line}, correcting {wrong.amount}.\n"
 }
 
+// An update that's dated before another report doesn't change what the figure is now.
+pub fn updated(story: Story, name: Str, id: VersionId, local: Zone) -> Text {
+  reply = logged(story, name, id, local)
+  latest = latest_id(story, name)
+  if latest == id { return reply }
+  held = version(story, name, latest)
+  as_of = times.format(held.as_of, local)
+  reply + "The latest is still {latest}, which is {held.amount} as of {as_of}.\n"
+}
+
+fn latest_id(story: Story, name: Str) -> VersionId {
+  story.ledger.version_of(Reference { name }, :latest) else panic("a figure has a report")
+}
+
 pub fn figures(story: Story, local: Zone) -> Text {
   var rows = List<List<Text>>()
   for name, _ in story.ledger.figures {
-    id = story.ledger.version_of(Reference { name }, :latest) else panic("a figure has a report")
+    id = latest_id(story, name)
     latest = version(story, name, id)
     as_of = times.format(latest.as_of, local)
     rows.push([name, "{id}", "{latest.amount}", "as of {as_of}", latest.source])
