@@ -154,6 +154,20 @@ test "a source can't drive the terminal" with scenarios {
   })
 }
 
+test "a colour code in copy can't hide the right figure in a refusal" with scenarios {
+  in_newsroom(() => {
+    expect refused(1, "publish q -", input: "Now \u{1b}[8m[[13|roads]] roads are shut.\n")
+      .contains("line 1: Now \u{fffd}[8m[13] roads are shut.\n    but roads v1 = 12 (council)")
+  })
+}
+
+test "a line break in a source doesn't split its entry" with scenarios {
+  in_newsroom(() => {
+    write_file("figures.json", recap)
+    expect ok("history roads").contains("from County highways, logged by ed")
+  })
+}
+
 test "a reader that goes away ends the command quietly" with scenarios {
   in_newsroom(() => {
     process = start_command("report")
@@ -884,7 +898,7 @@ const recap: [u8] = embed "golden/recap.json"
 
 test "show gives a stretch's time, and not its article's" with scenarios {
   in_newsroom(() => {
-    write_file("figures.json", recap.replace(`\n`, " "))
+    write_file("figures.json", recap)
     expect ok("show recap") == """
       recap is published, as of 2026-11-03 10:00, with 2 tagged passages.
 
