@@ -129,6 +129,10 @@ The story's file
   change if its wording is true then, and otherwise stands. Such a story doesn't record `--keep`, so
   its decisions count as keeps while the wording is in the copy.
 
+Output
+- A line break in a source, a note or an editor's name is shown as one space, and saved as it came.
+- Control codes are shown as U+FFFD, in refusals too. Only `plain` prints copy as it is.
+
 Times
 - A local time that the clocks skip or show twice is refused, and so is a date with no time.
 - Times are shown rounded up to a second.

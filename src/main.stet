@@ -101,7 +101,7 @@ fn printable(text: Str) -> Text {
 fn main() -> u8 {
   options = cli.read<Options>("figures") catch e { return cli.report(e) }
   output = run(options) catch e {
-    io.print_error("figures: {e}")
+    io.print_error(printable("figures: {e}"))
     return if e is ledger.Refusal(_) | commands.Refused(_) { 1 } else { 2 }
   }
 

@@ -15,6 +15,9 @@ fn version(story: Story, name: Str, id: VersionId) -> read Version {
   story.ledger.version(name, id) else panic("the ledger never loses a version")
 }
 
+// A source, a note or a name may have been pasted, and its line breaks would split an entry.
+fn on_one_line(text: Str) -> Text { text.replace("\r\n", " ").replace("\n", " ") }
+
 pub fn logged(story: Story, name: Str, id: VersionId, local: Zone) -> Text {
   new = version(story, name, id)
   line = "{name} {id} is {new.amount} as of {times.format(new.as_of, local)}"
@@ -43,7 +46,7 @@ pub fn figures(story: Story, local: Zone) -> Text {
     id = latest_id(story, name)
     latest = version(story, name, id)
     as_of = times.format(latest.as_of, local)
-    rows.push([name, "{id}", "{latest.amount}", "as of {as_of}", latest.source])
+    rows.push([name, "{id}", "{latest.amount}", "as of {as_of}", on_one_line(latest.source)])
   }
 
   unicode.format_table(rows, [])
@@ -60,7 +63,7 @@ pub fn history(story: Story, name: Str, local: Zone) -> Text {
       kind = if corrections > 0 { "correction" } else if at > 0 { "update" } else { "first report" }
       mark = if corrections < report.corrections.size { ", since corrected" } else { "" }
       text.add("{id}: {entry.amount} as of {times.format(entry.as_of, local)} ({kind}{mark})\n")
-      text.add("  from {entry.source}, logged by {signature(entry.logged, local)}\n")
+      text.add("  from {on_one_line(entry.source)}, logged by {signature(entry.logged, local)}\n")
       if users.get(id) is some(lines) { text.add(lines) }
     }
   }
@@ -87,7 +90,7 @@ fn users_by_version(story: Story, name: Str) -> Map<VersionId, Text> {
 }
 
 fn signature(stamp: ledger.Stamp, local: Zone) -> Text {
-  "{stamp.by} at {times.format(stamp.at, local)}"
+  "{on_one_line(stamp.by)} at {times.format(stamp.at, local)}"
 }
 
 pub fn location(passage: Passage) -> Text {
@@ -108,7 +111,7 @@ fn working(story: Story, usage: Usage, ids: [VersionId?]) -> Text {
   for at, reference in usage.formula.references {
     id = ids[at] else return "{reference.name} has no report for that time"
     used = version(story, reference.name, id)
-    parts.push("{reference.name} {id} = {used.amount} ({used.source})")
+    parts.push("{reference.name} {id} = {used.amount} ({on_one_line(used.source)})")
     values.push(used.amount.quantity.value())
   }
 
@@ -172,7 +175,8 @@ pub fn article(story: Story, name: Str, local: Zone) -> Text {
     text.add("  filed: by {signature(usage.filed, local)}\n")
     for resolution in passage.resolutions {
       item = Item { need: resolution.flag.need, passage: at }
-      text.add("  {item} resolved by {signature(resolution.stamp, local)}: {resolution.note}\n")
+      note = on_one_line(resolution.note)
+      text.add("  {item} resolved by {signature(resolution.stamp, local)}: {note}\n")
     }
 
     for flag in passage.flags {
