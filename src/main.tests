@@ -243,6 +243,19 @@ test "a tag in single brackets is refused, with its line" with scenarios {
   })
 }
 
+test "a Markdown link can begin with a tag, or end with other brackets" with scenarios {
+  in_newsroom(() => {
+    links = "[[[12|roads]] roads are shut](https://example.org). [Read the\n"
+      + "report [PDF]](https://example.org/a)\n"
+    expect ok("plain -", links)
+      == "[12 roads are shut](https://example.org). [Read the\nreport [PDF]](https://example.org/a)\n"
+    expect ok("publish a -", links) == "a is published, with 1 tagged passage.\n"
+    for slip in ["[12|roads]]", "[see [12|roads]]"] {
+      expect refused(2, "publish b -", slip) == "line 1: this ]] has no [[ before it"
+    }
+  })
+}
+
 test "the story remembers which copy used which version" with scenarios {
   in_newsroom(() => {
     _ = ok("update roads 15 --source police --as-of 12:00")
