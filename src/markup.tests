@@ -84,6 +84,75 @@ test "single brackets are refused just when they hold a tag" (bits: List<Bit>) {
   }
 }
 
+// Writing a document from these keeps its brackets balanced, and its tags known.
+type Stroke = open | close | word | tag | link_with_bar | wrap | paragraph
+
+// Returns some good copy, and what readers see of it. `last` goes in the innermost bracket.
+fn document(strokes: [Stroke], last: Str = "") -> (Text, Text) {
+  var text = "", depth = 0
+  for stroke in strokes {
+    // Two that open together would begin a tag.
+    gap = if text.ends_with("[") { " " } else { "" }
+    match stroke {
+      :open => {
+        text.add("{gap}[")
+        depth += 1
+      }
+      :close => if depth > 0 {
+        text.add("]")
+        depth -= 1
+      }
+      :word => text.add("é ")
+      :tag => text.add("[[1|a]]")
+      :link_with_bar => text.add("{gap}[the council|https://example.org]")
+      :wrap => text.add("\r\né")
+      :paragraph => {
+        text.add("{"]".repeat(depth)}\n \n")
+        depth = 0
+      }
+    }
+  }
+
+  text.add(last + "]".repeat(depth))
+  (text, text.replace("[[1|a]]", "1"))
+}
+
+test "balanced brackets are prose, and each tag among them is found" (strokes: List<Stroke>) {
+  (text, plain) = document(strokes)
+  markup = parse(text)
+  expect markup.plain == plain and markup.tags.size == strokes.count(stroke => stroke is :tag)
+}
+
+test "a ]] is refused unless both its brackets were opened in its paragraph" (
+  strokes: List<Stroke>,
+) {
+  ending = each("]]", "[a]]", "[a [b]]]", "[a\n\n[b]]", "[a [b\r\n\t\r\n]]", "[a [[post b]] [c]]")
+  text = "{document(strokes).0} {ending}"
+  expect parse(text) fails BadTag(bad) and bad.line == text.count("\n") + 1
+}
+
+// Each has lost an opening bracket, or has it in the wrong place, and some have a second slip.
+table Slip    | text: Str {
+  short       | "[12|roads]]"
+  shorter     | "12|roads]]"
+  spaced      | "[ [12|roads]]"
+  misplaced   | "[12|[roads]]"
+  wrapped     | "[nearly\n12|roads]]"
+  wrapped_sum | "[12|north +\r\nsouth]]"
+  capital     | "[12|Roads]]"
+  noun        | "[12 roads|roads]]"
+  misspelled  | "[twelv|Roads]]"
+  unfinished  | "[12 roads|north +]]"
+  no_figure   | "[12|]]"
+  two_bars    | "[12||roads]]"
+  ordinal     | "[twenty-fifth|day]]"
+}
+
+test "no prose brackets let a mistyped tag through" (strokes: List<Stroke>, slip: Slip) {
+  before = each(" ", " [see ", " [see [also ", " [[[1|a]] or ")
+  expect parse(document(strokes, last: before + slip.text).0) fails BadTag { .. }
+}
+
 test "no ordinal is taken for another number" {
   tens = each("", "twenty", "thirty", "forty", "fifty", "sixty", "seventy", "eighty", "ninety")
   gap = if tens.is_empty() { "" } else { each("-", " ") }
