@@ -2,7 +2,9 @@
 
 ## Open questions about the spec
 
-None.
+- **Is `[see [12|Roads]]` prose?** Both of its brackets close earlier ones, but it's refused, since
+  rule 15 comes first. So is good prose that looks as much like a tag, such as `[Read it [en|fr]]`.
+  "Copy" below has the details.
 
 ## Rules that must always hold
 
@@ -26,6 +28,7 @@ None.
 13. No report that's dated after that minute counts for it, unless a tag names that version, as
     `closed@2` does. Such a tag ignores the stated time.
 14. Taking a stated time as a minute changes no figure's own time.
+15. No `[[[` or `]]` that's taken as prose lets a mistyped tag go out untracked.
 
 ## Other rules
 
@@ -43,7 +46,14 @@ Figures
 Copy
 - A mistyped tag, or one that names a figure with no report for the copy's time, refuses the filing.
 - Single brackets within one line are a mistyped tag, in `plain` too, if what's between them would
-  be read as a tag in double ones, whether or not its figure exists. All other brackets are prose.
+  be read as a tag in double ones, whether or not its figure exists. Other single brackets are
+  prose.
+- In `[[[`, the first bracket is prose. Any other `[[` has to begin a tag or a mark, so `[[[[` is
+  refused.
+- A `]]` outside a tag is prose if both of its brackets close prose ones of its paragraph, which ends
+  at a blank line, or where a post starts or ends. It's still refused if the inner pair has a bar
+  with a number anywhere before it or a formula, in any case, after it. So it is if the outer pair
+  begins with wording and a bar.
 - `publish` refuses new wording that's untrue, unless it's given `--anyway`. A draft is just listed.
 - Copy with no tags is refused if the article's present copy, draft or published, has any, unless
   it's given `--untagged`. A closed draft has no present copy. On other filings the option has no

@@ -158,6 +158,7 @@ the share: `[[40%|closed / roads]]`. Log a figure that's itself a percentage as 
 
 The **wording** is a number, such as `1,200`, `$4.5m`, `2 million`, `40 per cent`, `twelve`,
 `a dozen`, `two-thirds` or `one in five`, along with any of the words below. Leave nouns outside it.
+A tag can be in a Markdown link, as in `[[[12|roads]] roads are shut](https://example.org)`.
 
 | Wording | Is true if the value | Margin |
 |-|-|-|
@@ -263,7 +264,8 @@ Only tested:
 - That an unchanged tag from before minutes counted stays the same passage while it's right.
 - Reading marks and their times, which marks a tag is under, and leaving marks out of `plain` and
   excerpts.
-- That valid copy is accepted, and that a tag in single brackets is refused.
+- That valid copy is accepted, which brackets are prose, and that a tag that's short of brackets is
+  refused.
 - Whether a tag that's still true is the same use in a live page's next edition, or a new one.
 - The text that's printed, and the list of what's merely overtaken.
 - Writing the story as JSON and reading it back, and saving, which is tried with crashes, power

@@ -3,6 +3,7 @@ part proofs/markup
 
 import unicode
 import zone { Zone }
+import ./brackets { Brackets }
 import ./formula { Formula }
 import ./marks { Mark, Outline, Scope }
 import ./quantity
@@ -32,13 +33,14 @@ pub fn parse(text: Str) -> Markup {
 
   var plain = "", line = 1, rest = text
   var tags = List<Tag>(), spans = List<(Size, Size)>()
-  var outline = Outline.new(), mark_offsets = List<Size>()
+  var outline = Outline.new(), mark_offsets = List<Size>(), brackets = Brackets.new()
   loop {
     invariant tags.size + outline.marks.size + rest.count("[[") == text.count("[[")
 
     proof counts_opening(rest)
     (prose, opened) = rest.cut_text("[[")
-    (before, stray) = prose.cut_text("]]")
+    stray = brackets.find_stray(prose)
+    before = prose[..stray else prose.size]
     check_single_brackets(before, line)
     if stray is not none {
       fail BadTag { line: line + before.count("\n"), reason: "this ]] has no [[ before it" }
@@ -46,14 +48,23 @@ pub fn parse(text: Str) -> Markup {
 
     plain.add(prose)
     line += prose.count("\n")
-    (inside, closed) = (opened else break).cut_text("]]")
-    if inside.contains("[[") { fail unclosed(line) }
+    (enclosed, closed) = (opened else break).cut_text("]]")
+    if enclosed.contains("[[") { fail unclosed(line) }
     rest = closed else fail unclosed(line)
-    proof counts_past_tag(opened else "", inside, rest)
+    proof counts_past_tag(opened else "", enclosed, rest)
+
+    // In [[[, the first bracket is prose.
+    inside = enclosed.trim_prefix("[")
+    if inside.size < enclosed.size {
+      plain.add("[")
+      brackets.open_one()
+    }
 
     found = marks.read(inside, line) catch e { fail bad_mark(line, e) }
     if found is some(mark) {
+      post = outline.scope.post
       outline.add(mark) catch e { fail bad_mark(line, e) }
+      if outline.scope.post != post { brackets.end_paragraph() }
       mark_offsets.push(plain.size)
     } else {
       tags.push(parse_tag(inside, outline.scope, line))
