@@ -1,25 +1,50 @@
 import ./markup
+import ./passage { Decision }
 import ./samples { stamp, version }
-import ./story { Story }
+import ./story { Item, Story }
+
+const attribution = "said the county highways department in a statement,"
 
 // Each has the same tag, and most share words with another. The tag goes between the two columns.
-table Sentence | before: Str         | after: Str {
-  bare         | ""                  | " roads are shut."
-  north        | "In the north "     | " roads are shut."
-  south        | "In the south "     | " roads are shut."
-  dawn         | "Police said that " | " roads had been shut by dawn."
-  noon         | "Police said that " | " roads had been shut by noon."
-  quoted       | "\"We have lost "   | ",\" she said."
+table Sentence | before: Str                 | after: Str {
+  bare         | ""                          | " roads are shut."
+  north        | "In the north "             | " roads are shut."
+  south        | "In the south "             | " roads are shut."
+  dawn         | "Police said that "         | " roads had been shut by dawn."
+  noon         | "Police said that "         | " roads had been shut by noon."
+  quoted       | "\"We have lost "           | ",\" she said."
+  early        | "At 6.30am "                | " roads were shut."
+  late         | "At 11.30am "               | " roads were shut."
+  far_dawn     | "At dawn, {attribution} "   | " roads were shut!"
+  far_now      | "Right now, {attribution} " | " roads were shut!"
 }
 
 // What a sentence is like in the second edition. One that's added isn't in the first.
 type Fate = stays | lengthened | mended | removed | added
 
-data Edit { sentence: Sentence, fate: Fate, new_rank: u8 }
+data Edit { sentence: Sentence, fate: Fate, new_rank: u8, is_kept: Bool }
 
-table Layout | separator: Str {
-  lines      | "\n"
-  paragraph  | " "
+table Gap   | text: Str {
+  space     | " "
+  spaces    | " \t\u{a0}"
+  line_feed | "\n"
+  crlf      | " \r\n  "
+}
+
+// The gaps are used in turn, between one word and the next.
+data Layout { gaps: List<Gap>, has_paragraphs: Bool }
+
+fn Layout.text(self, sentences: [Text]) -> Text {
+  var text = ""
+  for at, word in sentences.join(if @has_paragraphs { "\n\n" } else { " " }).split(' ').list() {
+    if at > 0 {
+      text.add(if @gaps.is_empty() { " " } else { @gaps[at % @gaps.size].text })
+    }
+
+    text.add(word)
+  }
+
+  text
 }
 
 fn Edit.text(self, is_second: Bool) -> Text? {
@@ -32,11 +57,10 @@ fn Edit.text(self, is_second: Bool) -> Text? {
   "{opening}{@sentence.before}[[{wording}|roads]]{@sentence.after}"
 }
 
-fn page(edits: [Edit], is_second: Bool, layout: Layout) -> Filing {
-  tags = markup.parse(edits.filter_map(it => it.text(is_second)).join(layout.separator)).tags
+fn page(sentences: [Text], layout: Layout) -> Filing {
   Filing {
     article: "a",
-    tags,
+    tags: markup.parse(layout.text(sentences)).tags,
     marks: [],
     status: :live,
     allows_untrue: true,
@@ -46,17 +70,30 @@ fn page(edits: [Edit], is_second: Bool, layout: Layout) -> Filing {
   }
 }
 
-test "a passage stays with its sentence, whatever is done to the others" (
-  drawn: List<Edit>,
-  layout: Layout,
-) {
-  edits = Sentence.all.filter_map(sentence => drawn.first_where(it => it.sentence == sentence))
-  moved = edits.sorted_by(it => it.new_rank).filter(it => it.fate is not :removed)
-  (first, second) = (page(edits, false, layout), page(moved, true, layout))
+// Publishes a live page that says 12, updates the figure to 15, and keeps these passages.
+fn overtaken(first: Filing, kept: [Bool]) -> Story {
   var story = Story.new()
   story.add_figure("roads", version("12", 9))
   story.file(first)
   _ = story.update_figure("roads", version("15", 12))
+  decision = Decision { stamp: stamp(), note: "history", keeps_wording: true }
+  for at, is_kept in kept {
+    if is_kept { story.resolve(Item { need: :update, passage: at }, decision) }
+  }
+
+  story
+}
+
+test "a passage stays with its sentence, whatever is done to the others" (
+  drawn: List<Edit>,
+  layout: Layout,
+  new_layout: Layout,
+) {
+  edits = Sentence.all.filter_map(sentence => drawn.first_where(it => it.sentence == sentence))
+  moved = edits.sorted_by(it => it.new_rank).filter(it => it.fate is not :removed)
+  first = page(edits.filter_map(it => it.text(false)), layout)
+  second = page(moved.filter_map(it => it.text(true)), new_layout)
+  var story = overtaken(first, edits.filter(it => it.fate is not :added).map(it => it.is_kept))
   story.file(second)
 
   // A sentence that's added where another has gone can't be told from one that was rewritten.
@@ -70,4 +107,59 @@ test "a passage stays with its sentence, whatever is done to the others" (
       expect (passage.place, passage.excerpt) == (:replaced, first.tags[at].excerpt)
     }
   }
+}
+
+// With so few, a page often has the same sentence twice.
+table Repeated | text: Str {
+  shut         | "Still [[12|roads]] roads are shut."
+  shut_too     | "Still [[12|roads]] roads are shut, and [[12|roads]] were at dawn."
+  ives         | "In St. Ives [[12|roads]] roads are shut"
+  heading      | "Flood latest."
+  footer       | "More soon."
+}
+
+fn written(sentences: [Repeated]) -> List<Text> { sentences.map(sentence => sentence.text) }
+
+// For each tag of the second edition, gives its passage and whether that's on no list.
+fn outcome(first: Filing, keeps: [Bool], second: Filing) -> List<(Size, Bool)> {
+  var story = overtaken(first, keeps.first_items(first.tags.size))
+  story.file(second)
+  var found = List<(Size, Bool)>()
+  for at, passage in story.passages {
+    if passage.place is :live { found.push((at, passage.flags.is_empty())) }
+  }
+
+  found
+}
+
+test "wrapping never changes which passages stay, or which are listed" (
+  first: List<Repeated>,
+  keeps: List<Bool>,
+  second: List<Repeated>,
+  gaps: (List<Gap>, List<Gap>),
+  has_paragraphs: Bool,
+) {
+  [unwrapped, before, after] = [[], gaps.0, gaps.1].map(it => Layout { gaps: it, has_paragraphs })
+    else panic("there are three")
+  expect outcome(page(written(first), before), keeps, page(written(second), after))
+    == outcome(page(written(first), unwrapped), keeps, page(written(second), unwrapped))
+}
+
+// Whichever the editor really took out, no sentence that they didn't keep can be off the lists.
+test "taking out repeats of a sentence never leaves fewer of them listed than it must" (
+  keeps: List<Bool>,
+  left: u8,
+  is_framed: Bool,
+  has_headings: Bool,
+  layout: Layout,
+) {
+  block: List<Repeated> = if has_headings { [:heading, :shut] } else { [:shut] }
+  frame: List<Text> = if is_framed { ["Floods."] } else { [] }
+  remaining = left % (keeps.size + 1)
+  [first, second] = [keeps.size, remaining].map(count => {
+    page(frame + written(List.filled(count, block).join([])) + written([:footer]), layout)
+  }) else panic("there are two")
+
+  expect outcome(first, keeps, second).count(((_, is_unlisted)) => not is_unlisted)
+    == min(remaining, keeps.count(is_kept => not is_kept))
 }
