@@ -7,6 +7,7 @@ import ./brackets { Brackets }
 import ./formula { Formula }
 import ./marks { Mark, Outline, Scope }
 import ./quantity
+import ./sentences { Setting }
 import ./times
 import ./wording { Wording }
 
@@ -16,7 +17,11 @@ pub data Tag {
   scope: Scope,
   line: Size,
   excerpt: Text,  // The wording in square brackets, with the words around it.
+  setting: Setting,
 }
+
+// A tag whose surroundings are still to be read. Its wording is at start..end of the plain copy.
+data Found { wording: Wording, formula: Formula, scope: Scope, line: Size, start: Size, end: Size }
 
 // `plain` is the copy as readers see it.
 pub data Markup { plain: Text, tags: List<Tag>, marks: List<Mark> }
@@ -32,7 +37,7 @@ pub fn parse(text: Str) -> Markup {
   claim if succeeds { result.tags.size + result.marks.size == text.count("[[") }
 
   var plain = "", line = 1, rest = text
-  var tags = List<Tag>(), spans = List<(Size, Size)>()
+  var tags = List<Found>(), reader = sentences.Reader.new()
   var outline = Outline.new(), mark_offsets = List<Size>(), brackets = Brackets.new()
   loop {
     invariant tags.size + outline.marks.size + rest.count("[[") == text.count("[[")
@@ -47,6 +52,7 @@ pub fn parse(text: Str) -> Markup {
     }
 
     plain.add(prose)
+    reader.add_prose(prose)
     line += prose.count("\n")
     (enclosed, closed) = (opened else break).cut_text("]]")
     if enclosed.contains("[[") { fail unclosed(line) }
@@ -57,6 +63,7 @@ pub fn parse(text: Str) -> Markup {
     inside = enclosed.trim_prefix("[")
     if inside.size < enclosed.size {
       plain.add("[")
+      reader.add_prose("[")
       brackets.open_one()
     }
 
@@ -64,24 +71,41 @@ pub fn parse(text: Str) -> Markup {
     if found is some(mark) {
       post = outline.scope.post
       outline.add(mark) catch e { fail bad_mark(line, e) }
-      if outline.scope.post != post { brackets.end_paragraph() }
+      if outline.scope.post != post {
+        brackets.end_paragraph()
+        reader.cross_post()
+      }
+
       mark_offsets.push(plain.size)
     } else {
-      tags.push(parse_tag(inside, outline.scope, line))
-      as_typed = inside.cut('|').0.trim()
-      spans.push((plain.size, plain.size + as_typed.size))
-      plain.add(as_typed)
+      (wording, parsed) = parse_tag(inside, line)
+      start = plain.size
+      plain.add(inside.cut('|').0.trim())
+      reader.add_tag(wording.written)
+      tags.push(Found {
+        wording,
+        formula: parsed,
+        scope: outline.scope,
+        line,
+        start,
+        end: plain.size,
+      })
     }
 
     line += inside.count("\n")
   }
 
-  for at, (start, end) in spans {
-    excerpt = "{lead_in(plain[..start])}[{tags[at].wording}]{lead_out(plain[end..])}"
-    tags[at].excerpt = excerpt.replace("\t", " ")
+  settings = reader.finish()
+  Markup {
+    plain: without_mark_lines(plain, mark_offsets),
+    tags: List.filled_by(tags.size, at => tags[at].in_copy(plain, settings[at])),
+    marks: outline.marks,
   }
+}
 
-  Markup { plain: without_mark_lines(plain, mark_offsets), tags, marks: outline.marks }
+fn Found.in_copy(self, plain: Str, setting: Setting) -> Tag {
+  excerpt = "{lead_in(plain[..@start])}[{@wording}]{lead_out(plain[@end..])}".replace("\t", " ")
+  Tag { wording: @wording, formula: @formula, scope: @scope, line: @line, excerpt, setting }
 }
 
 // Reads the time in an `as of` mark.
@@ -115,7 +139,7 @@ fn check_single_brackets(prose: Str, first_line: Size) {
     line = first_line + offset
     for opened in text.split('[').list()[1..] {
       (inside, some(_)) = opened.cut(']') else continue
-      _ = parse_tag(inside, Scope {}, line) catch _ { continue }
+      _ = parse_tag(inside, line) catch _ { continue }
       fail BadTag { line, reason: "a tag needs double brackets, as in [[{inside}]]" }
     }
   }
@@ -125,7 +149,7 @@ fn unclosed(line: Size) -> BadTag { BadTag { line, reason: "this [[ has no ]] af
 
 fn bad_mark(line: Size, reason: marks.BadMark) -> BadTag { BadTag { line, reason: "{reason}" } }
 
-fn parse_tag(inside: Str, scope: Scope, line: Size) -> Tag {
+fn parse_tag(inside: Str, line: Size) -> (Wording, Formula) {
   (words, some(source)) = inside.cut('|')
     else fail BadTag { line, reason: "a tag has wording, a bar and a figure, as in [[12|roads]]" }
 
@@ -142,7 +166,7 @@ fn parse_tag(inside: Str, scope: Scope, line: Size) -> Tag {
     fail BadTag { line, reason: "can't read \"{source.trim()}\": {e.reason}" }
   }
 
-  Tag { wording, formula: parsed, scope, line, excerpt: "" }
+  (wording, parsed)
 }
 
 // An excerpt has about this much on each side of its wording, and stays within one line.

@@ -3,6 +3,7 @@ import json { Json }
 import ./house { Rules }
 import ./ledger { Ledger, Stamp }
 import ./markup { Tag }
+import ./sentences { Setting }
 import ./usage { Need, Place, Reading, Usage }
 
 // A passage's entry on one of the lists.
@@ -30,6 +31,7 @@ pub type Passage {
   pub readonly place: Place,
   pub readonly line: Size,
   pub readonly excerpt: Text,
+  pub readonly setting: Setting? = none,  // An older story has none, until the next edition.
   pub readonly flags: List<Flag> = [],
   pub readonly resolutions: List<Resolution> = [],
 }
@@ -68,7 +70,7 @@ pub spec fn lapses_only_if_true(was: Passage, now: Passage, ledger: Ledger, rule
 pub Passage is Json
 
 pub fn Passage.new(article: Str, take usage: Usage, place: Place, tag: Tag) -> Passage {
-  Passage { article, usage, place, line: tag.line, excerpt: tag.excerpt }
+  Passage { article, usage, place, line: tag.line, excerpt: tag.excerpt, setting: tag.setting }
 }
 
 // Follows the passage into a new edition of its article.
@@ -78,6 +80,7 @@ pub fn Passage.carry_over(edit self, place: Place, tag: Tag) {
   @place = place
   @line = tag.line
   @excerpt = tag.excerpt
+  @setting = tag.setting
 }
 
 pub fn Passage.take_out(edit self) {

@@ -1,0 +1,102 @@
+// Finds the sentence that each tag is in, as readers see it and however it's wrapped.
+import codec
+import json { Json }
+import sha256
+import ./paragraphs
+
+// Where a tag stands in its edition. Sentences are known by their digests, and the words around it
+// are cut short, so that a long sentence isn't saved again with each of its tags.
+pub data Setting {
+  position: Size,  // How many tags come before it.
+  sentence: Text,  // This also says where in the sentence it is.
+  before: Text,
+  after: Text,
+
+  // The nearest sentences of its post, on each side, that the post doesn't repeat. Any other could
+  // seem to tell apart two tags when the copy would be the same without either.
+  previous: Text? = none,
+  next: Text? = none,
+}
+
+pub Setting is Json
+
+const context_bytes = 120
+const stops = ascii_set(".!?")
+
+// `spans` has the start and the end of each tag's wording.
+data Sentence { text: Text = "", spans: List<(Size, Size)> = [] }
+
+// Follows some copy from its start.
+pub type Reader {
+  settings: List<Setting> = [],  // Those of the posts that have ended.
+  sentences: List<Sentence> = [],
+  open: Sentence = Sentence {},
+  is_after_space: Bool = false,
+}
+
+pub fn Reader.new() -> Reader { Reader {} }
+
+pub fn Reader.add_prose(edit self, prose: Str) {
+  for number, paragraph in paragraphs.split(prose) {
+    if number > 0 { @end_sentence() }
+    for char in paragraph.chars {
+      if char.is_space() {
+        if @open.text.bytes.last() is some(byte) and stops.has(byte) { @end_sentence() }
+        @is_after_space = true
+      } else if char != byte_order_mark {
+        @add_space()
+        @open.text.push_char(char)
+      }
+    }
+  }
+}
+
+const byte_order_mark: Char = '\u{feff}'
+
+pub fn Reader.add_tag(edit self, wording: Str) {
+  @add_space()
+  @open.spans.push((@open.text.size, @open.text.size + wording.size))
+  @open.text.add(wording)
+}
+
+fn Reader.add_space(edit self) {
+  if @is_after_space and not @open.text.is_empty() { @open.text.push(' ') }
+  @is_after_space = false
+}
+
+fn Reader.end_sentence(edit self) {
+  if not @open.text.is_empty() { @sentences.push(replace(edit @open, Sentence {})) }
+}
+
+// A post starts or ends here.
+pub fn Reader.cross_post(edit self) {
+  @end_sentence()
+  sentences = replace(edit @sentences, [])
+  digests = sentences.map(sentence => digest(sentence.text))
+  var counts = Map<Text, Int>()
+  for found in digests { counts.increment(found) }
+  unrepeated = List.filled_by(digests.size, at => at).filter(at => counts[digests[at]] == 1)
+  for at, sentence in sentences {
+    previous = unrepeated.get(unrepeated.partition_point(other => other < at) - 1)
+    next = unrepeated.get(unrepeated.partition_point(other => other <= at))
+    for (start, end) in sentence.spans {
+      @settings.push(Setting {
+        position: @settings.size,
+        sentence: "{digests[at]} {start}",
+        before: sentence.text[..start].last_bytes(context_bytes),
+        after: sentence.text[end..].first_bytes(context_bytes),
+        previous: previous.map(other => digests[other]),
+        next: next.map(other => digests[other]),
+      })
+    }
+  }
+}
+
+// Returns a setting for each tag.
+pub fn Reader.finish(take self) -> List<Setting> {
+  var reader = self
+  reader.cross_post()
+  reader.settings
+}
+
+fn digest(text: Str) -> Text { codec.base64_url(sha256.sha256(text)[..16]) }
