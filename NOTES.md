@@ -29,6 +29,7 @@
     `closed@2` does. Such a tag ignores the stated time.
 14. Taking a stated time as a minute changes no figure's own time.
 15. No `[[[` or `]]` that's taken as prose lets a mistyped tag go out untracked.
+16. Wrapping a paragraph another way never changes which sentence has a listing or a keep.
 
 ## Other rules
 
@@ -69,7 +70,6 @@ Copy
 - Outside posts and stretches, an unchanged tag is the same passage in the next edition. It becomes
   a new use if the edition states a new time, or if it's on a live page and is true of newer
   reports.
-- Tags that are spelled alike are told apart by the words around them, and failing that by order.
 - A new sentence with an old tag is a rewrite if a sentence with that tag has gone, so it inherits
   any `--keep`.
 - A page stays live until it's closed, and what has been published can't go back to being a draft.

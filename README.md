@@ -185,6 +185,27 @@ another. `update` can't change, add or drop a figure's unit, but `correct` can. 
 - So is wording or a version with no unit. If a first value is logged as `30` in place of `30%`,
   "more than 50%" passes as true of it, until it's corrected.
 
+## From one edition to the next
+
+A **sentence** ends at `.`, `!` or `?` before white space, at a blank line, and where a post starts
+or ends. Any run of white space counts as one space, so it doesn't matter how copy is wrapped.
+
+Tags that are spelled alike, under the same marks, are told apart:
+1. by an unchanged sentence,
+2. then by the words around them: first their own sentence's, and then the sentences on either side,
+3. and then by their order in the copy. Where only order could say which was taken out, a kept one
+   was.
+
+These rules have limits:
+- "St. Ives" ends a sentence, though "6.30am" doesn't. Nor does `."`, `।`, `。` or a single line
+  break, so a headline with no blank line after it is part of the next sentence.
+- In a sentence that has changed, only the words that run unbroken from the tag count, up to 12 words
+  or 100 bytes on each side. If several sentences are rewritten and moved at once, their ids can swap.
+- A sentence on either side only counts if it's unchanged, is in the same post, and isn't repeated.
+  If the two sides disagree about which tag was taken out, a kept one was.
+- A new sentence counts as a rewrite if one with the same tag has gone. It takes over its id and any
+  listing, and isn't refused as untrue.
+
 ## What's proved, and what's tested
 
 A **passage** is one tag, followed from edition to edition. It was **right** if it was true of the

@@ -7,8 +7,9 @@ import ./marks { Mark, Scope }
 import ./markup { Tag }
 import ./pairing { Mention, Spelling }
 import ./passage { Passage, remembers }
+import ./sentences
 import ./times
-import ./usage { Place, Usage }
+import ./usage { Need, Place, Usage }
 
 pub table Status | place: Place {
   draft          | :draft
@@ -443,9 +444,12 @@ fn Filing.twins(self, status: Status, passages: [Passage]) -> List<Size?> {
     if @follows(passage, status) { standing.push(at) }
   }
 
-  standing.sort_by(at => passages[at].line)
-  earlier = standing.map(at => Mention(spelling_of(passages[at]), passages[at].excerpt))
-  later = @tags.map(tag => Mention(spelling_of_tag(tag), tag.excerpt))
+  standing.sort_by(at => (passages[at].line, passages[at].setting?.position else 0))
+  earlier = standing.map(at => mention_of(passages[at]))
+  later = @tags.map(tag => {
+    Mention { spelling: spelling_of_tag(tag), excerpt: tag.excerpt, setting: tag.setting }
+  })
+
   prove every spelling: Spelling {
     pairing.count_spelled(later, spelling) == count_spelled(@tags, spelling)
   }
@@ -460,6 +464,19 @@ fn Filing.twins(self, status: Status, passages: [Passage]) -> List<Size?> {
   }
 
   pairing.pair(earlier, later).map(twin => twin.map(found => standing[found]))
+}
+
+fn mention_of(passage: Passage) -> Mention {
+  claim result.spelling == spelling_of(passage)
+
+  Mention {
+    spelling: spelling_of(passage),
+    excerpt: passage.excerpt,
+    setting: passage.setting
+      else sentences.shown_in(passage.excerpt, passage.usage.wording.written),
+    is_older: passage.setting is none,
+    keeps: Need.all.count(need => passage.is_kept_off(need)),
+  }
 }
 
 fn versions_for(tag: Tag, timing: Timing, ledger: Ledger) -> List<VersionId> {

@@ -1,3 +1,4 @@
+import json
 import ./markup
 import ./passage { Decision }
 import ./samples { stamp, version }
@@ -162,4 +163,62 @@ test "taking out repeats of a sentence never leaves fewer of them listed than it
 
   expect outcome(first, keeps, second).count(((_, is_unlisted)) => not is_unlisted)
     == min(remaining, keeps.count(is_kept => not is_kept))
+}
+
+// Each letter is a sentence. S has a tag, and so has R, which is S reworded. The first tag is kept.
+fn followed(first: Str, second: Str) -> Text {
+  [before, after] = [first, second].map(letters => {
+    sentences = letters.char_list().map(letter => match letter {
+      'S' => "Still [[12|roads]] roads are shut."
+      'R' => "Still [[12|roads]] roads are closed."
+      else => "See {letter}."
+    })
+
+    page(sentences, Layout { gaps: [], has_paragraphs: true })
+  }) else panic("there are two")
+
+  var story = overtaken(before, [true])
+  story.file(after)
+  story.passages.map(it => if it.place is :live { "{(it.line + 1) / 2}" } else { "-" }).join(" ")
+}
+
+// The answer says which sentence each passage has become.
+test followed {
+  "aSbS", "aS"    => "2 -"
+  "aSbS", "bS"    => "- 2"
+  "aSbS", "bSaS"  => "4 2"
+  "SaSb", "Sa"    => "1 -"
+  "aSbSc", "aSbc" => "2 -"
+  "aSbSc", "aSc"  => "- 2"
+  "aSSb", "aSb"   => "- 2"
+  "aSb", "aScSb"  => "2 4"
+  "SS", "SR"      => "1 2"
+  "SS", "RS"      => "1 2"
+  "SR", "RS"      => "2 1"
+  "aSbS", "bRaR"  => "4 2"
+}
+
+// The story as a version that knew nothing of sentences would have saved it.
+fn as_older(story: Story) -> Story {
+  parts = json.encode(story).split_text(`,"setting":{`).map(part => {
+    part.cut_text(`"},"flags"`).1.map(rest => `,"flags"` + rest) else part
+  })
+
+  older = json.decode_saved<Story>(parts.join(""))
+  expect older.passages.all(passage => passage.setting is none)
+  older
+}
+
+test "filing an older story's copy again moves no passage, and loses no keep" (
+  sentences: List<Sentence>,
+  repeats: List<Repeated>,
+  keeps: List<Bool>,
+  layout: Layout,
+) {
+  text = sentences.map(it => "{it.before}[[12|roads]]{it.after}") + written(repeats)
+  filing = page(text, layout)
+  story = overtaken(filing, keeps.first_items(filing.tags.size))
+  var older = as_older(story)
+  older.file(filing)
+  expect older.passages == story.passages
 }

@@ -691,6 +691,18 @@ test "a keep doesn't pass to a sentence that looks like its own" with scenarios 
   })
 }
 
+test "a keep stays with its sentence when one that looks like it is mended" with scenarios {
+  in_newsroom(() => {
+    pair = each(Lookalikes.all)
+    _ = ok("publish p - --live", input: "{pair.now} {pair.dawn}")
+    _ = ok("update roads 15 --source police")
+    _ = ok("resolve U2 --keep --note history")
+    _ = ok("publish p -", input: "{pair.now.replace("12", "15")} {pair.dawn}")
+    _ = ok("resolve U1 --note mended")
+    expect listed() == ""
+  })
+}
+
 test "a sentence that was right doesn't get the correction of one that looks like it"
     with scenarios {
   in_newsroom(() => {

@@ -146,6 +146,7 @@ data Model {
   pages: List<Page> = [],
   pieces: List<Piece> = [],
   is_strict: Bool = false,
+  filings: Size = 0,
 }
 
 fn Model.known_at(self, point: Point) -> List<Known> {
@@ -303,7 +304,8 @@ fn Model.file(edit self, page: Size, sent: Edition, lines: [Line]) -> Outcome {
     if piece.page == page { piece.is_in_copy = false }
   }
 
-  for position, line in all_lines(sent.phrases, lines) {
+  new_lines = all_lines(sent.phrases, lines)
+  for position, line in new_lines {
     phrase = line.phrase else continue
     (point, kind): (Point, Status) = match (line.post, line.stretch, status) {
       (none, none, _) => (page_point, status)
@@ -315,7 +317,8 @@ fn Model.file(edit self, page: Size, sent: Edition, lines: [Line]) -> Outcome {
 
     reports = @reports(phrase, point) else return :no_report
     is_right = @is_right(phrase, point, @is_strict)
-    if @twin(page, status, line, paired) is some(at) {
+    staying = @staying(page, status, line, new_lines.count(it => it == line))
+    if staying.first_where(it => not paired.has(it)) is some(at) {
       paired.add(at)
       twin = @pieces[at]
       has_same_reports = twin.point is :known(_) and twin.reports == reports
@@ -345,14 +348,27 @@ fn Model.file(edit self, page: Size, sent: Edition, lines: [Line]) -> Outcome {
   :filed
 }
 
-fn Model.twin(self, page: Size, status: Status, line: Line, paired: Set<Size>) -> Size? {
-  for at in List.filled_by(@pieces.size, it => it).sorted_by(it => @pieces[it].position) {
+fn Piece.keeps(self) -> Size {
+  [0, 1, 2].count(list => @is_kept[list] and @accepted[list] is not none and not @listed[list])
+}
+
+// The pieces that are like this line, in order. If there's room for fewer, kept ones go first.
+fn Model.staying(self, page: Size, status: Status, line: Line, room: Size) -> List<Int> {
+  var alike = List.filled_by(@pieces.size, at => at).sorted_by(at => @pieces[at].position)
+  alike.retain(at => {
     piece = @pieces[at]
-    if piece.page != page or piece.line != line or not piece.is_in_copy { continue }
-    if (piece.status is :draft) == (status is :draft) and not paired.has(at) { return at }
+    piece.page == page
+      and piece.line == line
+      and piece.is_in_copy
+      and (piece.status is :draft) == (status is :draft)
+  })
+
+  while alike.size > room {
+    gone = alike.max_by(at => (@pieces[at].keeps(), @pieces[at].position)) else panic("it has some")
+    alike.retain(at => at != gone)
   }
 
-  none
+  alike
 }
 
 fn Piece.place(self) -> usage.Place {
@@ -365,24 +381,27 @@ fn Piece.place(self) -> usage.Place {
   }
 }
 
-fn written(lines: [Line]) -> Text {
+// Each tag is a sentence, between others that no edition shares, so only order tells it from
+// another.
+fn written(lines: [Line], number: Size) -> Text {
   var text = "", open: Few? = none
-  for line in lines {
+  for at, line in lines {
     if line.post != open {
       text.add(if line.post is some(label) { "[[post {label.name}]]" } else { "[[end]]" })
       open = line.post
     }
 
+    text.add("Filing {number}, line {at}. ")
     if line.stretch is some(time) { text.add("[[as of {time.written()}]]") }
     text.add(line.phrase?.tag else "")
-    text.add(if line.stretch is none { "\n" } else { "[[end]]\n" })
+    text.add(if line.stretch is none { ".\n" } else { "[[end]].\n" })
   }
 
   text
 }
 
-fn filing(page: Size, sent: Edition, lines: [Line]) -> Filing {
-  markup.Markup { tags, marks, .. } = markup.parse(written(all_lines(sent.phrases, lines)))
+fn filing(page: Size, sent: Edition, lines: [Line], number: Size) -> Filing {
+  markup.Markup { tags, marks, .. } = markup.parse(written(all_lines(sent.phrases, lines), number))
   Filing {
     article: "{page}",
     tags,
@@ -399,7 +418,8 @@ fn filing(page: Size, sent: Edition, lines: [Line]) -> Filing {
 }
 
 fn file_in_both(page: Size, sent: Edition, lines: [Line], edit story: Story, edit model: Model) {
-  real = filing(page, sent, lines)
+  real = filing(page, sent, lines, model.filings)
+  model.filings += 1
   match model.file(page, sent, lines) {
     :filed => expect story.file(real) succeeds
     :published => expect story.file(real) fails :published(_)
@@ -551,7 +571,8 @@ fn compare(steps: [Step]) {
   for at, page in model.pages {
     time = Stated.all.first_where(it => page.point == :at(it.until))
     sent = Edition { status: page.status, phrases: page.phrases, time, anyway: true }
-    story.file(filing(at, sent, page.lines)) catch edition.Refusal(:no_version(_, _, _)) {
+    again = filing(at, sent, page.lines, model.filings)
+    story.file(again) catch edition.Refusal(:no_version(_, _, _)) {
       // Its report has since been moved to a later time.
       expect time is not none or page.lines.any(line => line.stretch is not none)
     }

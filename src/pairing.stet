@@ -1,69 +1,22 @@
 // Works out which tag of a new edition is which passage of the last one. Where several are spelled
-// alike, the words around them tell them apart.
+// alike, lookalikes.stet says which go together.
 part proofs/pairing
 
+import ./lookalikes
 import ./marks { Scope }
+import ./sentences { Setting }
 
 // A tag's wording and formula, and the marks that it's under, as they're written.
 pub data Spelling { wording: Text, formula: Text, scope: Scope }
 
 // A tag in its place in the copy.
-pub type Mention {
-  pub readonly spelling: Spelling,
+pub data Mention {
+  spelling: Spelling,
   excerpt: Text,
-
-  // The words of its sentence, going outward from the tag. An empty one marks where they end.
-  before: List<Text>,
-  after: List<Text>,
-}
-
-pub fn Mention.new(take spelling: Spelling, excerpt: Str) -> Mention {
-  claim result.spelling == old spelling
-
-  (lead_in, lead_out) = excerpt.cut_text("[{spelling.wording}]")
-  before = words_of(lead_in.split_in(stops).last() else panic("a split has a part")).reversed()
-  after = words_of((lead_out else "").split_in(stops)[0])
-  Mention { spelling, excerpt, before: before + [""], after: after + [""] }
-}
-
-const stops = ascii_set(".!?")
-const gaps = ascii_set(" ,;:\"")
-
-fn words_of(text: Str) -> List<Text> {
-  text.split_in(gaps).filter(word => not word.is_empty()).map(word => word.lower_ascii())
-}
-
-// What two mentions that are spelled alike can have in common: a whole excerpt, this many words on
-// each side, or nothing more.
-type Clue = excerpt | words(before: Size, after: Size) | nothing
-
-// An excerpt seldom has more than this on a side.
-const max_words = 8
-
-fn strongest_first() -> List<Clue> {
-  var clues: List<Clue> = [:excerpt]
-  for total in reverse 1..=2 * max_words {
-    for after in max(total - max_words, 0)..=min(total, max_words) {
-      clues.push(:words(total - after, after))
-    }
-  }
-
-  clues
-}
-
-// Returns none if it hasn't that many words.
-fn Mention.key(self, clue: Clue) -> (Spelling, Text)? {
-  claim if result is some((spelling, _)) { spelling == @spelling }
-  claim if clue is :nothing { result == (@spelling, "") }
-
-  match clue {
-    :excerpt => (@spelling, @excerpt)
-    :words(before, after) => {
-      if before > @before.size or after > @after.size { return none }
-      (@spelling, "{@before[..before].join(" ")} {@after[..after].join(" ")}")
-    }
-    :nothing => (@spelling, "")
-  }
+  setting: Setting,
+  // It's from an older story, so its setting is only what its excerpt shows.
+  is_older: Bool = false,
+  keeps: Size = 0,  // How many lists a --keep is holding it off.
 }
 
 pub spec fn count_spelled(mentions: [Mention], spelling: Spelling) -> Int {
@@ -87,14 +40,8 @@ pub fn pair(earlier: [Mention], later: [Mention]) -> List<Size?> {
     }
   }
 
-  var pairs = Pairs {
-    twins: List.filled_by(later.size, _ => none),
-    is_taken: List.filled(earlier.size, false),
-  }
-
-  for clue in strongest_first() { pairs.add(earlier, later, clue) }
-
-  pairs.add(earlier, later, :nothing)
+  turns = lookalikes.turns(earlier, later)
+  pairs = pair_in_order(earlier, later, in_turn(turns.earlier), in_turn(turns.later))
   prove every index, twin in pairs.twins {
     if twin is none {
       count_spelled(later, later[index].spelling) > count_spelled(earlier, later[index].spelling)
@@ -127,66 +74,65 @@ spec fn Pairs.fit(self, earlier: [Mention], later: [Mention]) -> Bool {
     and every at, is_taken in @is_taken { not is_taken or @twins.has(at) }
 }
 
-// Pairs the mentions that are still free and have this clue in common, in the order they come.
-fn Pairs.add(edit self, earlier: [Mention], later: [Mention], clue: Clue) {
-  proved require @fit(earlier, later)
-  claim @fit(earlier, later)
-  claim if clue is :nothing {
-    every index, twin in @twins {
-      every at, is_taken in @is_taken {
-        twin is not none or is_taken or earlier[at].spelling != later[index].spelling
-      }
+fn in_turn(turns: [Int]) -> List<Size> {
+  claim is_order_of(result, turns.size)
+
+  List.filled_by(turns.size, at => Size(at)).sorted_by(at => turns[at])
+}
+
+// Takes each edition's mentions in the order given, and pairs those that are spelled alike.
+fn pair_in_order(earlier: [Mention], later: [Mention], was: [Size], now: [Size]) -> Pairs {
+  proved require is_order_of(was, earlier.size) and is_order_of(now, later.size)
+  claim result.fit(earlier, later)
+  claim every index, twin in result.twins {
+    every at, is_taken in result.is_taken {
+      twin is not none or is_taken or earlier[at].spelling != later[index].spelling
     }
   }
 
-  var free = Map<(Spelling, Text), Deque<Size>>()
-  for at, mention in earlier {
-    invariant every _, queue in free { is_rising(queue.items()) }
-    invariant every key, queue in free {
+  var free = Map<Spelling, Deque<Size>>()
+  for done, at in was {
+    invariant every _, queue in free { are_distinct(queue.items()) }
+    invariant every spelling, queue in free {
       every found in queue.items() {
-        found < at and not @is_taken[found] and earlier[found].spelling == key.0
+        found < earlier.size and was[..done].has(found) and earlier[found].spelling == spelling
       }
     }
 
-    invariant are_queued_once(free)
-    invariant if clue is :nothing {
-      every done in 0..at { @is_taken[done] or is_queued(free, earlier[done], done) }
-    }
+    invariant every nth in 0..done { is_queued(free, earlier[was[nth]], was[nth]) }
 
-    if not @is_taken[at] and mention.key(clue) is some(key) {
-      free.get_or_insert(key, Deque()).push_back(at)
-    }
+    free.get_or_insert(earlier[at].spelling, Deque()).push_back(at)
   }
 
-  if free.size == 0 { return }
-  for index, mention in later {
-    invariant @fit(earlier, later)
-    invariant every _, queue in free { is_rising(queue.items()) }
-    invariant every key, queue in free {
+  var pairs = Pairs {
+    twins: List.filled_by(later.size, _ => none),
+    is_taken: List.filled(earlier.size, false),
+  }
+
+  for done, index in now {
+    invariant pairs.fit(earlier, later)
+    invariant every _, queue in free { are_distinct(queue.items()) }
+    invariant every spelling, queue in free {
       every found in queue.items() {
-        found < earlier.size and not @is_taken[found] and earlier[found].spelling == key.0
+        found < earlier.size and not pairs.is_taken[found] and earlier[found].spelling == spelling
       }
     }
 
-    invariant are_queued_once(free)
-    invariant if clue is :nothing {
-      every at, is_taken in @is_taken { is_taken or is_queued(free, earlier[at], at) }
-    }
-
-    invariant if clue is :nothing {
-      every done in 0..index {
-        every at, is_taken in @is_taken {
-          @twins[done] is not none or is_taken or earlier[at].spelling != later[done].spelling
-        }
+    invariant every at, is_taken in pairs.is_taken { is_taken or is_queued(free, earlier[at], at) }
+    invariant every nth in done..now.size { pairs.twins[now[nth]] is none }
+    invariant every nth in 0..done {
+      every at, is_taken in pairs.is_taken {
+        pairs.twins[now[nth]] is not none
+          or is_taken
+          or earlier[at].spelling != later[now[nth]].spelling
       }
     }
 
-    if @twins[index] is none
-        and mention.key(clue) is some(key)
-        and edit free.get(key) is some(queue)
-        and queue.pop_front() is some(at) {
-      @twins[index] = at
-      @is_taken[at] = true
+    if edit free.get(later[index].spelling) is some(queue) and queue.pop_front() is some(at) {
+      pairs.twins[index] = at
+      pairs.is_taken[at] = true
     }
   }
+
+  pairs
 }

@@ -147,6 +147,12 @@ fn Passage.is_kept_by(self, resolution: Resolution) -> Bool {
   resolution.accepted is not none and (resolution.keeps_wording or @place.is_in_copy)
 }
 
+// Whether a keep is what's holding it off this list.
+pub fn Passage.is_kept_off(self, need: Need) -> Bool {
+  last = @resolutions.last_where(resolution => resolution.flag.need == need) else return false
+  @is_kept_by(last) and not @is_listed(need)
+}
+
 // A keep that outlasted a time when its wording was true could hide a new mistake.
 pub spec fn Passage.has_no_stale_keep(self, ledger: Ledger, rules: Rules) -> Bool {
   every resolution in @resolutions {

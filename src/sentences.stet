@@ -20,7 +20,7 @@ pub data Setting {
 
 pub Setting is Json
 
-const context_bytes = 120
+const context_bytes = 100
 const stops = ascii_set(".!?")
 
 // `spans` has the start and the end of each tag's wording.
@@ -97,6 +97,17 @@ pub fn Reader.finish(take self) -> List<Setting> {
   var reader = self
   reader.cross_post()
   reader.settings
+}
+
+// Returns as much of a tag's setting as its excerpt shows, which is all that an older story has.
+pub fn shown_in(excerpt: Str, wording: Str) -> Setting {
+  (lead_in, lead_out) = excerpt.cut_text("[{wording}]")
+  after = lead_out else ""
+  var reader = Reader.new()
+  reader.add_prose(if lead_in.strip_prefix("…") is some(rest) { "… {rest}" } else { lead_in })
+  reader.add_tag(wording)
+  reader.add_prose(if after.strip_suffix("…") is some(rest) { "{rest} …" } else { after })
+  reader.finish()[0]
 }
 
 fn digest(text: Str) -> Text { codec.base64_url(sha256.sha256(text)[..16]) }

@@ -1,21 +1,20 @@
 // Terms and lemmas for the claims that each passage is continued once, and none is passed over.
 part of pairing
 
-spec fn is_queued(free: Map<(Spelling, Text), Deque<Size>>, mention: Mention, at: Int) -> Bool {
-  free.get((mention.spelling, "")) is some(queue) and any found in queue.items() { found == at }
+spec fn is_queued(free: Map<Spelling, Deque<Size>>, mention: Mention, at: Int) -> Bool {
+  free.get(mention.spelling) is some(queue) and any found in queue.items() { found == at }
 }
 
-spec fn are_queued_once(free: Map<(Spelling, Text), Deque<Size>>) -> Bool {
-  every key, queue in free {
-    every other_key, other in free {
-      every found in queue.items() { key == other_key or not other.items().has(found) }
-    }
+spec fn are_distinct(positions: [Size]) -> Bool {
+  every later in 0..positions.size {
+    every earlier in 0..later { positions[earlier] != positions[later] }
   }
 }
 
-spec fn is_rising(positions: [Size]) -> Bool {
-  every later in 0..positions.size {
-    every earlier in 0..later { positions[earlier] < positions[later] }
+// It has each position in a list of this size, once.
+spec fn is_order_of(positions: [Size], size: Int) -> Bool {
+  are_distinct(positions) and every at in positions { at < size } and every at in 0..size {
+    any found in positions { found == at }
   }
 }
 
