@@ -488,6 +488,21 @@ test "a keep has lapsed if its wording was true again when it was saved" with sc
   })
 }
 
+test "an older story's keep lasts just while its sentence is seen to be the same" with scenarios {
+  in_newsroom(() => {
+    write_file("figures.json", kept_page)
+    (page, ids) = each(
+      ("[[No|deaths]] deaths have been reported.", ""),
+      ("Floods. [[No|deaths]] deaths have\nbeen reported. More soon.", ""),
+      ("[[No|deaths]] deaths have been confirmed.", "U1"),
+      ("Police say\n[[No|deaths]] deaths have been reported.", "U1"),
+      ("[[No|deaths]] deaths have been reported, say police.", "U1"),
+    )
+    _ = ok("publish latest -", page)
+    expect listed() == ids
+  })
+}
+
 test "a correction that ran in print is followed if it's filed as copy" with scenarios {
   in_newsroom(() => {
     _ = ok("publish print -", input: "[[12|roads]]")
@@ -700,6 +715,54 @@ test "a keep stays with its sentence when one that looks like it is mended" with
     _ = ok("publish p -", input: "{pair.now.replace("12", "15")} {pair.dawn}")
     _ = ok("resolve U1 --note mended")
     expect listed() == ""
+  })
+}
+
+test "a keep lapses when its sentence changes, and stays with no other" with scenarios {
+  in_newsroom(() => {
+    write_file("figures.json", twelve_roads)
+    (dawn, now) = ("At dawn the county had\n", "Right now it has\n")
+    shut = "[[12|roads]] roads shut.\n"
+    routes = "[[twelve|roads]] routes were closed.\n"
+    expect ok("publish p - --live", input: "{dawn}{shut}{now}{shut}\nAt 6.30am {routes}")
+      == "p is a live page, with 3 tagged passages.\n"
+    working = "    used:  roads v1 = 12 (County)\n    now:   roads v2 = 15 (Police)"
+    expect ok("update roads 15 --source Police --as-of '2026-11-03 12:30'") == """
+      roads v2 is 15 as of 2026-11-03 12:30.
+
+      New live updates needed: 3
+      U1  p, line 2 (live): [12] roads shut.
+      {working}
+      U2  p, line 4 (live): [12] roads shut.
+      {working}
+      U3  p, line 6 (live): At 6.30am [twelve] routes were closed.
+      {working}
+
+      """
+    expect ok("resolve U1 U3 --keep --note History") == "U1 is resolved.\nU3 is resolved.\n"
+    expect ok("publish p -", input: "{now}{shut}\nAt 1.30pm {routes}") == """
+      p is a live page, with 2 tagged passages.
+
+      New live updates needed: 1
+      U3  p, line 4 (live): At 1.30pm [twelve] routes were closed.
+      {working}
+
+      """
+    expect refused(1, "resolve U2 --note 'Taken out'").contains("--keep")
+  })
+}
+
+test "a wholly new sentence doesn't inherit a keep, on any list" with scenarios {
+  in_newsroom(() => {
+    file_everywhere("At dawn [[12|roads]] were shut.")
+    _ = ok("correct roads 10 --source mayor")
+    _ = ok("resolve C1 C2 D3 --keep --note 'a quote'")
+    file_everywhere("Floods. At dawn\n[[12|roads]] were shut.")
+    expect listed() == ""
+    file_everywhere("Right now only [[12|roads]] routes are closed.")
+    expect listed() == "C1 C2 D3"
+    file_everywhere("At dawn [[12|roads]] were shut.")
+    expect listed() == "C1 C2 D3"
   })
 }
 
