@@ -88,6 +88,7 @@ data Edition {
   time: Stated?,
   anyway: Bool,
   untagged: Bool = false,
+  is_reworded: Bool = false,  // Each tag's sentence has another word.
 }
 
 // A line of copy, with the post and the stretch that it's in.
@@ -103,6 +104,7 @@ type Step =
   | replace(Few, Edition)
   | file_again(Few, Phrase?)  // The same copy with no time, and perhaps one more tag.
   | rework(Few, Rework, time: Stated?, anyway: Bool)
+  | reword(Few)
   | take_out(Few)
   | close(Few)
   | resolve(Few, keeps_wording: Bool)
@@ -123,6 +125,7 @@ data Page {
   phrases: Phrases,
   lines: List<Line>,
   posts: Map<Few, Point>,
+  is_reworded: Bool,
 }
 
 // One passage. Its lists are C, U and D, in that order.
@@ -324,6 +327,7 @@ fn Model.file(edit self, page: Size, sent: Edition, lines: [Line]) -> Outcome {
       has_same_reports = twin.point is :known(_) and twin.reports == reports
       if twin.point == point or (point is :known(_) and (not is_right or has_same_reports)) {
         pieces[at] = Piece { ..twin, status: kind, position }
+        if sent.is_reworded != @pages[page].is_reworded { pieces[at].accepted = [none; 3] }
         continue
       }
     }
@@ -343,7 +347,15 @@ fn Model.file(edit self, page: Size, sent: Edition, lines: [Line]) -> Outcome {
 
   if is_refused { return :untrue }
   @pieces = pieces
-  filed = Page { status, point: page_point, phrases: sent.phrases, lines, posts }
+  filed = Page {
+    status,
+    point: page_point,
+    phrases: sent.phrases,
+    lines,
+    posts,
+    is_reworded: sent.is_reworded,
+  }
+
   if page < @pages.size { @pages[page] = filed } else { @pages.push(filed) }
   :filed
 }
@@ -383,7 +395,7 @@ fn Piece.place(self) -> usage.Place {
 
 // Each tag is a sentence, between others that no edition shares, so only order tells it from
 // another.
-fn written(lines: [Line], number: Size) -> Text {
+fn written(lines: [Line], number: Size, is_reworded: Bool) -> Text {
   var text = "", open: Few? = none
   for at, line in lines {
     if line.post != open {
@@ -392,6 +404,7 @@ fn written(lines: [Line], number: Size) -> Text {
     }
 
     text.add("Filing {number}, line {at}. ")
+    if is_reworded { text.add("Still ") }
     if line.stretch is some(time) { text.add("[[as of {time.written()}]]") }
     text.add(line.phrase?.tag else "")
     text.add(if line.stretch is none { ".\n" } else { "[[end]].\n" })
@@ -401,7 +414,8 @@ fn written(lines: [Line], number: Size) -> Text {
 }
 
 fn filing(page: Size, sent: Edition, lines: [Line], number: Size) -> Filing {
-  markup.Markup { tags, marks, .. } = markup.parse(written(all_lines(sent.phrases, lines), number))
+  markup.Markup { tags, marks, .. } =
+    markup.parse(written(all_lines(sent.phrases, lines), number, sent.is_reworded))
   Filing {
     article: "{page}",
     tags,
@@ -474,15 +488,20 @@ fn take_step(step: Step, edit story: Story, edit model: Model) {
     :replace(article, sent) =>
       file_in_both(min(article.number, model.pages.size), sent, [], edit story, edit model)
     :file_again(article, added) => {
-      Page { status, phrases, lines, .. } = model.pages.get(article.number) else return
+      Page { status, phrases, lines, is_reworded, .. } = model.pages.get(article.number) else return
       longer = if added is some(phrase) { Phrases.of(phrases + [phrase]) } else { none }
-      sent = Edition { status, phrases: longer else phrases, time: none, anyway: true }
+      sent = Edition { status, phrases: longer else phrases, time: none, anyway: true, is_reworded }
       file_in_both(article.number, sent, lines, edit story, edit model)
     }
     :rework(article, rework, time, anyway) => {
-      Page { status, phrases, lines, .. } = model.pages.get(article.number) else return
-      sent = Edition { status, phrases, time, anyway }
+      Page { status, phrases, lines, is_reworded, .. } = model.pages.get(article.number) else return
+      sent = Edition { status, phrases, time, anyway, is_reworded }
       file_in_both(article.number, sent, reworked(lines, rework), edit story, edit model)
+    }
+    :reword(article) => {
+      Page { status, phrases, lines, is_reworded, .. } = model.pages.get(article.number) else return
+      sent = Edition { status, phrases, time: none, anyway: false, is_reworded: not is_reworded }
+      file_in_both(article.number, sent, lines, edit story, edit model)
     }
     :take_out(article) => {
       status = model.pages.get(article.number)?.status else return
@@ -567,10 +586,11 @@ fn compare(steps: [Step]) {
   expect printed(story) == model.listed().sorted_by(item => Int(item.need))
   expect json.decode_saved<Story>(json.encode(story)) == story
 
-  // Filing copy again with the same tags, as after mending a typo, changes no list.
+  // Filing copy again with the same tagged sentences, as after mending another, changes no list.
   for at, page in model.pages {
     time = Stated.all.first_where(it => page.point == :at(it.until))
-    sent = Edition { status: page.status, phrases: page.phrases, time, anyway: true }
+    Page { status, phrases, is_reworded, .. } = page
+    sent = Edition { status, phrases, time, anyway: true, is_reworded }
     again = filing(at, sent, page.lines, model.filings)
     story.file(again) catch edition.Refusal(:no_version(_, _, _)) {
       // Its report has since been moved to a later time.

@@ -37,6 +37,7 @@ pub type Passage {
 }
   claim every method { remembers(old self, self) }
   claim every method except [resolve] { is_left_to_editors(old self, self) }
+  claim every method { keeps_to_its_sentence(old self, self) }
 
 // What readers have seen stays published, and what they haven't never counts as published.
 pub spec fn remembers(was: Passage, now: Passage) -> Bool {
@@ -55,6 +56,13 @@ pub spec fn is_left_to_editors(was: Passage, now: Passage) -> Bool {
     and every need: Need {
       if was.is_listed(need) { now.is_listed(need) }
     }
+}
+
+// If any decision still excuses its wording, it's in the very sentence that it was in.
+pub spec fn keeps_to_its_sentence(was: Passage, now: Passage) -> Bool {
+  if was.setting is some(before) and any made in now.resolutions { made.accepted is not none } {
+    now.setting is some(after) and after.sentence == before.sentence
+  }
 }
 
 // The only decisions that have changed are those whose wording is true for their list.

@@ -7,7 +7,7 @@ import ./house { Rules }
 import ./ledger { Ledger, Name, Timing, Version, VersionId, keeps_past, keeps_versions }
 import ./marks { Scope }
 import ./passage { Decision, Passage, Unresolved, is_left_to_editors, remembers }
-import ./passage { lapses_only_if_true }
+import ./passage { keeps_to_its_sentence, lapses_only_if_true }
 import ./usage { Need, Usage }
 
 pub type Story {
@@ -43,6 +43,13 @@ pub type Story {
   claim every method {
     every at, was in old @passages {
       @passages.get(at) is some(now) and lapses_only_if_true(was, now, @ledger, @rules)
+    }
+  }
+
+  // A keep covers only the sentence that it was given for.
+  claim every method {
+    every at, was in old @passages {
+      @passages.get(at) is some(now) and keeps_to_its_sentence(was, now)
     }
   }
 
