@@ -5,6 +5,9 @@
 - **Is `[see [12|Roads]]` prose?** Both of its brackets close earlier ones, but it's refused, since
   rule 15 comes first. So is good prose that looks as much like a tag, such as `[Read it [en|fr]]`.
   "Copy" below has the details.
+- **What should an older story's keep cover?** It recorded only an excerpt, so rules 16 and 17 can't
+  both be met in full until the copy has been filed once more. Filing the same copy loses no keep.
+  "The story's file" below has the details.
 
 ## Rules that must always hold
 
@@ -30,6 +33,7 @@
 14. Taking a stated time as a minute changes no figure's own time.
 15. No `[[[` or `]]` that's taken as prose lets a mistyped tag go out untracked.
 16. Wrapping a paragraph another way never changes which sentence has a listing or a keep.
+17. A `--keep` covers only the sentence that it was given for, word for word.
 
 ## Other rules
 
@@ -70,8 +74,10 @@ Copy
 - Outside posts and stretches, an unchanged tag is the same passage in the next edition. It becomes
   a new use if the edition states a new time, or if it's on a live page and is true of newer
   reports.
-- A new sentence with an old tag is a rewrite if a sentence with that tag has gone, so it inherits
-  any `--keep`.
+- A sentence is what readers see of it, so its case and punctuation count, and so does another tag's
+  wording. Marks and formulas don't. A line that holds only a mark isn't a blank line.
+- Of tags that only order tells apart, a kept one is only taken to have gone if there are fewer than
+  before. If one has just been reworded, their order says which.
 - A page stays live until it's closed, and what has been published can't go back to being a draft.
 - A draft that states a time is judged at that time. One that doesn't is judged by the latest figures.
 
@@ -118,6 +124,7 @@ Lists
   "$12m" that's kept at £15m is listed again at €15m, or at $15m.
 - A `--keep` lapses as soon as the wording is true again for that list, whatever made it so. The
   passage is then listed whenever it's untrue, and `show` still prints the decision.
+- A `--keep` also lapses if its sentence changes, and doesn't come back if that's changed back.
 - Resolving without `--keep` never lapses. If "12" is mended to 10 and resolved, and the figure is
   corrected to 12 and back to 10, the "12" that's gone isn't listed again.
 - If one id in a `resolve` is refused, none is resolved.
@@ -135,6 +142,10 @@ The story's file
   right for the minute that `--as-of` now gives.
 - A new tag under an older mark with no seconds gets the whole minute. One in an older article gets
   it once `--as-of` is given again, since the story didn't record whether that had seconds.
+- Until its next edition, an older story's passage is known only by its excerpt. Its keep lapses if
+  that shows a change to its sentence, or if the sentence was wrapped and is now wrapped another way
+  near the tag. A change that's beyond the excerpt isn't noticed in that edition.
+- Once copy has been filed by this version, everyone needs it. An older one refuses it as damaged.
 - An older story's history isn't searched for keeps that would have lapsed. One lapses at the next
   change if its wording is true then, and otherwise stands. Such a story doesn't record `--keep`, so
   its decisions count as keeps while the wording is in the copy.

@@ -196,6 +196,10 @@ Tags that are spelled alike, under the same marks, are told apart:
 3. and then by their order in the copy. Where only order could say which was taken out, a kept one
    was.
 
+A `--keep` covers only the sentence that it was given for, word for word. If the tag stays but its
+sentence changes, the filing is accepted, the keep lapses, and untrue wording is listed again under
+its old id.
+
 These rules have limits:
 - "St. Ives" ends a sentence, though "6.30am" doesn't. Nor does `."`, `।`, `。` or a single line
   break, so a headline with no blank line after it is part of the next sentence.
@@ -204,7 +208,11 @@ These rules have limits:
 - A sentence on either side only counts if it's unchanged, is in the same post, and isn't repeated.
   If the two sides disagree about which tag was taken out, a kept one was.
 - A new sentence counts as a rewrite if one with the same tag has gone. It takes over its id and any
-  listing, and isn't refused as untrue.
+  listing, and isn't refused as untrue, but has no keep.
+- Mending a typo or another figure in a kept sentence ends its keep. Changing another sentence doesn't,
+  even if that's the "At dawn in St." before a kept "Ives …".
+- A story from before sentences were recorded has only excerpts to go by, until the copy is filed
+  again. Filing the same copy loses no keep. NOTES.md has the details.
 
 ## What's proved, and what's tested
 
@@ -214,9 +222,8 @@ true at that moment. Here a live page means its copy outside posts and stretches
 
 The proofs have two gaps that all the rules share:
 - They don't rule out a panic, in which a command stops on a bug of its own.
-- They're about passages, and not sentences. If an article has the same tag twice, which sentence is
-  which in its next edition is only tested, and can go wrong, as REVIEWS.md shows. A listing or a
-  `--keep` then moves to the other sentence, and the untrue one may be on no list.
+- They're about passages. If an article has the same tag twice, which is which in its next edition
+  is only tested, and has the limits above.
 
 Proved, of corrections:
 - A passage that was right can only come to need a correction through `correct`, or through an
@@ -226,8 +233,8 @@ Proved, of corrections:
 - An update puts a published post that was right on no list at all, except for a stretch whose time
   it covers.
 - Unless an edition states a new time, only a tag that it adds can have it refused as untrue, or
-  bring a new correction. A tag counts as added if it was taken out and is put back, or has moved to
-  other marks.
+  bring a correction for wording that was right. A tag counts as added if it was taken out and is put
+  back, or has moved to other marks.
 - New wording only needs a correction as it's filed if `--anyway` let it through.
 
 Proved, of the lists:
@@ -236,9 +243,12 @@ Proved, of the lists:
 - Every published passage that wasn't right is listed, and so is every untrue one on a live page or
   in a draft, unless an editor last resolved it at that very value. A live page that's listed for a
   correction needn't be listed for an update to the same value too.
-- A `--keep` lapses as soon as its wording is true again, and never comes back. Until then it stays
-  with its passage, unless there's a later decision. A tag that's filed as a new use, as under a new
-  time or other marks, has none.
+- A `--keep` lapses as soon as its wording is true again, or its passage is in another sentence, and
+  never comes back. Until then it stays with its passage, unless there's a later decision. A tag
+  that's filed as a new use, as under a new time or other marks, has none. Sentences are compared
+  by a digest, and finding them is only tested.
+- In an older story, an edition ends no keep of untrue wording whose passage has the same line and
+  excerpt as before. That a changed excerpt ends one is only tested.
 - So an untrue passage on a live page is on a list, unless an editor kept it at that value and it
   hasn't been true since. That doesn't cover changes made by a version from before keeps lapsed, as
   NOTES.md explains.
@@ -273,7 +283,8 @@ Proved, of what's remembered:
   refused for want of that option.
 - A passage that was published stays published, even after it's taken out of the copy.
 - The story that a command saves has every version of a figure and every use that it had when it
-  was read, unaltered. A passage's line, and the words around it, follow the latest edition.
+  was read, unaltered. A passage's line, its sentence and the words around it follow the latest
+  edition.
 
 Checked each time the story is read: that its parts agree, which some of those proofs rely on. It's
 proved that every command leaves them in agreement. A hand edit that does so too isn't detected.
@@ -287,6 +298,7 @@ Only tested:
   excerpts.
 - That valid copy is accepted, which brackets are prose, and that a tag that's short of brackets is
   refused.
+- Finding sentences, telling apart tags that are alike, and that wrapping changes neither.
 - Whether a tag that's still true is the same use in a live page's next edition, or a new one.
 - The text that's printed, and the list of what's merely overtaken.
 - Writing the story as JSON and reading it back, and saving, which is tried with crashes, power

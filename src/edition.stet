@@ -6,7 +6,8 @@ import ./ledger { Ledger, Reference, Stamp, StatedTime, Timing, VersionId }
 import ./marks { Mark, Scope }
 import ./markup { Tag }
 import ./pairing { Mention, Spelling }
-import ./passage { Passage, remembers }
+import ./passage { Passage, has_only_moved, is_left_to_editors, is_reworded }
+import ./passage { keeps_to_its_sentence, remembers }
 import ./sentences
 import ./times
 import ./usage { Need, Place, Usage }
@@ -522,14 +523,18 @@ pub spec fn stands_for(passage: Passage, tag: Tag, article: Str, status: Status)
     and passage.usage.formula.written == tag.formula.written
     and passage.line == tag.line
     and passage.excerpt == tag.excerpt
+    and passage.setting == tag.setting
 }
 
-// The earlier passages keep their records, and only this article's have moved.
+// The earlier passages keep their records, but for the keeps of a sentence that has changed, and
+// only this article's have moved.
 pub spec fn keeps_earlier(was: [Passage], now: [Passage], article: Str) -> Bool {
   now.size >= was.size and every at, passage in was {
     remembers(passage, now[at])
       and identical(now[at].flags, passage.flags)
-      and identical(now[at].resolutions, passage.resolutions)
+      and is_left_to_editors(passage, now[at])
+      and keeps_to_its_sentence(passage, now[at])
+      and (identical(now[at].resolutions, passage.resolutions) or is_reworded(passage, now[at]))
       and (passage.article == article or now[at].place == passage.place)
   }
 }
@@ -580,8 +585,11 @@ pub fn install(edit passages: List<Passage>, article: Str, status: Status, entri
 
   spec var homes = List<Int>()
   for index, entry in entries {
+    invariant keeps_earlier(old passages, passages, article)
     invariant every later in index..entries.size {
-      if entries[later].continues is some(at) { not is_in(passages[at], article) }
+      if entries[later].continues is some(at) {
+        not is_in(passages[at], article) and has_only_moved((old passages)[at], passages[at])
+      }
     }
 
     invariant homes.size == index and every done, home in homes {

@@ -222,3 +222,37 @@ test "filing an older story's copy again moves no passage, and loses no keep" (
   older.file(filing)
   expect older.passages == story.passages
 }
+
+test "an older story's keep survives wrapping, if its sentence was all on one line" (
+  sentence: Sentence,
+  layout: Layout,
+) {
+  text: List<Text> = ["Floods.", "{sentence.before}[[12|roads]]{sentence.after}"]
+  var older = as_older(overtaken(page(text, Layout { gaps: [], has_paragraphs: false }), [true]))
+  older.file(page(text, layout))
+  expect older.listed().is_empty()
+}
+
+test "a sentence is only ever off the lists if it was kept, word for word" (
+  drawn: List<Edit>,
+  layout: Layout,
+  new_layout: Layout,
+) {
+  (before, after) = (drawn.filter(it => it.fate is not :added), drawn.sorted_by(it => it.new_rank))
+  sentences = after.filter_map(it => it.text(true))
+  (first, second) =
+    (page(before.filter_map(it => it.text(false)), layout), page(sentences, new_layout))
+  var story = overtaken(first, before.map(it => it.is_kept))
+  story.file(second)
+
+  var kept = before.filter(it => it.is_kept).filter_map(it => it.text(false))
+  for passage in story.passages {
+    if passage.place is :live
+        and passage.usage.wording.written == "12"
+        and passage.flags.is_empty() {
+      sentence = sentences[passage.setting?.position else panic("it has just been filed")]
+      expect kept.has(sentence)
+      _ = kept.remove(kept.find(sentence) else panic("it's there"))
+    }
+  }
+}

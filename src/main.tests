@@ -973,7 +973,7 @@ test "a draft's posts follow the latest figures until they're published" with sc
 
 test "a keep stays with its post, and is lost by a tag that moves" with scenarios {
   in_newsroom(() => {
-    _ = ok("publish blog - --live", input: "[[post a]] [[12|roads]]\n[[post b]] Rain.")
+    _ = ok("publish blog - --live", input: "[[post a]] She said [[12|roads]].\n[[post b]] Rain.")
     _ = ok("correct roads 10 --source council")
     _ = ok("resolve C1 --keep --note 'a quote'")
     _ = ok("publish blog -", input: "[[post b]] Rain.\n[[post a]] She said [[12|roads]].")
@@ -1336,7 +1336,7 @@ test "an article from before minutes counted keeps its moment, and its keep" wit
     write_file("figures.json", before_minutes)
     time = each("", " --as-of '2026-11-03 10:45'")
     _ = ok("publish morning -{time}", input: "Still [[12|roads]]")
-    _ = ok("publish quote -{time}", input: "Still [[11|roads]]")
+    _ = ok("publish quote -{time}", input: "Floods. [[11|roads]]")
     _ = ok("update roads 14 --source Police --as-of '2026-11-03 10:45:10'")
     expect listed() == "C2 C5"
     _ = ok("correct roads 13 --version 1 --source County")

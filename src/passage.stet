@@ -58,11 +58,26 @@ pub spec fn is_left_to_editors(was: Passage, now: Passage) -> Bool {
     }
 }
 
+pub spec fn has_only_moved(was: Passage, now: Passage) -> Bool {
+  identical(now, Passage { ..was, place: now.place })
+}
+
 // If any decision still excuses its wording, it's in the very sentence that it was in.
 pub spec fn keeps_to_its_sentence(was: Passage, now: Passage) -> Bool {
   if was.setting is some(before) and any made in now.resolutions { made.accepted is not none } {
     now.setting is some(after) and after.sentence == before.sentence
   }
+}
+
+// It's in another sentence. If an older story didn't record which, at least its line or its excerpt
+// has changed.
+pub spec fn is_reworded(was: Passage, now: Passage) -> Bool {
+  now.setting is some(after)
+    and if was.setting is some(before) {
+      after.sentence != before.sentence
+    } else {
+      now.excerpt != was.excerpt or now.line != was.line
+    }
 }
 
 // The only decisions that have changed are those whose wording is true for their list.
@@ -81,14 +96,36 @@ pub fn Passage.new(article: Str, take usage: Usage, place: Place, tag: Tag) -> P
   Passage { article, usage, place, line: tag.line, excerpt: tag.excerpt, setting: tag.setting }
 }
 
-// Follows the passage into a new edition of its article.
+// Follows the passage into a new edition of its article. Its keeps lapse if its sentence has
+// changed.
 pub fn Passage.carry_over(edit self, place: Place, tag: Tag) {
   proved require place.is_published == @place.is_published
+  claim identical(@resolutions, old @resolutions) or is_reworded(old self, self)
 
+  if not @has_sentence_of(tag) { @resolutions = @resolutions.map(made => made.lapsed()) }
   @place = place
   @line = tag.line
   @excerpt = tag.excerpt
   @setting = tag.setting
+}
+
+fn Passage.has_sentence_of(self, tag: Tag) -> Bool {
+  if @setting is some(known) { return known.sentence == tag.setting.sentence }
+  (@line == tag.line and @excerpt == tag.excerpt) or @excerpt_agrees_with(tag)
+}
+
+// An older story has only an excerpt to go by. Where that stops at a line break, the new sentence
+// or the new excerpt has to stop too, or words may have been added there.
+fn Passage.excerpt_agrees_with(self, tag: Tag) -> Bool {
+  was = sentences.shown_in(@excerpt, tag.wording.written)
+  (shown, whole) = (sentences.shown_in(tag.excerpt, tag.wording.written), tag.setting)
+  has_start = was.before == whole.before
+    or (was.before == shown.before and @line > 1)
+    or (was.before.strip_prefix("… ") is some(rest) and whole.before.ends_with(rest))
+  has_end = was.after == whole.after
+    or was.after == shown.after
+    or (was.after.strip_suffix(" …") is some(rest) and whole.after.starts_with(rest))
+  has_start and has_end
 }
 
 pub fn Passage.take_out(edit self) {

@@ -100,6 +100,7 @@ pub fn Reader.finish(take self) -> List<Setting> {
 }
 
 // Returns as much of a tag's setting as its excerpt shows, which is all that an older story has.
+// Where it's cut short, the … becomes a word of its own.
 pub fn shown_in(excerpt: Str, wording: Str) -> Setting {
   (lead_in, lead_out) = excerpt.cut_text("[{wording}]")
   after = lead_out else ""

@@ -7,7 +7,7 @@ import ./house { Rules }
 import ./ledger { Ledger, Name, Timing, Version, VersionId, keeps_past, keeps_versions }
 import ./marks { Scope }
 import ./passage { Decision, Passage, Unresolved, is_left_to_editors, remembers }
-import ./passage { keeps_to_its_sentence, lapses_only_if_true }
+import ./passage { is_reworded, keeps_to_its_sentence, lapses_only_if_true }
 import ./usage { Need, Usage }
 
 pub type Story {
@@ -36,13 +36,15 @@ pub type Story {
     }
   }
 
-  // Whatever makes wording true again, no keep outlasts that. Nothing else ends one.
+  // Whatever makes wording true again, no keep outlasts that. Nothing else ends one, but for a
+  // change to its sentence.
   claim every method except [add_figure] {
     if succeeds and (old self).has_no_stale_keep() { @has_no_stale_keep() }
   }
   claim every method {
     every at, was in old @passages {
-      @passages.get(at) is some(now) and lapses_only_if_true(was, now, @ledger, @rules)
+      @passages.get(at) is some(now)
+        and (lapses_only_if_true(was, now, @ledger, @rules) or is_reworded(was, now))
     }
   }
 
@@ -449,6 +451,7 @@ fn Story.review(edit self, now: Moment) {
     @passages[at].place == was.place
       and @passages[at].line == was.line
       and @passages[at].excerpt == was.excerpt
+      and @passages[at].setting == was.setting
   }
 
   // Only published wording that was wrong at its stated time is put down for a correction.

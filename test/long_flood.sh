@@ -37,3 +37,19 @@ test "$("$PROGRAM" plain early | grep -c '\[')" -eq 0
 sed 's/Now/Today/' late | "$PROGRAM" publish late - > /dev/null
 "$PROGRAM" report > out
 grep -q '^U19999 late, line 5000 (live): Today ' out
+
+# With no full stops, the copy is one sentence of 10,000 tags. Its keeps outlast new wrapping, but
+# not a new word, and it isn't saved again with each tag.
+tr -d . < late > endless
+"$PROGRAM" add homes 1,000 --source census --story endless.json > /dev/null
+"$PROGRAM" add flooded 223 --source council --story endless.json > /dev/null
+"$PROGRAM" publish page endless --live --story endless.json > /dev/null
+"$PROGRAM" update flooded 300 --source council --story endless.json > out
+"$PROGRAM" resolve $(grep -o '^U[0-9]*' out) --keep --note quote --story endless.json > /dev/null
+tr '\n' ' ' < endless | "$PROGRAM" publish page - --story endless.json > out
+test "$(wc -l < out)" -eq 1
+(cat endless; echo today) | "$PROGRAM" publish page - --story endless.json > out
+grep -qx 'New live updates needed: 5000' out
+
+# "Over 20%" became a new use after the update, so there are 15,000 passages. Allow 1 KB for each.
+test "$(wc -c < endless.json)" -lt 15000000
