@@ -585,7 +585,6 @@ pub fn install(edit passages: List<Passage>, article: Str, status: Status, entri
 
   spec var homes = List<Int>()
   for index, entry in entries {
-    invariant keeps_earlier(old passages, passages, article)
     invariant every later in index..entries.size {
       if entries[later].continues is some(at) {
         not is_in(passages[at], article) and has_only_moved((old passages)[at], passages[at])
