@@ -48,11 +48,14 @@ pub type Story {
     }
   }
 
-  // A keep covers only the sentence that it was given for.
+  // A keep covers only the sentence that it was given for, which only a new edition can change.
   claim every method {
     every at, was in old @passages {
       @passages.get(at) is some(now) and keeps_to_its_sentence(was, now)
     }
+  }
+  claim every method except [file] {
+    every at, was in old @passages { @passages.get(at) is some(now) and not is_reworded(was, now) }
   }
 
   // No change can hide a passage by moving it, or by altering what it's judged against.
