@@ -55,10 +55,10 @@ Copy
   prose.
 - In `[[[`, the first bracket is prose. Any other `[[` has to begin a tag or a mark, so `[[[[` is
   refused.
-- A `]]` outside a tag is prose if both of its brackets close prose ones of its paragraph, which ends
-  at a blank line, or where a post starts or ends. It's still refused if the inner pair has a bar
-  with a number anywhere before it or a formula, in any case, after it. So it is if the outer pair
-  begins with wording and a bar.
+- A `]]` outside a tag is prose if both of its brackets close prose ones of its paragraph, which
+  ends at a blank line, or where a post starts or ends. It's still refused if the inner pair has a
+  bar with a number anywhere before it or a formula, in any case, after it. So it is if the outer
+  pair begins with wording and a bar.
 - `publish` refuses new wording that's untrue, unless it's given `--anyway`. A draft is just listed.
 - Copy with no tags is refused if the article's present copy, draft or published, has any, unless
   it's given `--untagged`. A closed draft has no present copy. On other filings the option has no
@@ -79,7 +79,8 @@ Copy
 - Of tags that only order tells apart, a kept one is only taken to have gone if there are fewer than
   before. If one has just been reworded, their order says which.
 - A page stays live until it's closed, and what has been published can't go back to being a draft.
-- A draft that states a time is judged at that time. One that doesn't is judged by the latest figures.
+- A draft that states a time is judged at that time. One that doesn't is judged by the latest
+  figures.
 
 Posts and stretches
 - A mark is in lower case, and has no bar. One in single brackets is prose.

@@ -203,14 +203,15 @@ its old id.
 These rules have limits:
 - "St. Ives" ends a sentence, though "6.30am" doesn't. Nor does `."`, `।`, `。` or a single line
   break, so a headline with no blank line after it is part of the next sentence.
-- In a sentence that has changed, only the words that run unbroken from the tag count, up to 12 words
-  or 100 bytes on each side. If several sentences are rewritten and moved at once, their ids can swap.
+- In a sentence that has changed, only the words that run unbroken from the tag count, up to 12
+  words or 100 bytes on each side. If several sentences are rewritten and moved at once, their ids
+  can swap.
 - A sentence on either side only counts if it's unchanged, is in the same post, and isn't repeated.
   If the two sides disagree about which tag was taken out, a kept one was.
 - A new sentence counts as a rewrite if one with the same tag has gone. It takes over its id and any
   listing, and isn't refused as untrue, but has no keep.
-- Mending a typo or another figure in a kept sentence ends its keep. Changing another sentence doesn't,
-  even if that's the "At dawn in St." before a kept "Ives …".
+- Mending a typo or another figure in a kept sentence ends its keep. Changing another sentence
+  doesn't, even if that's the "At dawn in St." before a kept "Ives …".
 - A story from before sentences were recorded has only excerpts to go by, until the copy is filed
   again. Filing the same copy loses no keep. NOTES.md has the details.
 
@@ -233,7 +234,7 @@ Proved, of corrections:
 - An update puts a published post that was right on no list at all, except for a stretch whose time
   it covers.
 - Unless an edition states a new time, only a tag that it adds can have it refused as untrue, or
-  bring a correction for wording that was right. A tag counts as added if it was taken out and is put
+  be a new passage that needs a correction. A tag counts as added if it was taken out and is put
   back, or has moved to other marks.
 - New wording only needs a correction as it's filed if `--anyway` let it through.
 
@@ -306,4 +307,5 @@ Only tested:
 
 The lists and the report are also compared with a plain model's, on random stories whose articles
 and blogs go through several editions. With 20,000 passages and a few hundred reports, a command
-takes under half a second. It takes a few seconds if each passage draws on thousands of reports.
+takes under half a second. It takes about a second to reword that many tags that are all alike, and a
+few seconds if each passage draws on thousands of reports.

@@ -247,8 +247,7 @@ test "a Markdown link can begin with a tag, or end with other brackets" with sce
   in_newsroom(() => {
     links = "[[[12|roads]] roads are shut](https://example.org). [Read the\n"
       + "report [PDF]](https://example.org/a)\n"
-    expect ok("plain -", links)
-      == "[12 roads are shut](https://example.org). [Read the\nreport [PDF]](https://example.org/a)\n"
+    expect ok("plain -", links) == links.replace("[[12|roads]]", "12")
     expect ok("publish a -", links) == "a is published, with 1 tagged passage.\n"
     for slip in ["[12|roads]]", "[see [12|roads]]"] {
       expect refused(2, "publish b -", slip) == "line 1: this ]] has no [[ before it"
