@@ -1,36 +1,10 @@
 // These tests run the real command on a simulated machine.
 import shlex
-import time
-import server/scenarios { CommandResult, check_all_or_nothing, check_concurrent }
+import server/scenarios { check_all_or_nothing, check_concurrent }
 import server/scenarios { move_clock, read_file, run_command, start_command, write_file }
-
-// Runs a scene at 18:00 on 9 January 2027, in a story where 12 roads were closed at 09:00.
-// Each command takes a few milliseconds, so the time is soon shown as 18:00:01.
-fn in_newsroom(scene: fn()) {
-  scenarios.run(main, autostart: false, settings: ["USER=ed", "TZ=UTC"], () => {
-    evening = time.parse("2027-01-09T18:00:00Z") else panic("that's a time")
-    move_clock(evening - Clock.now())
-    expect ok("add roads 12 --source council --as-of 09:00")
-      == "roads v1 is 12 as of 2027-01-09 09:00.\n"
-    scene()
-  })
-}
-
-// Runs a command that has to succeed, and returns what it printed.
-fn ok(arguments: Str, input: Str = "") -> Text {
-  result = run_command(arguments, input: input)
-  expect result.stderr == "" and result.exit_code == 0
-  result.stdout
-}
-
-// Runs a command that has to fail and leave the story as it was, and returns its message.
-fn refused(exit_code: Int, arguments: Str, input: Str = "") -> Text {
-  before = read_file("figures.json")
-  result = run_command(arguments, input: input)
-  expect result.exit_code == exit_code and result.stdout == ""
-  expect read_file("figures.json") == before
-  result.stderr.trim_prefix("figures: ").trim_end()
-}
+import ./scenes/newsroom { file_everywhere, in_newsroom, listed, ok, refused }
+import ./scenes/stories { before_minutes, busy_minute, cost_and_reservoir, first_layout }
+import ./scenes/stories { kept_page, mixed_units, recap, twelve_roads }
 
 test "figures are logged, updated and corrected" with scenarios {
   in_newsroom(() => {
@@ -135,9 +109,6 @@ test "a blog whose parts don't agree is refused as damaged" with scenarios {
     expect refused(2, "report").starts_with("the story's file is damaged")
   })
 }
-
-// The program's first version saved this.
-const first_layout: [u8] = embed "golden/first_layout.json"
 
 test "a story that the first version saved is read, and saved again unchanged" with scenarios {
   in_newsroom(() => {
@@ -306,22 +277,6 @@ test "copy that's refused says why" with scenarios {
   })
 }
 
-// Files the same copy as an article, a live page and a draft.
-fn file_everywhere(text: Str) {
-  _ = ok("publish morning - --as-of 10:00", input: text)
-  _ = ok("publish latest - --live", input: text)
-  _ = ok("draft evening -", input: text)
-}
-
-// Returns the ids on the lists.
-fn listed() -> Text {
-  ok("report")
-    .lines()
-    .filter(line => line.get(1) is some('0'..='9'))
-    .map(line => line.cut(' ').0)
-    .join(" ")
-}
-
 test "an update lists the live page and the draft, and only overtakes the article" with scenarios {
   in_newsroom(() => {
     file_everywhere("[[12|roads]] are shut.\n[[More than 10|roads]] are shut.")
@@ -456,10 +411,6 @@ test "wording that's kept is listed again only when its value changes again" wit
     expect listed() == "C1"
   })
 }
-
-// A live page says "No deaths", and was kept when police reported 1. No keep lapsed in the version
-// that saved this.
-const kept_page: [u8] = embed "golden/kept_page.json"
 
 test "a kept page that comes true is listed when it goes back to the kept value" with scenarios {
   in_newsroom(() => {
@@ -824,9 +775,6 @@ test "wording that readers saw gets its correction after it's been taken out" wi
   })
 }
 
-// An article says that the cost is $12m, and a live page that the reservoir is 95% full.
-const cost_and_reservoir: [u8] = embed "golden/cost_and_reservoir.json"
-
 test "a page isn't dropped by copy from a failed pipe, or from plain" with scenarios {
   in_newsroom(() => {
     write_file("figures.json", cost_and_reservoir)
@@ -903,9 +851,6 @@ test "a correction doesn't stand in for an update in another unit" with scenario
     expect listed() == "C1 U1"
   })
 }
-
-// A version that ignored units let that cost be updated to £12m, as of before the article.
-const mixed_units: [u8] = embed "golden/mixed_units.json"
 
 test "a story that mixes units opens, and its copy is listed at the next change" with scenarios {
   in_newsroom(() => {
@@ -1006,9 +951,6 @@ test "a label that's used twice is refused, with its line" with scenarios {
   })
 }
 
-// 12 roads were shut at 08:30 on 3 November.
-const twelve_roads: [u8] = embed "golden/twelve_roads.json"
-
 test "a live blog is followed through its posts and stretches" with scenarios {
   in_newsroom(() => {
     write_file("figures.json", twelve_roads)
@@ -1088,10 +1030,6 @@ test "a live blog is followed through its posts and stretches" with scenarios {
       """
   })
 }
-
-// An article as of 10:00 has one tag of its own, and one in a stretch as of 09:00. Its source has a
-// line break.
-const recap: [u8] = embed "golden/recap.json"
 
 test "show gives a stretch's time, and not its article's" with scenarios {
   in_newsroom(() => {
@@ -1190,10 +1128,6 @@ test "the advice for a tag under marks names the as of mark" with scenarios {
       .contains("with an [[as of TIME]] mark (or --as-of, outside posts and stretches), or")
   })
 }
-
-// On 3 November, roads was 12 at 08:30, 14 at 10:45:10, 15 at 10:45:42 and 18 at 10:46. The first
-// report of homes is 40, at 11:20:59.
-const busy_minute: [u8] = embed "golden/busy_minute.json"
 
 test "copy that states a minute speaks of the latest report within it" with scenarios {
   in_newsroom(() => {
@@ -1324,11 +1258,6 @@ test "a figure's own time is exact, even with no seconds" with scenarios {
     _ = ok("publish a - --as-of {time}", input: "[[{count}|roads]]")
   })
 }
-
-// A version that took every time as exact saved this. roads was 12 at 08:30 and 15 at 10:45:42, and
-// all the copy is as of 10:45. "morning" says 12, "early" says 15, "quote" says 11 and was kept,
-// and a stretch in "blog" says both 12 and 15.
-const before_minutes: [u8] = embed "golden/before_minutes.json"
 
 test "an article from before minutes counted keeps its moment, and its keep" with scenarios {
   in_newsroom(() => {
