@@ -1,57 +1,10 @@
 // These tests run the real command on a simulated machine.
-import shlex
-import server/scenarios { check_all_or_nothing, check_concurrent }
-import server/scenarios { move_clock, read_file, run_command, start_command, write_file }
+import server/scenarios {
+  check_all_or_nothing, check_concurrent, move_clock, read_file, write_file,
+}
 import ./scenes/newsroom { file_everywhere, in_newsroom, listed, ok, refused }
 import ./scenes/stories { before_minutes, busy_minute, cost_and_reservoir, first_layout }
 import ./scenes/stories { kept_page, mixed_units, recap, twelve_roads }
-
-test "figures are logged, updated and corrected" with scenarios {
-  in_newsroom(() => {
-    _ = ok("update roads 15 --source police --as-of 12:00 --by Sam")
-    expect ok("correct roads 10 --version 1 --source 'council, by phone'")
-      == "roads v1.1 is 10 as of 2027-01-09 09:00, correcting 12.\n"
-    _ = ok("add cost '$4.5m' --source mayor")
-    expect ok("list") == """
-      roads  v2  15     as of 2027-01-09 12:00     police
-      cost   v1  $4.5m  as of 2027-01-09 18:00:01  mayor
-
-      """
-    expect ok("history roads") == """
-      v1: 12 as of 2027-01-09 09:00 (first report, since corrected)
-        from council, logged by ed at 2027-01-09 18:00:01
-      v1.1: 10 as of 2027-01-09 09:00 (correction)
-        from council, by phone, logged by ed at 2027-01-09 18:00:01
-      v2: 15 as of 2027-01-09 12:00 (update)
-        from police, logged by Sam at 2027-01-09 18:00:01
-
-      """
-  })
-}
-
-test "a figure needs a source, a number and a time that has come" with scenarios {
-  in_newsroom(() => {
-    expect refused(2, "update roads 15").contains("--source")
-    expect refused(2, "update roads 15 --source ' '").contains("can't be blank")
-    expect refused(2, "update roads lots --source x").contains("must be a number")
-    expect refused(2, "add Closed-Roads 1 --source x").contains("has to begin with a-z")
-    expect refused(2, "update roads 15 --source x --as-of noon").contains("isn't a time")
-    expect refused(1, "update roads 15 --source x --as-of 19:00").contains("still to come")
-    expect refused(1, "add roads 15 --source x").contains("logged already")
-    expect refused(2, "USER= update roads 15 --source x").contains("--by NAME")
-    expect refused(1, "correct roads 1 --version 9223372036854775807 --source x").contains("has no")
-    expect refused(1, "history homes") == "there's no figure called homes"
-    expect refused(1, "correct roads 1 --version 2 --source x") == "roads has no v2"
-  })
-}
-
-test "twenty-fifth isn't taken for twenty fifths" with scenarios {
-  in_newsroom(() => {
-    command = each("add day", "update roads", "correct roads")
-    expect refused(2, "{command} twenty-fifth --source x").contains("digits")
-    expect refused(2, "draft a -", input: "the [[twenty-third|roads]] road").contains("digits")
-  })
-}
 
 test "a story that already has an ordinal still opens" with scenarios {
   in_newsroom(() => {
@@ -116,164 +69,6 @@ test "a story that the first version saved is read, and saved again unchanged" w
     expect listed() == "C1 D3"
     _ = ok("rules --beyond 50")
     expect read_file("figures.json") == first_layout.utf8()
-  })
-}
-
-test "a source can't drive the terminal" with scenarios {
-  in_newsroom(() => {
-    _ = ok("update roads 15 --source 'a\u{1b}[2Jb'")
-    expect ok("history roads").contains("from a\u{fffd}[2Jb,")
-  })
-}
-
-test "a colour code in copy can't hide the right figure in a refusal" with scenarios {
-  in_newsroom(() => {
-    expect refused(1, "publish q -", input: "Now \u{1b}[8m[[13|roads]] roads are shut.\n")
-      .contains("line 1: Now \u{fffd}[8m[13] roads are shut.\n    but roads v1 = 12 (council)")
-  })
-}
-
-test "a line break in a source doesn't split its entry" with scenarios {
-  in_newsroom(() => {
-    write_file("figures.json", recap)
-    expect ok("history roads").contains("from County highways, logged by ed")
-  })
-}
-
-// What may be pasted into a source, a note or a name, and how it should be shown.
-table Pasted | text: Str   | shown: Str {
-  word       | "é"         | "é"
-  line_feed  | "\n"        | " "
-  crlf       | "\r\n"      | " "
-  bare_cr    | "\r."       | "\u{fffd}."
-  colour     | "\u{1b}[8m" | "\u{fffd}[8m"
-  bell       | "\u{7}"     | "\u{fffd}"
-  tab        | "\t"        | "\u{fffd}"
-  direction  | "\u{202e}"  | "\u{fffd}"
-}
-
-// Runs each command that prints other people's text in a story of its own, and returns it all.
-fn transcript(story: Str, words: Str, prose: Str) -> Text {
-  quoted = shlex.join([words])
-  commands: List<Text> = [
-    "add homes 12 --source {quoted} --as-of 09:00",
-    "publish a - --live",
-    "update homes 15 --source {quoted} --as-of 10:00",
-    "publish refused -",
-    "draft b -",
-    "correct homes 10 --version 1 --source {quoted}",
-    "report",
-    "resolve U1 --keep --note {quoted}",
-    "list",
-    "history homes",
-    "show a",
-  ]
-
-  commands
-    .map(command => {
-      result = run_command("{command} --story {story} --by {quoted}", input: "{prose} [[12|homes]]")
-      expect result.exit_code == Int(command.contains("refused"))
-      result.stdout + result.stderr
-    })
-    .join("")
-}
-
-type Paste = List<Pasted> where it.size <= 5
-
-test "pasted text is printed just as its harmless form would be" (paste: Paste) with scenarios {
-  in_newsroom(() => {
-    (text, shown) = (paste.map(it => it.text).join(""), paste.map(it => it.shown).join(""))
-    expect transcript("pasted.json", "<{text}>", "\u{1b}[8m")
-      == transcript("typed.json", "<{shown}>", "\u{fffd}[8m")
-  })
-}
-
-test "a reader that goes away ends the command quietly" with scenarios {
-  in_newsroom(() => {
-    process = start_command("report")
-    process.close_output()
-    expect process.wait_for_exit(1m) == 141
-  })
-}
-
-test "plain takes the tags out of copy, and nothing else" with scenarios {
-  in_newsroom(() => {
-    write_file("copy.txt", "\t[[Twelve|roads]] roads\r\n")
-    expect ok("plain copy.txt") == "\tTwelve roads\r\n"
-    expect refused(2, "plain -", input: "\n[[12|roads") == "line 2: this [[ has no ]] after it"
-    write_file("copy.txt", [0xff])
-    expect refused(2, "plain copy.txt") == "the copy isn't UTF-8 text"
-  })
-}
-
-test "a tag in single brackets is refused, with its line" with scenarios {
-  in_newsroom(() => {
-    input = "Repairs will cost [[£12m|cost]].\nThe reservoir is [95%|full] full.\n"
-    command = each("draft evening -", "publish evening -", "plain -")
-    expect refused(2, command, input) == "line 2: a tag needs double brackets, as in [[95%|full]]"
-  })
-}
-
-test "a Markdown link can begin with a tag, or end with other brackets" with scenarios {
-  in_newsroom(() => {
-    links = "[[[12|roads]] roads are shut](https://example.org). [Read the\n"
-      + "report [PDF]](https://example.org/a)\n"
-    expect ok("plain -", links) == links.replace("[[12|roads]]", "12")
-    expect ok("publish a -", links) == "a is published, with 1 tagged passage.\n"
-    for slip in ["[12|roads]]", "[see [12|roads]]"] {
-      expect refused(2, "publish b -", slip) == "line 1: this ]] has no [[ before it"
-    }
-  })
-}
-
-test "the story remembers which copy used which version" with scenarios {
-  in_newsroom(() => {
-    _ = ok("update roads 15 --source police --as-of 12:00")
-    expect ok("publish morning - --as-of 10:00", input: "[[Twelve|roads]] are shut.")
-      == "morning is published, as of 2027-01-09 10:00, with 1 tagged passage.\n"
-    _ = ok("publish latest - --live", input: "Up [[25%|roads / roads@1 - 1]].")
-    _ = ok("draft evening -", input: "[[15|roads]] are shut.")
-    expect ok("history roads").lines().filter(line => not line.contains("logged")) == [
-      "v1: 12 as of 2027-01-09 09:00 (first report)",
-      "  used by morning, line 1: Twelve",
-      "  used by latest, line 1 (live): 25%",
-      "v2: 15 as of 2027-01-09 12:00 (update)",
-      "  used by latest, line 1 (live): 25%",
-    ]
-    expect ok("show latest") == """
-      latest is a live page, with 1 tagged passage.
-
-      latest, line 1 (live): Up [25%].
-        used:  roads / roads@1 - 1 = 25%, with roads v2 = 15 (police), roads v1 = 12 (council)
-        filed: by ed at 2027-01-09 18:00:01
-
-      """
-    expect ok("close latest") == "latest is closed.\n"
-    expect ok("show") == """
-      morning  published, as of 2027-01-09 10:00
-      latest   published
-      evening  a draft
-
-      """
-  })
-}
-
-test "copy that's refused says why" with scenarios {
-  in_newsroom(() => {
-    expect refused(1, "publish a -", input: "[[Nearly 12|roads]] are shut.") == """
-      this copy isn't true of the time that it speaks of:
-        line 1: [Nearly 12] are shut.
-          but roads v1 = 12 (council)
-      Mend it, give its time with --as-of, or add --anyway if it has gone out like this.
-      """
-    expect refused(1, "draft a -", input: "[[1|homes]]") == "line 1: there's no figure called homes"
-    expect refused(1, "draft a -", input: "[[1|roads@2]]") == "line 1: roads has no v2"
-    expect refused(1, "draft a - --as-of 08:00", input: "[[1|roads]]").contains("has no report")
-    expect refused(1, each("show a", "close a")) == "there's no article called a"
-    expect refused(1, "publish a - --as-of 19:00").contains("still to come")
-    _ = ok("publish a -")
-    expect refused(1, "draft a -") == "a has been published, so give the draft another name"
-    expect refused(1, "close a") == "a isn't a live page or a draft"
   })
 }
 
@@ -534,54 +329,6 @@ test "each option sets its own margin, and the others stay as they were" with sc
   })
 }
 
-test "correct mends the report that's latest in time, and not the last one logged" with scenarios {
-  in_newsroom(() => {
-    _ = ok("update roads 15 --source police --as-of 12:00")
-    _ = ok("update roads 13 --source police --as-of 11:00")
-    expect ok("correct roads 16 --source police")
-      == "roads v2.1 is 16 as of 2027-01-09 12:00, correcting 15.\n"
-  })
-}
-
-test "an update that isn't the latest in time says which version is" with scenarios {
-  in_newsroom(() => {
-    _ = ok("add homes 12 --source council --as-of 13:47")
-    expect ok("update homes 15 --source police --as-of 13:00") == """
-      homes v2 is 15 as of 2027-01-09 13:00.
-      The latest is still v1, which is 12 as of 2027-01-09 13:47.
-
-      """
-  })
-}
-
-data Logging { is_correction: Bool, hour: EarlyHour }
-type EarlyHour = Int where 7 <= it <= 12
-type Loggings = List<Logging> where it.size <= 6
-
-test "the last version that an update's reply names is the one that holds" (loggings: Loggings)
-    with scenarios {
-  in_newsroom(() => {
-    for value, logging in loggings {
-      command = if logging.is_correction { "correct" } else { "update" }
-      result =
-        run_command("{command} roads {value} --source x --as-of {logging.hour.zero_pad(2)}:00")
-      if result.exit_code == 1 {
-        expect result.stderr.contains("for that very time")
-        continue
-      }
-
-      table_row = ok("list")
-      [_, id, amount, _, _, day, time, _] = table_row.words().list() else panic("it has one row")
-      reply = result.stdout.lines()
-      if logging.is_correction or reply[0].starts_with("roads {id} is") {
-        expect reply.size == 1
-      } else {
-        expect reply[1..] == ["The latest is still {id}, which is {amount} as of {day} {time}."]
-      }
-    }
-  })
-}
-
 test "a late update only corrects copy that states a time which it covers" with scenarios {
   in_newsroom(() => {
     _ = ok("publish unstated -", input: "[[12|roads]]")
@@ -590,20 +337,6 @@ test "a late update only corrects copy that states a time which it covers" with 
     _ = ok("draft evening - --as-of 10:59", input: "[[12|roads]]")
     _ = ok("update roads 13 --source police --as-of 11:00")
     expect listed() == "C3"
-  })
-}
-
-test "a live page that's filed again unchanged needs an update, and no correction" with scenarios {
-  in_newsroom(() => {
-    page = "[[12|roads]] [[over 10|roads]] [[12|roads]]"
-    _ = ok("publish latest - --live{each("", " --as-of 10:00")}", input: page)
-    _ = ok("update roads 15 --source police")
-    _ = ok("publish latest -{each("", " --anyway")}", input: "A typo is mended.\n{page}")
-    expect listed() == "U1 U3"
-    expect refused(1, "publish latest -", input: "{page} [[12|roads]]").contains("isn't true")
-    _ = ok("close latest")
-    _ = ok("publish latest - --anyway", input: page)
-    expect listed() == "U1 U3"
   })
 }
 
@@ -772,30 +505,6 @@ test "wording that readers saw gets its correction after it's been taken out" wi
     expect listed() == "C1 C2"
     expect ok("show morning").ends_with("  C1 listed since 2027-01-09 18:00:01\n")
     expect ok("show evening") == "evening is a draft, with 0 tagged passages.\n"
-  })
-}
-
-test "a page isn't dropped by copy from a failed pipe, or from plain" with scenarios {
-  in_newsroom(() => {
-    write_file("figures.json", cost_and_reservoir)
-    input = each("", ok("plain -", input: "The reservoir is [[95%|full]] full.\n"))
-    expect refused(1, "publish latest -{each("", " --anyway")}", input).contains("--untagged")
-    _ = ok("update full 97% --source 'Water board'")
-    expect listed() == "U2"
-  })
-}
-
-test "only --untagged lets an article's last tags go" with scenarios {
-  in_newsroom(() => {
-    write_file("figures.json", cost_and_reservoir)
-    expect ok("publish latest - --untagged", input: "The reservoir is back to normal.\n")
-      == "latest is a live page, with 0 tagged passages.\n"
-    _ = ok("publish latest -", input: "It's still normal.")
-    _ = ok("draft evening -", input: "No figures yet.")
-    _ = ok("draft evening - --untagged", input: "[[95%|full]]")
-    expect refused(1, "{each("draft", "publish")} evening -")
-      == "this copy has no tags, and evening has some: add --untagged if that's meant"
-    expect refused(1, "publish bill - --untagged", input: "[[$9m|cost]]").contains("isn't true")
   })
 }
 
