@@ -3,6 +3,9 @@
 // 12 roads were shut at 08:30 on 3 November.
 pub const twelve_roads: [u8] = embed "../golden/twelve_roads.json"
 
+// 75 of 200 roads were closed at 09:00 on 3 November.
+pub const closed_of_roads: [u8] = embed "../golden/closed_of_roads.json"
+
 // An article as of 10:00 has one tag of its own, and one in a stretch as of 09:00. Its source has a
 // line break.
 pub const recap: [u8] = embed "../golden/recap.json"
