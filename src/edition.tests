@@ -1,7 +1,6 @@
 import json
-import ./markup
 import ./passage { Decision }
-import ./samples { stamp, version }
+import ./samples { filing, stamp, story_of_twelve_roads, version }
 import ./story { Item, Story }
 
 const attribution = "said the county highways department in a statement,"
@@ -59,22 +58,12 @@ fn Edit.text(self, is_second: Bool) -> Text? {
 }
 
 fn page(sentences: [Text], layout: Layout) -> Filing {
-  Filing {
-    article: "a",
-    tags: markup.parse(layout.text(sentences)).tags,
-    marks: [],
-    status: :live,
-    allows_untrue: true,
-    allows_untagged: true,
-    stamp: stamp(),
-    zone: Zone.new_utc(),
-  }
+  Filing { ..filing(:live, layout.text(sentences)), allows_untrue: true, allows_untagged: true }
 }
 
 // Publishes a live page that says 12, updates the figure to 15, and keeps these passages.
 fn overtaken(first: Filing, kept: [Bool]) -> Story {
-  var story = Story.new()
-  story.add_figure("roads", version("12", 9))
+  var story = story_of_twelve_roads()
   story.file(first)
   _ = story.update_figure("roads", version("15", 12))
   decision = Decision { stamp: stamp(), note: "history", keeps_wording: true }
@@ -216,10 +205,10 @@ test "filing an older story's copy again moves no passage, and loses no keep" (
   layout: Layout,
 ) {
   text = sentences.map(it => "{it.before}[[12|roads]]{it.after}") + written(repeats)
-  filing = page(text, layout)
-  story = overtaken(filing, keeps.first_items(filing.tags.size))
+  sent = page(text, layout)
+  story = overtaken(sent, keeps.first_items(sent.tags.size))
   var older = as_older(story)
-  older.file(filing)
+  older.file(sent)
   expect older.passages == story.passages
 }
 

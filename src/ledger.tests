@@ -1,7 +1,7 @@
 import ./samples { hour, version }
 
 // 12 roads were closed at 09:00, and 15 at 12:00.
-fn flood() -> Ledger {
+fn twelve_then_fifteen() -> Ledger {
   var ledger = Ledger.new()
   ledger.add("roads", version("12", 9))
   _ = ledger.update("roads", version("15", 12))
@@ -14,7 +14,7 @@ fn Ledger.roads(self, timing: Timing, pin: Size? = none) -> Text? {
 }
 
 test "an update holds from its own time on" {
-  ledger = flood()
+  ledger = twelve_then_fifteen()
   expect ledger.roads(:stated(hour(8))) is none
   expect ledger.roads(:stated(hour(each(9, 11)))) == "v1 12"
   expect ledger.roads(:stated(hour(12))) == "v2 15"
@@ -24,7 +24,7 @@ test "an update holds from its own time on" {
 }
 
 test "a minute takes in its last instant, and not the next minute's first" {
-  var ledger = flood()
+  var ledger = twelve_then_fifteen()
   _ = ledger.update("roads", Version { ..version("18", 12), as_of: hour(12) + 1m })
   expect ledger.roads(:minute(hour(12) - 1m)) == "v1 12"
   expect ledger.roads(:minute(hour(12))) == "v2 15"
@@ -35,7 +35,7 @@ test "a minute takes in its last instant, and not the next minute's first" {
 }
 
 test "a correction changes the past, and leaves later reports alone" {
-  var ledger = flood()
+  var ledger = twelve_then_fifteen()
   _ = ledger.correct("roads", 0, version("10", 9))
   expect ledger.roads(:stated(hour(10))) == "v1.1 10"
   expect ledger.roads(:logged(1)) == "v1.1 10"
@@ -44,7 +44,7 @@ test "a correction changes the past, and leaves later reports alone" {
 }
 
 test "an update that's logged late only counts for a stated time" {
-  var ledger = flood()
+  var ledger = twelve_then_fifteen()
   _ = ledger.update("roads", version("13", 10))
   expect ledger.roads(:stated(hour(11))) == "v3 13"
   expect ledger.roads(:logged(1)) == "v1 12"
@@ -52,19 +52,19 @@ test "an update that's logged late only counts for a stated time" {
 }
 
 test "a correction can mend a report's time" {
-  var ledger = flood()
+  var ledger = twelve_then_fifteen()
   _ = ledger.correct("roads", 1, version("15", 8))
   expect ledger.roads(:latest) == "v1 12"
   expect ledger.roads(:stated(hour(8))) == "v2.1 15"
 }
 
 test "what's refused changes nothing" {
-  var ledger = flood()
+  var ledger = twelve_then_fifteen()
   expect ledger.add("roads", version("1", 13)) fails :name_taken(_)
   expect ledger.add("homes", version("1", 101)) fails :in_future
   expect ledger.update("homes", version("1", 13)) fails :no_figure(_)
   expect ledger.update("roads", version("1", 9)) fails :same_time(_, 0)
   expect ledger.correct("roads", 0, version("1", 12)) fails :same_time(_, 1)
   expect ledger.correct("roads", 2, version("1", 13)) fails :no_report(_, 2)
-  expect ledger == flood()
+  expect ledger == twelve_then_fifteen()
 }

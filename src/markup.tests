@@ -36,7 +36,9 @@ table Piece | text: Str {
   newline   | "\n"
 }
 
-test "no brackets are left in copy that's accepted" (pieces: List<Piece>) {
+test "without single brackets, copy is only accepted if each [[ and ]] is a tag's" (
+  pieces: List<Piece>,
+) {
   markup = parse(pieces.map(piece => piece.text).join("")) catch _ { return }
   expect not markup.plain.contains("[[") and not markup.plain.contains("]]")
   expect markup.tags.size == pieces.count(piece => piece is :tag)

@@ -4,11 +4,10 @@ import json
 import zone { Zone }
 import ./edition { Filing, Status }
 import ./house { Rules }
-import ./ledger { Stamp, Version }
+import ./ledger { Stamp, StatedTime, Version }
 import ./lists
-import ./markup
 import ./passage { Decision }
-import ./samples { hour, stamp, version }
+import ./samples { filing, hour, stamp, version }
 import ./story { Item, Story }
 import ./times
 import ./usage
@@ -56,6 +55,10 @@ table Stated  | clock: Str | until: Int {
 }
 
 fn Stated.written(self) -> Text { "1970-01-01 {@clock}" }
+
+fn Stated.as_read(self) -> StatedTime {
+  times.stated(@written(), times.parse_dated(@written(), Zone.new_utc()))
+}
 
 // All copy is filed at 05:00:20, before the last of those minutes is over.
 const filed_second = 18020
@@ -413,26 +416,19 @@ fn written(lines: [Line], number: Size, is_reworded: Bool) -> Text {
   text
 }
 
-fn filing(page: Size, sent: Edition, lines: [Line], number: Size) -> Filing {
-  markup.Markup { tags, marks, .. } =
-    markup.parse(written(all_lines(sent.phrases, lines), number, sent.is_reworded))
+fn Edition.as_filed(self, page: Size, lines: [Line], number: Size) -> Filing {
+  text = written(all_lines(@phrases, lines), number, @is_reworded)
   Filing {
+    ..filing(@status, text, @time.map(time => time.as_read())),
     article: "{page}",
-    tags,
-    marks,
-    status: sent.status,
-    stated: sent.time.map(
-      time => times.stated(time.written(), times.parse_dated(time.written(), Zone.new_utc()))
-    ),
-    allows_untrue: sent.anyway,
-    allows_untagged: sent.untagged,
+    allows_untrue: @anyway,
+    allows_untagged: @untagged,
     stamp: Stamp { by: "ed", at: Moment.from_seconds(filed_second) },
-    zone: Zone.new_utc(),
   }
 }
 
 fn file_in_both(page: Size, sent: Edition, lines: [Line], edit story: Story, edit model: Model) {
-  real = filing(page, sent, lines, model.filings)
+  real = sent.as_filed(page, lines, model.filings)
   model.filings += 1
   match model.file(page, sent, lines) {
     :filed => expect story.file(real) succeeds
@@ -591,7 +587,7 @@ fn compare(steps: [Step]) {
     time = Stated.all.first_where(it => page.point == :at(it.until))
     Page { status, phrases, is_reworded, .. } = page
     sent = Edition { status, phrases, time, anyway: true, is_reworded }
-    again = filing(at, sent, page.lines, model.filings)
+    again = sent.as_filed(at, page.lines, model.filings)
     story.file(again) catch edition.Refusal(:no_version(_, _, _)) {
       // Its report has since been moved to a later time.
       expect time is not none or page.lines.any(line => line.stretch is not none)

@@ -1,5 +1,9 @@
-// Short ways for tests to write times and figures.
-import ./ledger { Amount, Stamp, Version }
+// Short ways for tests to write times, figures and copy.
+import zone { Zone }
+import ./edition { Filing, Status }
+import ./ledger { Amount, Stamp, StatedTime, Version }
+import ./markup { Markup }
+import ./story { Story }
 
 pub fn hour(number: Int) -> Moment { Moment.epoch() + 1h * number }
 
@@ -12,4 +16,17 @@ pub fn version(amount: Str, as_of_hour: Int) -> Version {
     source: "council",
     logged: stamp(),
   }
+}
+
+// The copy of an article called "a", which is filed in UTC.
+pub fn filing(status: Status, text: Str, stated: StatedTime? = none) -> Filing {
+  Markup { tags, marks, .. } = markup.parse(text)
+  Filing { article: "a", tags, marks, status, stated, stamp: stamp(), zone: Zone.new_utc() }
+}
+
+// A story with one figure, roads, which was 12 at 09:00.
+pub fn story_of_twelve_roads() -> Story {
+  var story = Story.new()
+  story.add_figure("roads", version("12", 9))
+  story
 }

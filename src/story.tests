@@ -1,20 +1,5 @@
-import zone { Zone }
 import ./edition { Status }
-import ./markup
-import ./samples { hour, stamp, version }
-
-// 12 roads were closed at 09:00.
-fn flood() -> Story {
-  var story = Story.new()
-  story.add_figure("roads", version("12", 9))
-  story
-}
-
-fn filing(status: Status, text: Str, time: Moment? = none) -> Filing {
-  stated = time.map(moment => Timing.stated(moment))
-  markup.Markup { tags, marks, .. } = markup.parse(text)
-  Filing { article: "a", tags, marks, status, stated, stamp: stamp(), zone: Zone.new_utc() }
-}
+import ./samples { filing, hour, story_of_twelve_roads, version }
 
 fn Story.uses(self) -> List<Text> {
   @passages.map(passage => {
@@ -24,7 +9,7 @@ fn Story.uses(self) -> List<Text> {
 }
 
 test "a draft's passages give way to the published ones" {
-  var story = flood()
+  var story = story_of_twelve_roads()
   story.file(filing(:draft, "[[over 10|roads]]"))
   _ = story.update_figure("roads", version("15", 12))
   story.file(filing(:fixed, "[[over 10|roads]], up [[3|roads - roads@1]]"))
@@ -33,7 +18,7 @@ test "a draft's passages give way to the published ones" {
 }
 
 test "an article that's mended later still speaks of its own time" {
-  var story = flood()
+  var story = story_of_twelve_roads()
   story.file(filing(:fixed, "[[12|roads]] rods"))
   _ = story.update_figure("roads", version("15", 12))
   story.file(filing(:fixed, "Flood\n[[12|roads]] roads, or [[a dozen|roads]]"))
@@ -41,12 +26,12 @@ test "an article that's mended later still speaks of its own time" {
   expect story.passages[0].line == 2
 
   expect story.file(filing(:fixed, "[[15|roads]]")) fails :untrue(_)
-  story.file(filing(:fixed, "[[15|roads]]", time: hour(13)))
+  story.file(filing(:fixed, "[[15|roads]]", :stated(hour(13))))
   expect story.uses() == ["12 v1 replaced", "a dozen v1 replaced", "15 v2 fixed"]
 }
 
 test "each version that a live page has used is remembered once" {
-  var story = flood()
+  var story = story_of_twelve_roads()
   page = "[[over 10|roads]] [[12|roads]]"
   story.file(filing(:live, page))
   story.add_figure("homes", version("1", 9))
@@ -63,33 +48,33 @@ test "each version that a live page has used is remembered once" {
 }
 
 test "a tag that's used twice is two passages" {
-  var story = flood()
+  var story = story_of_twelve_roads()
   story.file(filing(:fixed, "[[12|roads]] [[12|roads]]"))
   story.file(filing(:fixed, "[[12|roads]]"))
   expect story.uses() == ["12 v1 fixed", "12 v1 replaced"]
 }
 
 test "copy that's refused changes nothing" {
-  var story = flood()
+  var story = story_of_twelve_roads()
   expect story.file(filing(:draft, "[[1|homes]]")) fails :no_version(1, _, _)
   expect story.file(filing(:draft, "[[12|roads@2]]")) fails :no_version(1, _, _)
-  expect story.file(filing(:fixed, "[[12|roads]]", time: hour(8))) fails :no_version(1, _, _)
-  expect story.file(filing(:fixed, "[[12|roads]]", time: hour(101))) fails :in_future
+  expect story.file(filing(:fixed, "[[12|roads]]", :stated(hour(8)))) fails :no_version(1, _, _)
+  expect story.file(filing(:fixed, "[[12|roads]]", :stated(hour(101)))) fails :in_future
   expect story.file(filing(:live, "[[12|roads]] [[11|roads]]")) fails :untrue([_])
-  expect story == flood()
+  expect story == story_of_twelve_roads()
 }
 
 test "untrue copy can be drafted, or recorded as published on purpose" {
-  var story = flood()
+  var story = story_of_twelve_roads()
   story.file(filing(:draft, "[[11|roads]]"))
   story.file(Filing { ..filing(:fixed, "[[11|roads]]"), allows_untrue: true })
   expect story.uses() == ["11 v1 discarded", "11 v1 fixed"]
 }
 
 test "a draft that drops its stated time is judged by the latest figures" {
-  var story = flood()
+  var story = story_of_twelve_roads()
   _ = story.update_figure("roads", version("15", 12))
-  story.file(filing(:draft, "[[12|roads]]", time: hour(10)))
+  story.file(filing(:draft, "[[12|roads]]", :stated(hour(10))))
   expect story.listed().is_empty()
   story.file(filing(:draft, "[[12|roads]]"))
   expect story.listed() == [Item { need: :redraft, passage: 1 }]
@@ -152,7 +137,7 @@ test "wording in one unit is never true of a plain sum in another" (
 
 test "an update has to be in the unit of the latest version" {
   (latest, next) = (each(Half.all), each(Half.all))
-  var story = flood()
+  var story = story_of_twelve_roads()
   _ = story.update_figure("roads", version("15", 12))
   _ = story.update_figure("roads", version("13", 10))
   _ = story.correct_figure("roads", 1, version(latest.text, 12))

@@ -1,7 +1,7 @@
 import ./samples { hour, stamp, version }
 
 // At 09:00, 12 of 100 roads were closed.
-fn flood() -> Ledger {
+fn twelve_of_a_hundred() -> Ledger {
   var ledger = Ledger.new()
   ledger.add("closed", version("12", 9))
   ledger.add("roads", version("100", 9))
@@ -26,7 +26,7 @@ fn Usage.due(self, place: Place, ledger: Ledger, rules: Rules = Rules {}) -> Tex
 }
 
 test "an update overtakes an article, and calls for no correction" {
-  var ledger = flood()
+  var ledger = twelve_of_a_hundred()
   _ = ledger.update("closed", version("15", 12))
   usage = said("12%", "closed / roads")
   expect usage.due(each(:fixed, :replaced, :discarded), ledger) == ""
@@ -38,7 +38,7 @@ test "an update overtakes an article, and calls for no correction" {
 }
 
 test "a correction reaches wording that it makes untrue, through either side of a share" {
-  var ledger = flood()
+  var ledger = twelve_of_a_hundred()
   _ = ledger.correct("roads", 0, version("110", 9))
   expect said("12%", "closed / roads").due(each(:fixed, :live, :replaced), ledger) == "C"
   expect said("12%", "closed / roads").due(:discarded, ledger) == ""
@@ -47,23 +47,23 @@ test "a correction reaches wording that it makes untrue, through either side of 
 }
 
 test "a live page that was wrong needs an update too once the figure moves on" {
-  var ledger = flood()
+  var ledger = twelve_of_a_hundred()
   _ = ledger.update("closed", version("15", 12))
   expect said("11", "closed").due(:live, ledger) == "CU"
 }
 
 test "being right later doesn't excuse being wrong at the time" {
-  var ledger = flood()
+  var ledger = twelve_of_a_hundred()
   _ = ledger.update("closed", version("15", 12))
   expect said("15", "closed").due(:live, ledger) == "C"
 }
 
 test "stricter house rules call for an update, but not a correction" {
-  expect said("nearly 13", "closed").due(:live, flood(), Rules { nearly: 5 }) == "U"
+  expect said("nearly 13", "closed").due(:live, twelve_of_a_hundred(), Rules { nearly: 5 }) == "U"
 }
 
 test "a share of nothing can't be right" {
-  var ledger = flood()
+  var ledger = twelve_of_a_hundred()
   _ = ledger.correct("roads", 0, version("0", 9))
   expect said("12%", "closed / roads").due(:fixed, ledger) == "C"
 }
