@@ -10,7 +10,7 @@ import ./passage { Decision }
 import ./samples { filing, hour, stamp, version }
 import ./story { Item, Story }
 import ./times
-import ./usage
+import ./usage { Need }
 
 table Figure | position: Size {
   north      | 0
@@ -131,7 +131,10 @@ data Page {
   is_reworded: Bool,
 }
 
-// One passage. Its lists are C, U and D, in that order.
+// How a passage stands with one list. `accepted` is the value that an editor last resolved it at.
+data Standing { is_listed: Bool = false, accepted: Worth? = none, is_kept: Bool = false }
+
+// One passage.
 data Piece {
   page: Size,
   status: Status,
@@ -142,9 +145,17 @@ data Piece {
   reports: List<Size>,
   was_strict: Bool,
   is_in_copy: Bool = true,
-  listed: [Bool; 3] = [false; 3],
-  accepted: [Worth?; 3] = [none; 3],
-  is_kept: [Bool; 3] = [false; 3],
+  correction: Standing = Standing {},
+  update: Standing = Standing {},
+  redraft: Standing = Standing {},
+}
+
+fn Piece.on(self, list: Need) -> edit Standing {
+  match list {
+    :correction => @correction
+    :update => @update
+    :redraft => @redraft
+  }
 }
 
 data Model {
@@ -214,17 +225,17 @@ fn Model.is_right(self, phrase: Phrase, point: Point, is_strict: Bool) -> Bool {
 }
 
 // Returns the value that's at odds with the piece, if it belongs on this list.
-fn Model.problem(self, piece: Piece, list: Size) -> Worth? {
+fn Model.problem(self, piece: Piece, list: Need) -> Worth? {
   now = @value(piece.phrase, @known)
   then = @value(piece.phrase, @known_at(piece.point))
   was_wrong = not @is_right(piece.phrase, piece.point, piece.was_strict)
-  if list == 0 and piece.status is not :draft and was_wrong { return then }
+  if list is :correction and piece.status is not :draft and was_wrong { return then }
   if not piece.is_in_copy { return none }
-  if list == 1 and piece.status is :live and not is_true(piece.phrase, now, @is_strict) {
-    if not was_wrong or now != then or piece.accepted[0] == then { return now }
+  if list is :update and piece.status is :live and not is_true(piece.phrase, now, @is_strict) {
+    if not was_wrong or now != then or piece.correction.accepted == then { return now }
   }
 
-  if list == 2 and piece.status is :draft and not is_true(piece.phrase, then, @is_strict) {
+  if list is :redraft and piece.status is :draft and not is_true(piece.phrase, then, @is_strict) {
     return then
   }
 
@@ -232,32 +243,32 @@ fn Model.problem(self, piece: Piece, list: Size) -> Worth? {
 }
 
 // Returns the value that an editor accepts by taking the piece off this list.
-fn Model.untrue_of(self, piece: Piece, list: Size) -> Worth? {
+fn Model.untrue_of(self, piece: Piece, list: Need) -> Worth? {
   now = @value(piece.phrase, @known)
   is_live = piece.status is :live and piece.is_in_copy
-  if list == 1 and is_live and not is_true(piece.phrase, now, @is_strict) { return now }
+  if list is :update and is_live and not is_true(piece.phrase, now, @is_strict) { return now }
   @problem(piece, list)
 }
 
-fn Model.is_true_for(self, piece: Piece, list: Size) -> Bool {
-  if list == 0 {
+fn Model.is_true_for(self, piece: Piece, list: Need) -> Bool {
+  if list is :correction {
     return @is_right(piece.phrase, piece.point, piece.was_strict)
   }
 
-  value = @value(piece.phrase, @known_at(if list == 1 { :now } else { piece.point }))
+  value = @value(piece.phrase, @known_at(if list is :update { :now } else { piece.point }))
   is_true(piece.phrase, value, @is_strict)
 }
 
 fn Model.review(edit self) {
   for at in 0..@pieces.size {
-    for list in 0..3 {
-      if @pieces[at].is_kept[list] and @is_true_for(@pieces[at], list) {
-        @pieces[at].accepted[list] = none
+    for list in Need.all {
+      if @pieces[at].on(list).is_kept and @is_true_for(@pieces[at], list) {
+        @pieces[at].on(list).accepted = none
       }
 
       problem = @problem(@pieces[at], list)
-      if problem is not none and problem != @pieces[at].accepted[list] {
-        @pieces[at].listed[list] = true
+      if problem is not none and problem != @pieces[at].on(list).accepted {
+        @pieces[at].on(list).is_listed = true
       }
     }
   }
@@ -266,8 +277,8 @@ fn Model.review(edit self) {
 fn Model.listed(self) -> List<Item> {
   var items = List<Item>()
   for at, piece in @pieces {
-    for list, need in [usage.Need.correction, :update, :redraft] {
-      if piece.listed[list] { items.push(Item { need, passage: at }) }
+    for need in Need.all {
+      if piece.on(need).is_listed { items.push(Item { need, passage: at }) }
     }
   }
 
@@ -330,7 +341,10 @@ fn Model.file(edit self, page: Size, sent: Edition, lines: [Line]) -> Outcome {
       has_same_reports = twin.point is :known(_) and twin.reports == reports
       if twin.point == point or (point is :known(_) and (not is_right or has_same_reports)) {
         pieces[at] = Piece { ..twin, status: kind, position }
-        if sent.is_reworded != @pages[page].is_reworded { pieces[at].accepted = [none; 3] }
+        if sent.is_reworded != @pages[page].is_reworded {
+          for list in Need.all { pieces[at].on(list).accepted = none }
+        }
+
         continue
       }
     }
@@ -364,7 +378,9 @@ fn Model.file(edit self, page: Size, sent: Edition, lines: [Line]) -> Outcome {
 }
 
 fn Piece.keeps(self) -> Size {
-  [0, 1, 2].count(list => @is_kept[list] and @accepted[list] is not none and not @listed[list])
+  [@correction, @update, @redraft].count(it => {
+    it.is_kept and it.accepted is not none and not it.is_listed
+  })
 }
 
 // The pieces that are like this line, in order. If there's room for fewer, kept ones go first.
@@ -521,9 +537,9 @@ fn take_step(step: Step, edit story: Story, edit model: Model) {
     }
     :resolve(choice, keeps_wording) => {
       item = model.listed().get(choice.number) else return
-      list = Int(item.need)
+      list = item.need
       piece = model.pieces[item.passage]
-      (accepted, live) = (model.untrue_of(piece, list), model.untrue_of(piece, 1))
+      (accepted, live) = (model.untrue_of(piece, list), model.untrue_of(piece, :update))
       decision = Decision { stamp: stamp(), note: "seen", keeps_wording }
       if accepted is not none and piece.is_in_copy and not keeps_wording {
         expect story.resolve(item, decision) fails :still_untrue
@@ -531,14 +547,14 @@ fn take_step(step: Step, edit story: Story, edit model: Model) {
       }
 
       story.resolve(item, decision)
-      model.pieces[item.passage].accepted[list] = accepted
-      model.pieces[item.passage].is_kept[list] = keeps_wording
-      model.pieces[item.passage].listed[list] = false
+      model.pieces[item.passage].on(list) = Standing { accepted, is_kept: keeps_wording }
 
       // To keep a live page that's still wrong in the same way is to keep it from an update too.
-      if list == 0 and not piece.listed[1] and live is not none and live == accepted {
-        model.pieces[item.passage].accepted[1] = live
-        model.pieces[item.passage].is_kept[1] = true
+      if list is :correction
+          and not piece.update.is_listed
+          and live is not none
+          and live == accepted {
+        model.pieces[item.passage].update = Standing { accepted: live, is_kept: true }
       }
     }
     :set_strict(is_strict) => {
@@ -548,13 +564,19 @@ fn take_step(step: Step, edit story: Story, edit model: Model) {
   }
 }
 
+table heading_of(list: Need) -> Str {
+  :correction => "Corrections"
+  :update     => "Live updates"
+  :redraft    => "Stale drafts"
+}
+
 // Reads the entries back from the report, each from under its own heading.
 fn printed(story: Story) -> List<Item> {
   var items = List<Item>(), heading = ""
   for line in lists.report(story, false, Zone.new_utc()).lines() {
     if line.is_empty() or line.starts_with(" ") { continue }
     if Item.read(line.cut(' ').0) is some(item) {
-      expect heading.starts_with(["Corrections", "Live updates", "Stale drafts"][Int(item.need)])
+      expect heading.starts_with(heading_of(item.need))
       items.push(item)
     } else {
       heading = line
