@@ -5,7 +5,8 @@ import ./house { Rules }
 import ./ledger { Ledger, Reference, Stamp, StatedTime, Timing, VersionId }
 import ./marks { Mark, Scope }
 import ./markup { Tag }
-import ./pairing { Mention, Spelling }
+import ./mention { Mention, Spelling }
+import ./pairing
 import ./passage { Passage, has_only_moved, is_left_to_editors, is_reworded }
 import ./passage { keeps_to_its_sentence, remembers }
 import ./sentences

@@ -1,30 +1,21 @@
 // Tells apart tags that are spelled alike: by an unchanged sentence, then by the words around them,
 // and then by their order in the copy.
-import ./pairing { Mention }
+import ./mention { Mention }
 
-// The lower a mention's turn, the sooner it's paired. Two that belong together have the same one.
-pub data Turns { earlier: List<Int>, later: List<Int> }
+// The positions of two mentions that belong together, each in its own edition.
+pub data Pair { earlier: Size, later: Size }
 
 // Both editions' mentions are in the order of their copy.
-pub fn turns(earlier: [Mention], later: [Mention]) -> Turns {
-  claim result.earlier.size == earlier.size and result.later.size == later.size
-
-  var turns = Turns {
-    earlier: List.filled(earlier.size, later.size),
-    later: List.filled(later.size, later.size),
-  }
-
+pub fn tell_apart(earlier: [Mention], later: [Mention]) -> List<Pair> {
+  var pairs = List<Pair>()
   was = positions(earlier.size).group_by(at => earlier[at].spelling)
   for spelling, now in positions(later.size).group_by(index => later[index].spelling) {
     alike = was.get(spelling) else continue
     if alike.size == 1 and now.size == 1 { continue }
-    for (at, index) in best_pairs(candidates(earlier, alike), candidates(later, now)) {
-      turns.earlier[at] = index
-      turns.later[index] = index
-    }
+    pairs.append(best_pairs(candidates(earlier, alike), candidates(later, now)))
   }
 
-  turns
+  pairs
 }
 
 fn positions(count: Size) -> List<Size> { List.filled_by(count, at => Size(at)) }
@@ -108,8 +99,8 @@ data Free { earlier: List<Candidate>, later: List<Candidate> }
 // Those among them that have the same key, by their ranks.
 data Tie { earlier: List<Size> = [], later: List<Size> = [] }
 
-fn best_pairs(take earlier: List<Candidate>, take later: List<Candidate>) -> List<(Size, Size)> {
-  var free = Free { earlier, later }, pairs = List<(Size, Size)>()
+fn best_pairs(take earlier: List<Candidate>, take later: List<Candidate>) -> List<Pair> {
+  var free = Free { earlier, later }, pairs = List<Pair>()
   if free.is_older_copy_again() { free.pair_by(:excerpt, edit pairs) }
   for clue in strongest_first() {
     if free.earlier.is_empty() or free.later.is_empty() { break }
@@ -127,7 +118,7 @@ fn Free.is_older_copy_again(self) -> Bool {
       == @later.map(it => it.mention.excerpt[..]).sorted()
 }
 
-fn Free.pair_by(edit self, clue: Clue, edit pairs: List<(Size, Size)>) {
+fn Free.pair_by(edit self, clue: Clue, edit pairs: List<Pair>) {
   if @ties(clue, :neither).is_empty() { return }
   taken_out = @earlier.size - @later.size
   for neighbours in Neighbours.all {
@@ -138,7 +129,7 @@ fn Free.pair_by(edit self, clue: Clue, edit pairs: List<(Size, Size)>) {
       if neighbours.skips_kept and taken_out > 0 and was.any(rank => @keeps(rank) > 0) { continue }
       for nth, rank in was {
         (at, index) = (@earlier[rank].at, @later[now[nth]].at)
-        pairs.push((at, index))
+        pairs.push(Pair { earlier: at, later: index })
         continued.add(at)
         paired.add(index)
       }

@@ -1,23 +1,12 @@
-// Works out which tag of a new edition is which passage of the last one. Where several are spelled
-// alike, lookalikes.stet says which go together.
+// Works out which tag of a new edition is which passage of the last one.
+//
+// Where several are spelled alike, lookalikes.stet proposes which go together. That's a matter of
+// judgement, and is only tested, so nothing here relies on it. Whatever it proposes, a pair is
+// spelled alike, no passage is continued twice, and none is passed over.
 part proofs/pairing
 
-import ./lookalikes
-import ./marks { Scope }
-import ./sentences { Setting }
-
-// A tag's wording and formula, and the marks that it's under, as they're written.
-pub data Spelling { wording: Text, formula: Text, scope: Scope }
-
-// A tag in its place in the copy.
-pub data Mention {
-  spelling: Spelling,
-  excerpt: Text,
-  setting: Setting,
-  // It's from an older story, so its setting is only what its excerpt shows.
-  is_older: Bool = false,
-  keeps: Size = 0,  // How many lists a --keep is holding it off.
-}
+import ./lookalikes { Pair }
+import ./mention { Mention, Spelling }
 
 pub spec fn count_spelled(mentions: [Mention], spelling: Spelling) -> Int {
   mentions.count(mention => mention.spelling == spelling)
@@ -40,8 +29,8 @@ pub fn pair(earlier: [Mention], later: [Mention]) -> List<Size?> {
     }
   }
 
-  turns = lookalikes.turns(earlier, later)
-  pairs = pair_in_order(earlier, later, in_turn(turns.earlier), in_turn(turns.later))
+  var pairs = Pairs.proposed(lookalikes.tell_apart(earlier, later), earlier, later)
+  pairs.add_the_rest(earlier, later)
   prove every index, twin in pairs.twins {
     if twin is none {
       count_spelled(later, later[index].spelling) > count_spelled(earlier, later[index].spelling)
@@ -74,65 +63,73 @@ spec fn Pairs.fit(self, earlier: [Mention], later: [Mention]) -> Bool {
     and every at, is_taken in @is_taken { not is_taken or @twins.has(at) }
 }
 
-fn in_turn(turns: [Int]) -> List<Size> {
-  claim is_order_of(result, turns.size)
-
-  List.filled_by(turns.size, at => Size(at)).sorted_by(at => turns[at])
+fn Pairs.add(edit self, at: Size, index: Size) {
+  @twins[index] = at
+  @is_taken[at] = true
 }
 
-// Takes each edition's mentions in the order given, and pairs those that are spelled alike.
-fn pair_in_order(earlier: [Mention], later: [Mention], was: [Size], now: [Size]) -> Pairs {
-  proved require is_order_of(was, earlier.size) and is_order_of(now, later.size)
+fn Pairs.proposed(proposals: [Pair], earlier: [Mention], later: [Mention]) -> Pairs {
   claim result.fit(earlier, later)
-  claim every index, twin in result.twins {
-    every at, is_taken in result.is_taken {
-      twin is not none or is_taken or earlier[at].spelling != later[index].spelling
-    }
-  }
-
-  var free = Map<Spelling, Deque<Size>>()
-  for done, at in was {
-    invariant every _, queue in free { are_distinct(queue.items()) }
-    invariant every spelling, queue in free {
-      every found in queue.items() {
-        found < earlier.size and was[..done].has(found) and earlier[found].spelling == spelling
-      }
-    }
-
-    invariant every nth in 0..done { is_queued(free, earlier[was[nth]], was[nth]) }
-
-    free.get_or_insert(earlier[at].spelling, Deque()).push_back(at)
-  }
 
   var pairs = Pairs {
     twins: List.filled_by(later.size, _ => none),
     is_taken: List.filled(earlier.size, false),
   }
 
-  for done, index in now {
+  for proposal in proposals {
     invariant pairs.fit(earlier, later)
-    invariant every _, queue in free { are_distinct(queue.items()) }
-    invariant every spelling, queue in free {
-      every found in queue.items() {
-        found < earlier.size and not pairs.is_taken[found] and earlier[found].spelling == spelling
-      }
-    }
 
-    invariant every at, is_taken in pairs.is_taken { is_taken or is_queued(free, earlier[at], at) }
-    invariant every nth in done..now.size { pairs.twins[now[nth]] is none }
-    invariant every nth in 0..done {
-      every at, is_taken in pairs.is_taken {
-        pairs.twins[now[nth]] is not none
-          or is_taken
-          or earlier[at].spelling != later[now[nth]].spelling
-      }
-    }
-
-    if edit free.get(later[index].spelling) is some(queue) and queue.pop_front() is some(at) {
-      pairs.twins[index] = at
-      pairs.is_taken[at] = true
-    }
+    (at, index) = (proposal.earlier, proposal.later)
+    is_free = not pairs.is_taken[at] and pairs.twins[index] is none
+    if is_free and earlier[at].spelling == later[index].spelling { pairs.add(at, index) }
   }
 
   pairs
+}
+
+// Pairs whichever of the others are spelled alike, such as a tag that's the only one of its kind.
+fn Pairs.add_the_rest(edit self, earlier: [Mention], later: [Mention]) {
+  proved require @fit(earlier, later)
+  claim @fit(earlier, later)
+  claim every index, twin in @twins {
+    every at, is_taken in @is_taken {
+      twin is not none or is_taken or earlier[at].spelling != later[index].spelling
+    }
+  }
+
+  var free = Map<Spelling, Deque<Size>>()
+  for at, mention in earlier {
+    invariant every _, queue in free { are_distinct(queue.items()) }
+    invariant every spelling, queue in free {
+      every found in queue.items() {
+        found < at and not @is_taken[found] and earlier[found].spelling == spelling
+      }
+    }
+
+    invariant every done in 0..at { @is_taken[done] or is_queued(free, earlier[done], done) }
+
+    if not @is_taken[at] { free.get_or_insert(mention.spelling, Deque()).push_back(at) }
+  }
+
+  for index, mention in later {
+    invariant @fit(earlier, later)
+    invariant every _, queue in free { are_distinct(queue.items()) }
+    invariant every spelling, queue in free {
+      every found in queue.items() {
+        found < earlier.size and not @is_taken[found] and earlier[found].spelling == spelling
+      }
+    }
+
+    invariant every at, is_taken in @is_taken { is_taken or is_queued(free, earlier[at], at) }
+    invariant every done in 0..index {
+      every at, is_taken in @is_taken {
+        @twins[done] is not none or is_taken or earlier[at].spelling != later[done].spelling
+      }
+    }
+
+    if @twins[index] is not none { continue }
+    if edit free.get(mention.spelling) is some(queue) and queue.pop_front() is some(at) {
+      @add(at, index)
+    }
+  }
 }

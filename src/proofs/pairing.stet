@@ -11,13 +11,6 @@ spec fn are_distinct(positions: [Size]) -> Bool {
   }
 }
 
-// It has each position in a list of this size, once.
-spec fn is_order_of(positions: [Size], size: Int) -> Bool {
-  are_distinct(positions) and every at in positions { at < size } and every at in 0..size {
-    any found in positions { found == at }
-  }
-}
-
 proof fn leaves_a_surplus(pairs: Pairs, earlier: [Mention], later: [Mention], index: Int) {
   require pairs.fit(earlier, later), 0 <= index < later.size, pairs.twins[index] is none
   require every at, is_taken in pairs.is_taken {
