@@ -53,7 +53,7 @@ pub fn Evidence.likeness(self, clue: Clue, neighbours: Neighbours?) -> Likeness?
   setting = @mention.setting
   own: Own = match clue {
     :excerpt => :excerpt(@mention.excerpt)
-    :sentence => :sentence(setting.sentence)
+    :sentence => :sentence(setting.spot)
     :words(before, after) => :words(try @before.nearest(before), try @after.nearest(after))
     :nothing => :nothing
   }

@@ -65,7 +65,7 @@ pub spec fn has_only_moved(was: Passage, now: Passage) -> Bool {
 // If any decision still excuses its wording, it's in the very sentence that it was in.
 pub spec fn keeps_to_its_sentence(was: Passage, now: Passage) -> Bool {
   if was.setting is some(before) and any made in now.resolutions { made.accepted is not none } {
-    now.setting is some(after) and after.sentence == before.sentence
+    now.setting is some(after) and after.spot == before.spot
   }
 }
 
@@ -74,7 +74,7 @@ pub spec fn keeps_to_its_sentence(was: Passage, now: Passage) -> Bool {
 pub spec fn is_reworded(was: Passage, now: Passage) -> Bool {
   now.setting is some(after)
     and if was.setting is some(before) {
-      after.sentence != before.sentence
+      after.spot != before.spot
     } else {
       now.excerpt != was.excerpt or now.line != was.line
     }
@@ -110,7 +110,7 @@ pub fn Passage.carry_over(edit self, place: Place, tag: Tag) {
 }
 
 fn Passage.has_sentence_of(self, tag: Tag) -> Bool {
-  if @setting is some(known) { return known.sentence == tag.setting.sentence }
+  if @setting is some(known) { return known.spot == tag.setting.spot }
   (@line == tag.line and @excerpt == tag.excerpt) or @excerpt_agrees_with(tag)
 }
 

@@ -8,7 +8,7 @@ import ./paragraphs
 // are cut short, so that a long sentence isn't saved again with each of its tags.
 pub data Setting {
   position: Size,  // How many tags come before it.
-  sentence: Text,  // This also says where in the sentence it is.
+  spot: Spot,
   before: Text,
   after: Text,
 
@@ -18,7 +18,13 @@ pub data Setting {
   next: Text? = none,
 }
 
-pub Setting is Json
+pub Setting is Json { spot as "sentence" }
+
+// A tag's sentence, and where it stands in it. Two tags have the same spot if they're at the same
+// point of sentences that are the same, word for word.
+pub type Spot = Text
+
+fn spot_at(sentence_digest: Str, offset: Size) -> Spot { "{sentence_digest} {offset}" }
 
 const context_bytes = 100
 const stops = ascii_set(".!?")
@@ -82,7 +88,7 @@ pub fn Reader.cross_post(edit self) {
     for (start, end) in sentence.spans {
       @settings.push(Setting {
         position: @settings.size,
-        sentence: "{digests[at]} {start}",
+        spot: spot_at(digests[at], start),
         before: sentence.text[..start].last_bytes(context_bytes),
         after: sentence.text[end..].first_bytes(context_bytes),
         previous: previous.map(other => digests[other]),

@@ -26,12 +26,12 @@ test "any change to a sentence makes it another, however far it is from the tag"
   text = "Now {words}[[1|a]] or 1, {words}shut."
   (from, to) =
     each(("Now", "Then"), ("Now", "now"), ("shut.", "shut!"), ("[[1|a]] or 1", "1 or [[1|a]]"))
-  expect settings(text.replace(from, to))[0].sentence != settings(text)[0].sentence
+  expect settings(text.replace(from, to))[0].spot != settings(text)[0].spot
 }
 
 test "other sentences, and how it's tagged, don't make a sentence another" {
-  expect settings("Rain. Now [[nearly\n2 | a]] or [[3|b]]. More.")[0].sentence
-    == settings("Now [[nearly 2|a]] or 3.")[0].sentence
+  expect settings("Rain. Now [[nearly\n2 | a]] or [[3|b]]. More.")[0].spot
+    == settings("Now [[nearly 2|a]] or 3.")[0].spot
 }
 
 test "a tag's neighbours are the nearest sentences that its post doesn't repeat" {

@@ -1,7 +1,7 @@
 // Stories that earlier versions saved.
 import server/scenarios { read_file, write_file }
 import ./newsroom { in_newsroom, listed, ok, refused }
-import ./stories { before_minutes, first_layout, kept_page, mixed_units }
+import ./stories { before_minutes, first_layout, kept_page, kept_sentence, mixed_units }
 
 test "a story that the first version saved is read, and saved again unchanged" with scenarios {
   in_newsroom(() => {
@@ -88,5 +88,15 @@ test "an older story's keep lasts just while its sentence is seen to be the same
     )
     _ = ok("publish latest -", page)
     expect listed() == ids
+  })
+}
+
+test "a recorded sentence is read, found again and saved just as it was" with scenarios {
+  in_newsroom(() => {
+    write_file("figures.json", kept_sentence)
+    _ = ok("publish latest -", input: "Floods. At dawn [[12|roads]] roads were shut. More soon.")
+    saved = read_file("figures.json") else panic("it has just been saved")
+    expect saved == kept_sentence.utf8_lossy()
+      .replace(`"live","timing":{"logged":1}`, `"live","timing":{"logged":2}`)
   })
 }

@@ -31,3 +31,6 @@ pub const mixed_units: [u8] = embed "../golden/mixed_units.json"
 // all the copy is as of 10:45. "morning" says 12, "early" says 15, "quote" says 11 and was kept,
 // and a stretch in "blog" says both 12 and 15.
 pub const before_minutes: [u8] = embed "../golden/before_minutes.json"
+
+// A live page says 12, and was kept at 15. The first version to record sentences saved this.
+pub const kept_sentence: [u8] = embed "../golden/kept_sentence.json"
