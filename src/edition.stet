@@ -6,6 +6,7 @@ import ./ledger { Ledger, Reference, Stamp, StatedTime, Timing, VersionId }
 import ./marks { Mark, Scope }
 import ./markup { Tag }
 import ./mention { Mention, Spelling }
+import ./older/before_minutes
 import ./pairing
 import ./passage { Passage, has_only_moved, is_left_to_editors, is_reworded }
 import ./passage { keeps_to_its_sentence, remembers }
@@ -55,13 +56,12 @@ pub fn Article.fits(self, passage: Passage) -> Bool {
     or (passage.place == @status.place_in(usage.scope()) and @can_keep(usage))
 }
 
-// Only unmarked copy that states no time can keep a use that speaks of an earlier point. A use from
-// before minutes counted keeps its exact moment.
+// Only unmarked copy that states no time can keep a use that speaks of an earlier point.
 fn Article.can_keep(self, usage: Usage) -> Bool {
   timing = @timing_in(usage.scope()) else return false
   timing == usage.timing
-    or usage.is_older_form_of(timing)
     or (not usage.scope().is_marked() and @timing is :logged(_))
+    or before_minutes.is_at_start_of(usage, timing)
 }
 
 // Copy that's being handed in.
@@ -346,7 +346,9 @@ pub fn Filing.entries(
 
     is_true = usage.was_right(ledger)
     var continues: Size? = none
-    if twins[index] is some(at) and is_same_use(passages[at].usage, usage, is_true, ledger) {
+    if twins[index] is some(at)
+        and (is_same_use(passages[at].usage, usage, is_true)
+          or before_minutes.keeps_its_moment(passages[at].usage, usage, is_true, ledger)) {
       continues = at
     }
 
@@ -495,15 +497,8 @@ fn versions_for(tag: Tag, timing: Timing, ledger: Ledger) -> List<VersionId> {
 }
 
 // Whether an unchanged tag is the same use as before, or a new one that rests on something else.
-fn is_same_use(before: Usage, now: Usage, is_true_now: Bool, ledger: Ledger) -> Bool {
+fn is_same_use(before: Usage, now: Usage, is_true_now: Bool) -> Bool {
   if before.timing == now.timing { return true }
-
-  // A minute only takes over from an older story's moment if --as-of gives it, and it puts the
-  // wording right.
-  if before.is_older_form_of(now.timing) {
-    return now.scope().is_marked() or not is_true_now or before.was_right(ledger)
-  }
-
   if now.scope().is_marked() or now.timing is not :logged(_) { return false }
 
   // Wording that was overtaken and has been left alone mustn't turn into a mistake.

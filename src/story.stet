@@ -6,6 +6,7 @@ import ./edition { Article, Filing, is_in, records, spelling_of, spelling_of_tag
 import ./house { Rules }
 import ./ledger { Ledger, Name, Timing, Version, VersionId, keeps_past, keeps_versions }
 import ./marks { Scope }
+import ./older/before_minutes
 import ./passage { Decision, Passage, Unresolved, is_left_to_editors, remembers }
 import ./passage { is_reworded, keeps_to_its_sentence, lapses_only_if_true }
 import ./usage { Need, Usage }
@@ -360,8 +361,8 @@ pub fn Story.file(edit self, filing: Filing) {
           and now.place.is_in_copy
           and now.usage.scope() == was.usage.scope() {
         now.usage.timing == was.usage.timing
-          or was.usage.is_older_form_of(now.usage.timing)
-          or now.usage.is_older_form_of(was.usage.timing)
+          or before_minutes.is_at_start_of(was.usage, now.usage.timing)
+          or before_minutes.is_at_start_of(now.usage, was.usage.timing)
       }
     }
   }
@@ -382,7 +383,7 @@ pub fn Story.file(edit self, filing: Filing) {
         and was.place.is_published
         and was.usage.scope().is_marked()
         and article.timing_in(was.usage.scope()) is some(timing) {
-      timing == was.usage.timing or was.usage.is_older_form_of(timing)
+      timing == was.usage.timing or before_minutes.is_at_start_of(was.usage, timing)
     }
   }
 

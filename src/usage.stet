@@ -18,17 +18,12 @@ pub data Usage {
   filed: Stamp,
   post: Text? = none,      // The label of the post that it's in.
   stretch: Text? = none,   // The time in the `as of` mark that it's under, as that's spelled.
-  is_exact: Bool = false,  // It states a time, which isn't a minute. Older stories don't say.
+  is_exact: Bool = false,  // It states an exact time. Only older/before_minutes.stet needs this.
 }
 
 pub Usage is Json { omits_defaults = true }
 
 pub fn Usage.scope(self) -> Scope { Scope { post: @post, stretch: @stretch } }
-
-// Whether it was filed before minutes counted, as of the moment when this minute starts.
-pub fn Usage.is_older_form_of(self, timing: Timing) -> Bool {
-  timing is :minute(start) and @timing == :stated(start) and not @is_exact
-}
 
 // A stretch states a time, and the rest of a post never does.
 pub fn Usage.suits_marks(self) -> Bool {
