@@ -1,7 +1,8 @@
 // What two tags that are spelled alike can have in common, and so suggest that they're one passage.
 import ./mention { Mention }
 
-// `words` counts outward from the tag, within its sentence. Any two tags share `nothing`.
+// `words` counts outward from the tag, within its sentence. Any two tags share `nothing`. Only
+// older/before_sentences.stet calls for `excerpt`.
 pub type Clue = excerpt | sentence | words(before: Size, after: Size) | nothing
 
 const max_words = 12

@@ -7,10 +7,10 @@ import ./marks { Mark, Scope }
 import ./markup { Tag }
 import ./mention { Mention, Spelling }
 import ./older/before_minutes
+import ./older/before_sentences
 import ./pairing
 import ./passage { Passage, has_only_moved, is_left_to_editors, is_reworded }
 import ./passage { keeps_to_its_sentence, remembers }
-import ./sentences
 import ./times
 import ./usage { Need, Place, Usage }
 
@@ -477,9 +477,9 @@ fn mention_of(passage: Passage) -> Mention {
     spelling: spelling_of(passage),
     excerpt: passage.excerpt,
     setting: passage.setting
-      else sentences.shown_in(passage.excerpt, passage.usage.wording.written),
-    is_older: passage.setting is none,
+      else before_sentences.setting_in(passage.excerpt, passage.usage.wording.written),
     keeps: Need.all.count(need => passage.is_kept_off(need)),
+    is_before_sentences: passage.setting is none,
   }
 }
 

@@ -2,6 +2,7 @@
 // steps.
 import ./clues { Clue, Evidence, Likeness, Neighbours }
 import ./mention { Mention }
+import ./older/before_sentences
 
 // Two that belong together, one from each edition.
 pub data Pair { earlier: Size, later: Size }
@@ -14,6 +15,7 @@ pub fn tell_apart(earlier: [Mention], later: [Mention]) -> List<Pair> {
     alike = was.get(spelling) else continue
     if alike.size == 1 and now.size == 1 { continue }
     var group = Group { earlier: candidates(earlier, alike), later: candidates(later, now) }
+    if before_sentences.is_same_copy_again(earlier, alike, later, now) { group.pair_by(:excerpt) }
     group.pair_all()
     pairs.append(take group.pairs)
   }
@@ -36,8 +38,6 @@ data Group { earlier: List<Candidate>, later: List<Candidate>, pairs: List<Pair>
 type Rank = Size
 
 fn Group.pair_all(edit self) {
-  if @is_older_copy_again() { @pair_by(:excerpt) }
-
   // 1. By an unchanged sentence.
   @pair_by(:sentence)
 
@@ -47,14 +47,6 @@ fn Group.pair_all(edit self) {
 
   // 3. By their order in the copy.
   @pair_by_order(:nothing)
-}
-
-// An excerpt depends on how the copy is wrapped, so it's only trusted if an older story has nothing
-// better, and none has changed.
-fn Group.is_older_copy_again(self) -> Bool {
-  @earlier.all(it => it.evidence.mention.is_older)
-    and @earlier.map(it => it.evidence.mention.excerpt[..]).sorted()
-      == @later.map(it => it.evidence.mention.excerpt[..]).sorted()
 }
 
 // Pairs those that share this clue. Where several do, their neighbours decide, and then their

@@ -10,7 +10,6 @@ pub data Mention {
   spelling: Spelling,
   excerpt: Text,
   setting: Setting,
-  // It's from an older story, so its setting is only what its excerpt shows.
-  is_older: Bool = false,
-  keeps: Size = 0,  // How many lists a --keep is holding it off.
+  keeps: Size = 0,                    // How many lists a --keep is holding it off.
+  is_before_sentences: Bool = false,  // Its setting is only what its excerpt shows.
 }

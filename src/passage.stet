@@ -3,6 +3,7 @@ import json { Json }
 import ./house { Rules }
 import ./ledger { Ledger, Stamp }
 import ./markup { Tag }
+import ./older/before_sentences
 import ./sentences { Setting }
 import ./usage { Need, Place, Reading, Usage }
 
@@ -31,7 +32,7 @@ pub type Passage {
   pub readonly place: Place,
   pub readonly line: Size,
   pub readonly excerpt: Text,
-  pub readonly setting: Setting? = none,  // An older story has none, until the next edition.
+  pub readonly setting: Setting? = none,  // For none, see older/before_sentences.stet.
   pub readonly flags: List<Flag> = [],
   pub readonly resolutions: List<Resolution> = [],
 }
@@ -69,8 +70,8 @@ pub spec fn keeps_to_its_sentence(was: Passage, now: Passage) -> Bool {
   }
 }
 
-// It's in another sentence. If an older story didn't record which, at least its line or its excerpt
-// has changed.
+// It's in another sentence. If its story is from before sentences were recorded, at least its line
+// or its excerpt has changed.
 pub spec fn is_reworded(was: Passage, now: Passage) -> Bool {
   now.setting is some(after)
     and if was.setting is some(before) {
@@ -110,22 +111,8 @@ pub fn Passage.carry_over(edit self, place: Place, tag: Tag) {
 }
 
 fn Passage.has_sentence_of(self, tag: Tag) -> Bool {
-  if @setting is some(known) { return known.spot == tag.setting.spot }
-  (@line == tag.line and @excerpt == tag.excerpt) or @excerpt_agrees_with(tag)
-}
-
-// An older story has only an excerpt to go by. Where that stops at a line break, the new sentence
-// or the new excerpt has to stop too, or words may have been added there.
-fn Passage.excerpt_agrees_with(self, tag: Tag) -> Bool {
-  was = sentences.shown_in(@excerpt, tag.wording.written)
-  (shown, whole) = (sentences.shown_in(tag.excerpt, tag.wording.written), tag.setting)
-  has_start = was.before == whole.before
-    or (was.before == shown.before and @line > 1)
-    or (was.before.strip_prefix("… ") is some(rest) and whole.before.ends_with(rest))
-  has_end = was.after == whole.after
-    or was.after == shown.after
-    or (was.after.strip_suffix(" …") is some(rest) and whole.after.starts_with(rest))
-  has_start and has_end
+  known = @setting else return before_sentences.seems_same_sentence(@line, @excerpt, tag)
+  known.spot == tag.setting.spot
 }
 
 pub fn Passage.take_out(edit self) {

@@ -105,16 +105,4 @@ pub fn Reader.finish(take self) -> List<Setting> {
   reader.settings
 }
 
-// Returns as much of a tag's setting as its excerpt shows, which is all that an older story has.
-// Where it's cut short, the … becomes a word of its own.
-pub fn shown_in(excerpt: Str, wording: Str) -> Setting {
-  (lead_in, lead_out) = excerpt.cut_text("[{wording}]")
-  after = lead_out else ""
-  var reader = Reader.new()
-  reader.add_prose(if lead_in.strip_prefix("…") is some(rest) { "… {rest}" } else { lead_in })
-  reader.add_tag(wording)
-  reader.add_prose(if after.strip_suffix("…") is some(rest) { "{rest} …" } else { after })
-  reader.finish()[0]
-}
-
 fn digest(text: Str) -> Text { codec.base64_url(sha256.sha256(text)[..16]) }
