@@ -3,6 +3,7 @@ import json { Json }
 import ./house { Rules }
 import ./ledger { Ledger, Stamp }
 import ./markup { Tag }
+import ./older/before_lapses
 import ./older/before_sentences
 import ./sentences { Setting }
 import ./usage { Need, Place, Reading, Usage }
@@ -173,10 +174,10 @@ pub fn Passage.is_settled(self, need: Need, ledger: Ledger) -> Bool {
     and accepted.is_same(@usage.reading(ledger, @usage.timing_for(need)))
 }
 
-// Whether the decision leaves untrue wording as it is. An older story doesn't record --keep, but
-// nothing else could have left it in the copy.
+// Whether the decision leaves untrue wording as it is.
 fn Passage.is_kept_by(self, resolution: Resolution) -> Bool {
-  resolution.accepted is not none and (resolution.keeps_wording or @place.is_in_copy)
+  resolution.accepted is not none
+    and (resolution.keeps_wording or before_lapses.implies_keep(@place))
 }
 
 // Whether a keep is what's holding it off this list.

@@ -31,7 +31,7 @@ pub fn change<E>(
     if contents is none and not may_create { fail Unreadable.no_story }
     var story = if contents is some(saved) { decode(saved) } else { Story.new() }
     was = remembered(story)
-    story.lapse_keeps()
+    story.lapse_older_keeps()
     prove story.carries_on(was)
     message = apply(edit story)
     encode(story, was)

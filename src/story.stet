@@ -439,8 +439,9 @@ pub fn Story.close(edit self, name: Str) {
   }
 }
 
-// A story that an older version saved may have keeps whose wording is true again. This ends them.
-pub fn Story.lapse_keeps(edit self) {
+// A story from before keeps lapsed may have some whose wording is true again, and this ends them.
+// In any other story, `review` has ended them already. See older/before_lapses.stet.
+pub fn Story.lapse_older_keeps(edit self) {
   claim @has_no_stale_keep()
 
   for edit passage in @passages { passage.lapse_keeps(@ledger, @rules) }
