@@ -58,7 +58,7 @@ fn is_merely_overtaken(story: Story, passage: Passage) -> Bool {
   passage.place is :fixed
     and passage.flags.is_empty()
     and passage.usage.was_right(story.ledger)
-    and passage.usage.is_overtaken(story.ledger, passage.usage.rules)
+    and not passage.usage.is_true_at(story.ledger, :latest, passage.usage.rules)
 }
 
 // What's listed now, and wasn't already.

@@ -136,22 +136,19 @@ spec fn Passage.value_for(self, need: Need, ledger: Ledger) -> Reading {
   @usage.reading(ledger, if need is :update { :latest } else { @usage.timing })
 }
 
-fn Passage.is_live_and_untrue(self, ledger: Ledger, rules: Rules) -> Bool {
-  @place is :live and not @usage.is_true_at(ledger, :latest, rules)
-}
-
-fn Passage.discrepancy(self, need: Need, ledger: Ledger, rules: Rules) -> Reading? {
-  claim if result is some(found) { identical(found, @value_for(need, ledger)) }
-
-  // A live page can be untrue now and not need an update, if it needs a correction to that value.
-  is_untrue = if need is :update {
-    @is_live_and_untrue(ledger, rules)
-  } else {
-    @usage.needs(need, @place, ledger, rules)
+// Whether this list is for the passage, and its wording is untrue by that list's measure.
+fn Passage.is_untrue_for(self, need: Need, ledger: Ledger, rules: Rules) -> Bool {
+  claim result == match need {
+    :correction => @place is :live | :fixed | :replaced and not @usage.was_right(ledger)
+    :update => @place is :live and not @usage.is_true_at(ledger, :latest, rules)
+    :redraft => @place is :draft and not @usage.is_true_at(ledger, @usage.timing, rules)
   }
 
-  if not is_untrue { return none }
-  @usage.reading(ledger, @usage.timing_for(need))
+  need.applies_to(@place) and not @usage.is_true_for(need, ledger, rules)
+}
+
+fn Passage.last_decision(self, need: Need) -> read Resolution? {
+  @resolutions.last_where(resolution => resolution.flag.need == need)
 }
 
 // An editor's decision covers the value that it was made for, and no other.
@@ -169,9 +166,8 @@ pub fn Passage.is_settled(self, need: Need, ledger: Ledger) -> Bool {
     }
   }
 
-  last = @resolutions.last_where(resolution => resolution.flag.need == need) else return false
-  last.accepted is some(accepted)
-    and accepted.is_same(@usage.reading(ledger, @usage.timing_for(need)))
+  last = @last_decision(need) else return false
+  last.accepted is some(accepted) and accepted.is_same(@usage.reading_for(need, ledger))
 }
 
 // Whether the decision leaves untrue wording as it is.
@@ -182,7 +178,7 @@ fn Passage.is_kept_by(self, resolution: Resolution) -> Bool {
 
 // Whether a keep is what's holding it off this list.
 pub fn Passage.is_kept_off(self, need: Need) -> Bool {
-  last = @resolutions.last_where(resolution => resolution.flag.need == need) else return false
+  last = @last_decision(need) else return false
   @is_kept_by(last) and not @is_listed(need)
 }
 
@@ -217,19 +213,44 @@ pub fn Passage.lapse_keeps(edit self, ledger: Ledger, rules: Rules) {
 }
 
 pub fn Passage.needs_editor(self, need: Need, ledger: Ledger, rules: Rules) -> Bool {
-  // Nothing but an editor's decision excuses untrue wording.
-  claim if @usage.needs(need, @place, ledger, rules) {
-    result != @is_settled(need, ledger)
-  } else if result {
-    @stands_untrue(:update, ledger, rules) and need is :update and @is_settled(:correction, ledger)
+  // Wording is only listed if it's untrue, and no editor has accepted that value.
+  claim if result {
+    @is_untrue_for(need, ledger, rules) and not @is_settled(need, ledger)
   }
 
-  claim if result { not @is_settled(need, ledger) }
+  // Nothing else excuses it, except that an open correction to that very value covers an update.
+  claim if @is_untrue_for(need, ledger, rules) and not @is_settled(need, ledger) {
+    result
+      != (need is :update
+        and not @usage.was_right(ledger)
+        and @value_for(:correction, ledger).is_same(@value_for(:update, ledger))
+        and not @is_settled(:correction, ledger))
+  }
 
-  // A correction only stands in for an update until it's resolved.
-  is_due = @usage.needs(need, @place, ledger, rules)
-    or (need is :update and @is_live_and_untrue(ledger, rules) and @is_settled(:correction, ledger))
-  is_due and not @is_settled(need, ledger)
+  @is_untrue_for(need, ledger, rules)
+    and not (need is :update and @correction_stands_in(ledger))
+    and not @is_settled(need, ledger)
+}
+
+// When a correction stands in for an update
+//
+// A live page that was wrong from the start, and whose value hasn't moved since, has one mistake
+// and not two. So it's listed for a correction, and not for an update as well. That lasts until the
+// value moves or the correction is resolved. If it's resolved with --keep while the page is untrue,
+// that one decision counts for the update too, unless the update is already listed in its own
+// right. Otherwise the page needs an update whenever it's untrue.
+
+fn Passage.has_one_mistake(self, ledger: Ledger) -> Bool {
+  not @usage.was_right(ledger)
+    and @usage.reading_for(:correction, ledger).is_same(@usage.reading_for(:update, ledger))
+}
+
+fn Passage.correction_stands_in(self, ledger: Ledger) -> Bool {
+  @has_one_mistake(ledger) and not @is_settled(:correction, ledger)
+}
+
+fn Passage.correction_decides_update(self, ledger: Ledger, rules: Rules) -> Bool {
+  @is_untrue_for(:update, ledger, rules) and @has_one_mistake(ledger) and not @is_listed(:update)
 }
 
 // Puts the passage on each list that it belongs on. It never takes it off one.
@@ -303,22 +324,17 @@ pub fn Passage.resolve(edit self, need: Need, decision: Decision, ledger: Ledger
   }
 
   flag = @flags.first_where(listed => listed.need == need) else fail Unresolved.not_listed
-  accepted = @discrepancy(need, ledger, rules)
+  is_untrue = @is_untrue_for(need, ledger, rules)
 
   // If a page were mended and not filed again, we would go on checking wording that isn't there.
-  if accepted is not none and @place.is_in_copy and not decision.keeps_wording {
-    fail Unresolved.still_untrue
-  }
+  if is_untrue and @place.is_in_copy and not decision.keeps_wording { fail Unresolved.still_untrue }
 
-  // If a correction is standing in for an update, then keeping the page decides both.
-  stands_in = need is :correction
-    and @is_live_and_untrue(ledger, rules)
-    and not @usage.is_overtaken(ledger, rules)
-    and not @is_listed(:update)
+  accepted = if is_untrue { some(@usage.reading_for(need, ledger)) } else { none }
+  decides_update = need is :correction and @correction_decides_update(ledger, rules)
   Decision { stamp, note, keeps_wording } = decision
   resolution = Resolution { flag, stamp, note, accepted, keeps_wording }
   @resolutions.push(resolution)
-  if stands_in { @resolutions.push(resolution.for_update()) }
+  if decides_update { @resolutions.push(resolution.for_update()) }
   @flags.retain(listed => listed.need != need)
 
   prove if @needs_editor(need, ledger, rules) returns is_needed { not is_needed }

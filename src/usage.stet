@@ -97,13 +97,6 @@ pub fn Usage.was_right_mid_minute(self, ledger: Ledger) -> Bool {
     and @is_true_at(ledger, :stated(@filed.at), @rules)
 }
 
-// Whether the wording is untrue of the latest figures. If it was wrong all along and its value
-// hasn't moved since, that's only a matter for a correction.
-pub fn Usage.is_overtaken(self, ledger: Ledger, rules: Rules) -> Bool {
-  if @is_true_at(ledger, :latest, rules) { return false }
-  @was_right(ledger) or not @reading(ledger, @timing).is_same(@reading(ledger, :latest))
-}
-
 // What wording is judged against. `value` is none if it can't be worked out.
 pub data Reading { value: Fraction?, other_units: List<Unit> = [] }
 
@@ -140,6 +133,7 @@ pub table Place | is_published: Bool | is_in_copy: Bool {
   discarded     | false              | false
 }
 
+// The three lists.
 pub table Need | letter: Str {
   correction   | "C"
   update       | "U"
@@ -149,9 +143,22 @@ pub table Need | letter: Str {
 pub Place is Json
 pub Need is Json
 
+// Whether this list is for wording that's in this place.
+pub fn Need.applies_to(self, place: Place) -> Bool {
+  match self {
+    :correction => place.is_published
+    :update => place is :live
+    :redraft => place is :draft
+  }
+}
+
 // The point in the story whose figures decide whether the wording has this need.
 pub fn Usage.timing_for(self, need: Need) -> Timing {
   if need is :update { :latest } else { @timing }
+}
+
+pub fn Usage.reading_for(self, need: Need, ledger: Ledger) -> Reading {
+  @reading(ledger, @timing_for(need))
 }
 
 // Corrections go by the house rules that held when it was filed, and the other lists by today's.
@@ -160,30 +167,5 @@ pub fn Usage.is_true_for(self, need: Need, ledger: Ledger, rules: Rules) -> Bool
     @was_right(ledger)
   } else {
     @is_true_at(ledger, @timing_for(need), rules)
-  }
-}
-
-pub fn Usage.needs(self, need: Need, place: Place, ledger: Ledger, rules: Rules) -> Bool {
-  // A correction is due exactly when published wording was wrong at its stated time.
-  claim if need is :correction {
-    result == (place is :live | :fixed | :replaced and not @was_right(ledger))
-  }
-
-  // Wording is only listed if it's untrue.
-  claim if result and need is :update { place is :live and not @is_true_at(ledger, :latest, rules) }
-  claim if need is :redraft {
-    result == (place is :draft and not @is_true_at(ledger, @timing, rules))
-  }
-
-  // A live page that's wrong now needs an update, unless a correction to that very value covers it.
-  claim if need is :update and place is :live and not @is_true_at(ledger, :latest, rules) {
-    result
-      or (not @was_right(ledger) and @reading(ledger, @timing).is_same(@reading(ledger, :latest)))
-  }
-
-  match need {
-    :correction => place.is_published and not @was_right(ledger)
-    :update => place is :live and @is_overtaken(ledger, rules)
-    :redraft => place is :draft and not @is_true_at(ledger, @timing, rules)
   }
 }

@@ -1,4 +1,6 @@
+import ./formula
 import ./samples { hour, stamp, version }
+import ./wording { Wording }
 
 // At 09:00, 12 of 100 roads were closed.
 fn twelve_of_a_hundred() -> Ledger {
@@ -20,50 +22,51 @@ fn said(wording: Str, source: Str) -> Usage {
   }
 }
 
-// Returns the letter of each need.
-fn Usage.due(self, place: Place, ledger: Ledger, rules: Rules = Rules {}) -> Text {
-  Need.all.filter(need => @needs(need, place, ledger, rules)).map(need => need.letter).join("")
+// Returns the letter of each list that a passage with this use belongs on.
+fn due(usage: Usage, place: Place, ledger: Ledger, rules: Rules = Rules {}) -> Text {
+  passage = Passage { article: "a", usage, place, line: 1, excerpt: "" }
+  Need.all.filter(need => passage.needs_editor(need, ledger, rules)).map(it => it.letter).join("")
 }
 
 test "an update overtakes an article, and calls for no correction" {
   var ledger = twelve_of_a_hundred()
   _ = ledger.update("closed", version("15", 12))
   usage = said("12%", "closed / roads")
-  expect usage.due(each(:fixed, :replaced, :discarded), ledger) == ""
-  expect usage.is_overtaken(ledger, Rules {})
-  expect usage.due(:live, ledger) == "U"
-  expect usage.due(:draft, ledger) == ""
-  expect Usage { ..usage, timing: :latest }.due(:draft, ledger) == "D"
-  expect said("more than 10%", "closed / roads").due(:live, ledger) == ""
+  expect due(usage, each(:fixed, :replaced, :discarded), ledger) == ""
+  expect usage.was_right(ledger) and not usage.is_true_at(ledger, :latest, Rules {})
+  expect due(usage, :live, ledger) == "U"
+  expect due(usage, :draft, ledger) == ""
+  expect due(Usage { ..usage, timing: :latest }, :draft, ledger) == "D"
+  expect due(said("more than 10%", "closed / roads"), :live, ledger) == ""
 }
 
 test "a correction reaches wording that it makes untrue, through either side of a share" {
   var ledger = twelve_of_a_hundred()
   _ = ledger.correct("roads", 0, version("110", 9))
-  expect said("12%", "closed / roads").due(each(:fixed, :live, :replaced), ledger) == "C"
-  expect said("12%", "closed / roads").due(:discarded, ledger) == ""
-  expect said("more than 10%", "closed / roads").due(:fixed, ledger) == ""
-  expect said("12", "closed").due(:fixed, ledger) == ""
+  expect due(said("12%", "closed / roads"), each(:fixed, :live, :replaced), ledger) == "C"
+  expect due(said("12%", "closed / roads"), :discarded, ledger) == ""
+  expect due(said("more than 10%", "closed / roads"), :fixed, ledger) == ""
+  expect due(said("12", "closed"), :fixed, ledger) == ""
 }
 
 test "a live page that was wrong needs an update too once the figure moves on" {
   var ledger = twelve_of_a_hundred()
   _ = ledger.update("closed", version("15", 12))
-  expect said("11", "closed").due(:live, ledger) == "CU"
+  expect due(said("11", "closed"), :live, ledger) == "CU"
 }
 
 test "being right later doesn't excuse being wrong at the time" {
   var ledger = twelve_of_a_hundred()
   _ = ledger.update("closed", version("15", 12))
-  expect said("15", "closed").due(:live, ledger) == "C"
+  expect due(said("15", "closed"), :live, ledger) == "C"
 }
 
 test "stricter house rules call for an update, but not a correction" {
-  expect said("nearly 13", "closed").due(:live, twelve_of_a_hundred(), Rules { nearly: 5 }) == "U"
+  expect due(said("nearly 13", "closed"), :live, twelve_of_a_hundred(), Rules { nearly: 5 }) == "U"
 }
 
 test "a share of nothing can't be right" {
   var ledger = twelve_of_a_hundred()
   _ = ledger.correct("roads", 0, version("0", 9))
-  expect said("12%", "closed / roads").due(:fixed, ledger) == "C"
+  expect due(said("12%", "closed / roads"), :fixed, ledger) == "C"
 }
