@@ -1,5 +1,6 @@
 // What each command does to the story, and what it says about that.
 import zone { Zone }
+import ./article { Unavailable }
 import ./edition { Filing, is_in }
 import ./house { Rules }
 import ./ledger { Amount, Name, Stamp, StatedTime, Version, VersionId }
@@ -170,15 +171,12 @@ pub fn Session.set_margins(self, edit story: Story, margins: Margins) -> Text {
 }
 
 pub fn close(edit story: Story, article: Str) -> Text {
-  story.close(article) catch e { fail Refused { message: views.refusal(story, e) } }
+  story.close(article)
   "{article} is closed.\n"
 }
 
 pub fn show(story: Story, article: Text?, local: Zone) -> Text {
   name = article else return views.articles(story, local)
-  if not story.articles.has(name) {
-    fail Refused { message: views.refusal(story, :no_article(name)) }
-  }
-
+  if not story.articles.has(name) { fail Unavailable.no_article(name) }
   views.article(story, name, local)
 }

@@ -1,6 +1,6 @@
 // Works out how a new edition of an article relates to the one before it.
-import json { Json }
 import zone { Zone }
+import ./article { Article, Status }
 import ./house { Rules }
 import ./ledger { Ledger, Reference, Stamp, StatedTime, Timing, VersionId }
 import ./marks { Mark, Scope }
@@ -11,58 +11,7 @@ import ./older/before_sentences
 import ./pairing
 import ./passage { Passage, has_only_moved, is_left_to_editors, is_reworded }
 import ./passage { keeps_to_its_sentence, remembers }
-import ./times
-import ./usage { Need, Place, Usage }
-
-pub table Status | place: Place {
-  draft          | :draft
-  live           | :live
-  fixed          | :fixed
-}
-
-claim every status: Status { status.place.name == status.name }
-
-// Copy under marks has a time of its own, so it never has to keep up with events.
-pub fn Status.place_in(self, scope: Scope) -> Place {
-  claim result.is_in_copy and (result is :draft) == (self is :draft)
-  claim (result is :live) == (self is :live and scope.post is none and scope.stretch is none)
-
-  if self is :live and scope.is_marked() { :fixed } else { @place }
-}
-
-// An article's latest edition.
-pub data Article {
-  status: Status,
-  timing: Timing,  // This is for the copy that's under no marks.
-  posts: Map<Text, Size> = Map(),  // How many reports had been logged when each was published.
-  stretches: Map<Text, Moment> = Map(),  // The moment of each `as of` mark, by its spelling.
-}
-
-pub Article is Json { omits_defaults = true }
-
-// The point that copy under these marks speaks of, or none if the edition hasn't got them.
-pub fn Article.timing_in(self, scope: Scope) -> Timing? {
-  claim if scope.post is none and scope.stretch is none { result == @timing }
-
-  if scope.stretch is some(time) { return times.stated(time, try @stretches.get(time)) }
-  label = scope.post else return @timing
-  if @status is :draft { :latest } else { :logged(try @posts.get(label)) }
-}
-
-// A passage in the copy has the place and the timing that its marks give it.
-pub fn Article.fits(self, passage: Passage) -> Bool {
-  usage = passage.usage
-  not passage.place.is_in_copy
-    or (passage.place == @status.place_in(usage.scope()) and @can_keep(usage))
-}
-
-// Only unmarked copy that states no time can keep a use that speaks of an earlier point.
-fn Article.can_keep(self, usage: Usage) -> Bool {
-  timing = @timing_in(usage.scope()) else return false
-  timing == usage.timing
-    or (not usage.scope().is_marked() and @timing is :logged(_))
-    or before_minutes.is_at_start_of(usage, timing)
-}
+import ./usage { Need, Usage }
 
 // Copy that's being handed in.
 pub data Filing {
@@ -77,10 +26,9 @@ pub data Filing {
   zone: Zone,
 }
 
+// Why copy can't be filed.
 pub type Refusal =
-  | no_article(Text)
   | published(Text)
-  | not_open(Text)
   | untagged(Text)
   | in_future
   | mark_in_future(line: Size)
@@ -214,9 +162,7 @@ fn Filing.new_moment(self, time: Str, line: Size) -> Moment {
 // Copy that has lost all its tags is likelier to come from a failed pipe, or from `plain`.
 pub fn Filing.check_tagged(self, passages: [Passage]) {
   if @allows_untagged or not @tags.is_empty() { return }
-  if passages.any(passage => passage.article == @article and passage.place.is_in_copy) {
-    fail Refusal.untagged(@article)
-  }
+  if passages.any(passage => passage.is_in_copy_of(@article)) { fail Refusal.untagged(@article) }
 }
 
 // One tag of the new edition, and the position of the passage that it continues, if any.
@@ -365,9 +311,7 @@ pub fn Filing.entries(
 
 // Whether the passage is in the article's last edition. A draft's aren't carried into print.
 fn Filing.follows(self, passage: Passage, status: Status) -> Bool {
-  passage.article == @article
-    and passage.place.is_in_copy
-    and passage.place.is_published == status.place.is_published
+  passage.is_in_copy_of(@article) and passage.place.is_published == status.place.is_published
 }
 
 pub fn spelling_of_tag(tag: Tag) -> Spelling {

@@ -5,6 +5,7 @@ import io
 import printf
 import system
 import zone { Zone }
+import ./article { Unavailable }
 import ./commands { Session }
 import ./ledger { Stamp }
 import ./lists
@@ -102,7 +103,7 @@ fn main() -> u8 {
   options = cli.read<Options>("figures") catch e { return cli.report(e) }
   output = run(options) catch e {
     io.print_error(printable("figures: {e}"))
-    return if e is ledger.Refusal(_) | commands.Refused(_) { 1 } else { 2 }
+    return if e is ledger.Refusal(_) | Unavailable(_) | commands.Refused(_) { 1 } else { 2 }
   }
 
   // Plain copy is on its way to be published, so it keeps its tabs and line endings.

@@ -2,7 +2,8 @@
 // README.md in whole numbers, and compares their lists after every step.
 import json
 import zone { Zone }
-import ./edition { Filing, Status }
+import ./article { Status }
+import ./edition { Filing }
 import ./house { Rules }
 import ./ledger { Stamp, StatedTime, Version }
 import ./lists

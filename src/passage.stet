@@ -129,6 +129,10 @@ pub fn Passage.close(edit self) {
   }
 }
 
+pub fn Passage.is_in_copy_of(self, article: Str) -> Bool {
+  @article == article and @place.is_in_copy
+}
+
 pub fn Passage.is_listed(self, need: Need) -> Bool { @flags.any(flag => flag.need == need) }
 
 // The value that decides whether the passage belongs on this list.

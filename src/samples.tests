@@ -1,6 +1,7 @@
 // Short ways for tests to write times, figures and copy.
 import zone { Zone }
-import ./edition { Filing, Status }
+import ./article { Status }
+import ./edition { Filing }
 import ./ledger { Amount, Stamp, StatedTime, Version }
 import ./markup { Markup }
 import ./story { Story }

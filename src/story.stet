@@ -2,7 +2,8 @@
 part proofs/story
 
 import json { Json }
-import ./edition { Article, Filing, is_in, records, spelling_of, spelling_of_tag, stands_for }
+import ./article { Article, Unavailable }
+import ./edition { Filing, is_in, records, spelling_of, spelling_of_tag, stands_for }
 import ./house { Rules }
 import ./ledger { Ledger, Name, Timing, Version, VersionId, keeps_past, keeps_versions }
 import ./marks { Scope }
@@ -431,8 +432,8 @@ pub fn Story.close(edit self, name: Str) {
     @articles.get(other)?.timing_in(scope) == (old @articles).get(other)?.timing_in(scope)
   }
 
-  edit article = @articles.get(name) else fail edition.Refusal.no_article(name)
-  if article.status is :fixed { fail edition.Refusal.not_open(name) }
+  edit article = @articles.get(name) else fail Unavailable.no_article(name)
+  if article.status is :fixed { fail Unavailable.not_open(name) }
   if article.status is :live { article.status = :fixed }
   for edit passage in @passages {
     if passage.article == name { passage.close() }

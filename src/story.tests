@@ -1,4 +1,4 @@
-import ./edition { Status }
+import ./article { Status }
 import ./samples { filing, hour, story_of_twelve_roads, version }
 
 fn Story.uses(self) -> List<Text> {

@@ -1,6 +1,7 @@
 // What the commands print.
 import unicode
 import zone { Zone }
+import ./article { Article }
 import ./edition
 import ./house { Margin, Rules }
 import ./ledger { Reference, Timing, Version, VersionId }
@@ -143,12 +144,12 @@ pub fn stated_time(timing: Timing, local: Zone) -> Text {
 }
 
 pub fn heading(story: Story, name: Str, local: Zone) -> Text {
-  count = story.passages.count(passage => passage.article == name and passage.place.is_in_copy)
+  count = story.passages.count(passage => passage.is_in_copy_of(name))
   entry = story.articles.get(name) else panic("the caller has looked the article up")
   "{name} is {status(entry, local)}, with {count.with_noun("tagged passage", "tagged passages")}.\n"
 }
 
-fn status(entry: edition.Article, local: Zone) -> Text {
+fn status(entry: Article, local: Zone) -> Text {
   kind = match entry.status {
     :draft => "a draft"
     :live => "a live page"
@@ -206,9 +207,7 @@ fn percent(margin: Margin?) -> Text {
 
 pub fn refusal(story: Story, reason: edition.Refusal) -> Text {
   match reason {
-    :no_article(name) => "there's no article called {name}"
     :published(name) => "{name} has been published, so give the draft another name"
-    :not_open(name) => "{name} isn't a live page or a draft"
     :untagged(name) => "this copy has no tags, and {name} has some: add --untagged if that's meant"
     :in_future => "copy can't be as of a time that's still to come"
     :mark_in_future(line) => "line {line}: copy can't be as of a time that's still to come"
