@@ -1,8 +1,14 @@
 // Decides what each tag of a new edition becomes, and refuses copy that is untrue.
 part of edition
 
-// One tag of the new edition, and the position of the passage that it continues, if any.
-pub data Entry { tag: Tag, usage: Usage, continues: Size? }
+// One tag of the new edition, the use that it makes of today's figures, and the position of the
+// passage that it continues, if any. If there is one, that passage keeps its own use.
+pub data Entry {
+  tag: Tag,
+  usage: Usage,
+  is_right: Bool,  // Whether that use is right for its time.
+  continues: Size? = none,
+}
 
 // The use has the tag's own words, the versions that hold at its marks' point and today's rules.
 pub spec fn records(
@@ -94,64 +100,48 @@ pub fn Filing.entries(
     any tag in @tags { @adds(spelling_of_tag(tag), article.status, passages) }
   }
 
-  twins = @twins(article.status, passages)
-  var entries = List<Entry>(), untrue = List<(Tag, Usage)>()
-  for index, tag in @tags {
-    invariant entries.size == index
-    invariant every i, entry in entries {
-      identical(entry.tag, @tags[i]) and records(entry.usage, entry.tag, article, ledger, rules)
-    }
+  var entries = @new_entries(article, ledger, rules)
+  continue_twins(edit entries, @twins(article.status, passages), passages, ledger)
+  if article.status is not :draft and not @allows_untrue { check_true(entries) }
+  entries
+}
 
-    invariant every i, entry in entries { entry.continues is none or entry.continues == twins[i] }
-    invariant if @keeps_time(article, passages) {
-      every entry in entries {
-        if entry.continues is none and not entry.usage.was_right(ledger) {
-          @adds(spelling_of_tag(entry.tag), article.status, passages)
-        }
-      }
+// Takes every tag as a new use.
+fn Filing.new_entries(self, article: Article, ledger: Ledger, rules: Rules) -> List<Entry> {
+  claim if succeeds {
+    result.size == @tags.size and every index, entry in result {
+      identical(entry.tag, @tags[index])
+        and records(entry.usage, entry.tag, article, ledger, rules)
+        and entry.is_right == entry.usage.was_right(ledger)
+        and entry.continues is none
     }
-
-    invariant if untrue.is_empty() {
-      every entry in entries { entry.continues is not none or entry.usage.was_right(ledger) }
-    } else if @keeps_time(article, passages) {
-      any added in @tags { @adds(spelling_of_tag(added), article.status, passages) }
-    }
-
-    invariant every entry in entries {
-      if entry.continues is some(at) { at < passages.size and article.can_keep(passages[at].usage) }
-    }
-
-    timing =
-      article.timing_in(tag.scope) else panic("the edition has the marks that a tag is under")
-    usage = Usage {
-      wording: tag.wording,
-      formula: tag.formula,
-      timing,
-      versions: versions_for(tag, timing, ledger),
-      rules,
-      filed: @stamp,
-      post: tag.scope.post,
-      stretch: tag.scope.stretch,
-      is_exact: timing is :stated(_),
-    }
-
-    is_true = usage.was_right(ledger)
-    var continues: Size? = none
-    if twins[index] is some(at)
-        and (is_same_use(passages[at].usage, usage, is_true)
-          or before_minutes.keeps_its_moment(passages[at].usage, usage, is_true, ledger)) {
-      continues = at
-    }
-
-    if continues is none and not is_true { untrue.push((tag, usage)) }
-    entries.push(Entry { tag, usage, continues })
+  } else {
+    fails :no_version(_, _, _)
   }
 
-  if not untrue.is_empty() and article.status is not :draft and not @allows_untrue {
-    fail Refusal.untrue(untrue)
+  var entries = List<Entry>()
+  for tag in @tags {
+    usage = @use_of(tag, article, ledger, rules)
+    is_right = usage.was_right(ledger)
+    entries.push(Entry { tag, usage, is_right })
   }
 
   entries
+}
+
+fn Filing.use_of(self, tag: Tag, article: Article, ledger: Ledger, rules: Rules) -> Usage {
+  timing = article.timing_in(tag.scope) else panic("the edition has the marks that a tag is under")
+  Usage {
+    wording: tag.wording,
+    formula: tag.formula,
+    timing,
+    versions: versions_for(tag, timing, ledger),
+    rules,
+    filed: @stamp,
+    post: tag.scope.post,
+    stretch: tag.scope.stretch,
+    is_exact: timing is :stated(_),
+  }
 }
 
 fn versions_for(tag: Tag, timing: Timing, ledger: Ledger) -> List<VersionId> {
@@ -167,13 +157,38 @@ fn versions_for(tag: Tag, timing: Timing, ledger: Ledger) -> List<VersionId> {
   })
 }
 
+// Lets each entry continue its twin, if they're the same use.
+fn continue_twins(edit entries: List<Entry>, twins: [Size?], passages: [Passage], ledger: Ledger) {
+  for index, twin in twins {
+    at = twin else continue
+    before = passages[at].usage
+    edit entry = entries[index]
+    if is_same_use(before, entry.usage, entry.is_right)
+        or before_minutes.keeps_its_moment(before, entry.usage, entry.is_right, ledger) {
+      entry.continues = at
+    }
+  }
+}
+
 // Whether an unchanged tag is the same use as before, or a new one that rests on something else.
-fn is_same_use(before: Usage, now: Usage, is_true_now: Bool) -> Bool {
+fn is_same_use(before: Usage, now: Usage, is_right_now: Bool) -> Bool {
   if before.timing == now.timing { return true }
   if now.scope().is_marked() or now.timing is not :logged(_) { return false }
 
   // Wording that was overtaken and has been left alone mustn't turn into a mistake.
-  if not is_true_now { return true }
+  if not is_right_now { return true }
   before.timing is :logged(_)
     and before.versions.map(id => id.report) == now.versions.map(id => id.report)
+}
+
+// Only new uses are refused. Any other is a matter for the lists.
+fn check_true(entries: [Entry]) {
+  claim succeeds == every entry in entries { entry.continues is not none or entry.is_right }
+
+  var untrue = List<(Tag, Usage)>()
+  for entry in entries {
+    if entry.continues is none and not entry.is_right { untrue.push((entry.tag, entry.usage)) }
+  }
+
+  if not untrue.is_empty() { fail Refusal.untrue(untrue) }
 }
