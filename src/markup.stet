@@ -4,6 +4,7 @@ part proofs/markup
 import unicode
 import zone { Zone }
 import ./brackets { Brackets }
+import ./excerpts
 import ./formula { Formula }
 import ./marks { Mark, Outline, Scope }
 import ./quantity
@@ -73,7 +74,7 @@ pub fn parse(text: Str) -> Markup {
       outline.add(mark) catch e { fail bad_mark(line, e) }
       if outline.scope.post != post {
         brackets.end_paragraph()
-        reader.cross_post()
+        reader.end_section()
       }
 
       mark_offsets.push(plain.size)
@@ -95,7 +96,7 @@ pub fn parse(text: Str) -> Markup {
     line += inside.count("\n")
   }
 
-  settings = reader.finish()
+  settings = reader.into_settings()
   Markup {
     plain: without_mark_lines(plain, mark_offsets),
     tags: List.filled_by(tags.size, at => tags[at].in_copy(plain, settings[at])),
@@ -104,7 +105,7 @@ pub fn parse(text: Str) -> Markup {
 }
 
 fn Found.in_copy(self, plain: Str, setting: Setting) -> Tag {
-  excerpt = "{lead_in(plain[..@start])}[{@wording}]{lead_out(plain[@end..])}".replace("\t", " ")
+  excerpt = excerpts.around(plain[..@start], @wording.written, plain[@end..])
   Tag { wording: @wording, formula: @formula, scope: @scope, line: @line, excerpt, setting }
 }
 
@@ -167,20 +168,4 @@ fn parse_tag(inside: Str, line: Size) -> (Wording, Formula) {
   }
 
   (wording, parsed)
-}
-
-// An excerpt has about this much on each side of its wording, and stays within one line.
-const context_bytes = 40
-
-fn lead_in(before: Str) -> Text {
-  near = before.last_bytes(context_bytes)
-  if near.cut_last('\n') is (_, some(line)) { return line.trim_start() }
-  if near.size == before.size { return near.trim_start() }
-  "…{near.cut(' ').1 else near}"
-}
-
-fn lead_out(after: Str) -> Text {
-  near = after.first_bytes(context_bytes)
-  if near.has('\n') or near.size == after.size { return near.cut('\n').0.trim_end() }
-  "{near.cut_last(' ').0}…"
 }

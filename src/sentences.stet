@@ -26,16 +26,18 @@ pub type Spot = Text
 
 fn spot_at(sentence_digest: Str, offset: Size) -> Spot { "{sentence_digest} {offset}" }
 
-const context_bytes = 100
+// A setting has up to this much of its sentence on each side of the tag.
+const saved_bytes = 100
+
 const stops = ascii_set(".!?")
 
 // `spans` has the start and the end of each tag's wording.
 data Sentence { text: Text = "", spans: List<(Size, Size)> = [] }
 
-// Follows some copy from its start.
+// Follows some copy from its start. A section is a post, or a run of copy that's outside posts.
 pub type Reader {
-  settings: List<Setting> = [],  // Those of the posts that have ended.
-  sentences: List<Sentence> = [],
+  sections: List<List<Sentence>> = [],  // Those that have ended.
+  sentences: List<Sentence> = [],       // Those that have ended in this section.
   open: Sentence = Sentence {},
   is_after_space: Bool = false,
 }
@@ -74,35 +76,39 @@ fn Reader.end_sentence(edit self) {
   if not @open.text.is_empty() { @sentences.push(replace(edit @open, Sentence {})) }
 }
 
-// A post starts or ends here.
-pub fn Reader.cross_post(edit self) {
+// A post starts or ends here, and so does a section.
+pub fn Reader.end_section(edit self) {
   @end_sentence()
-  sentences = replace(edit @sentences, [])
-  digests = sentences.map(sentence => digest(sentence.text))
+  @sections.push(replace(edit @sentences, []))
+}
+
+// Makes a setting for each tag, once all the copy has been read.
+pub fn Reader.into_settings(take self) -> List<Setting> {
+  var reader = self, settings = List<Setting>()
+  reader.end_section()
+  for section in take reader.sections { add_settings(edit settings, section) }
+  settings
+}
+
+fn add_settings(edit settings: List<Setting>, section: [Sentence]) {
+  digests = section.map(sentence => digest(sentence.text))
   var counts = Map<Text, Int>()
   for found in digests { counts.increment(found) }
   unrepeated = List.filled_by(digests.size, at => at).filter(at => counts[digests[at]] == 1)
-  for at, sentence in sentences {
+  for at, sentence in section {
     previous = unrepeated.get(unrepeated.partition_point(other => other < at) - 1)
     next = unrepeated.get(unrepeated.partition_point(other => other <= at))
     for (start, end) in sentence.spans {
-      @settings.push(Setting {
-        position: @settings.size,
+      settings.push(Setting {
+        position: settings.size,
         spot: spot_at(digests[at], start),
-        before: sentence.text[..start].last_bytes(context_bytes),
-        after: sentence.text[end..].first_bytes(context_bytes),
+        before: sentence.text[..start].last_bytes(saved_bytes),
+        after: sentence.text[end..].first_bytes(saved_bytes),
         previous: previous.map(other => digests[other]),
         next: next.map(other => digests[other]),
       })
     }
   }
-}
-
-// Returns a setting for each tag.
-pub fn Reader.finish(take self) -> List<Setting> {
-  var reader = self
-  reader.cross_post()
-  reader.settings
 }
 
 fn digest(text: Str) -> Text { codec.base64_url(sha256.sha256(text)[..16]) }

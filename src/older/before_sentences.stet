@@ -13,7 +13,7 @@ pub fn setting_in(excerpt: Str, wording: Str) -> Setting {
   reader.add_prose(if lead_in.strip_prefix("…") is some(rest) { "… {rest}" } else { lead_in })
   reader.add_tag(wording)
   reader.add_prose(if after.strip_suffix("…") is some(rest) { "{rest} …" } else { after })
-  reader.finish()[0]
+  reader.into_settings()[0]
 }
 
 // Whether a passage with this line and excerpt seems to be in the tag's sentence. Where its excerpt
