@@ -1,7 +1,10 @@
-// Tells a ]] that's prose, as in [Read the report [PDF]], from the end of a mistyped tag.
+// Refuses a tag whose brackets are mistyped, since its figure would otherwise go out untracked. Any
+// other brackets are prose, as in [sic] or [Read the report [PDF]].
 import unicode
 import ./formula
 import ./paragraphs
+import ./pieces { Piece }
+import ./tags { BadTag }
 import ./wording { Wording }
 
 // The prose brackets that are open in this paragraph. Each has its text so far, without any tags or
@@ -10,19 +13,48 @@ pub type Brackets { open: List<Text> = [] }
 
 pub fn Brackets.new() -> Brackets { Brackets {} }
 
-pub fn Brackets.open_one(edit self) { @open.push("") }
-
 pub fn Brackets.end_paragraph(edit self) { @open.clear() }
 
+// Takes each piece of the copy in turn. There are three slips: a [[ that isn't closed, a tag in
+// single brackets, and a ]] that wasn't opened. The first in the copy is the one that's reported.
+pub fn Brackets.check(edit self, piece: Piece) {
+  claim if piece is :unclosed(_) { fails }
+
+  match piece {
+    :unclosed(line) => fail BadTag { line, reason: "this [[ has no ]] after it" }
+    :enclosed(_, _) => {}
+    :prose(prose, line) => {
+      stray = @find_stray(prose)
+      before = prose[..stray else prose.size]
+      check_single_brackets(before, line)
+      if stray is not none {
+        fail BadTag { line: line + before.count("\n"), reason: "this ]] has no [[ before it" }
+      }
+    }
+  }
+}
+
+// Single brackets are prose, unless they'd make a tag if they were doubled.
+fn check_single_brackets(prose: Str, first_line: Size) {
+  for offset, text in prose.lines() {
+    line = first_line + offset
+    for opened in text.split('[').list()[1..] {
+      (inside, some(_)) = opened.cut(']') else continue
+      _ = tags.read(inside, line) catch _ { continue }
+      fail BadTag { line, reason: "a tag needs double brackets, as in [[{inside}]]" }
+    }
+  }
+}
+
 // Follows the prose up to a tag or a mark. Returns the offset of its first ]] that isn't prose.
-pub fn Brackets.find_stray(edit self, prose: Str) -> Size? {
+fn Brackets.find_stray(edit self, prose: Str) -> Size? {
   var start = 0
   for number, paragraph in paragraphs.split(prose) {
     if number > 0 { @end_paragraph() }
     for (at, char) in unicode.char_indices(paragraph) {
       if paragraph[at..].starts_with("]]") and not @can_close_two() { return start + at }
       match char {
-        '[' => @open_one()
+        '[' => @open.push("")
         ']' => _ = @open.pop()
         else => if edit @open.last() is some(text) { text.push_char(char) }
       }

@@ -1,14 +1,13 @@
 // Reporters' copy, in which each figure is tagged as in [[more than 1,200|north + south]].
-part proofs/markup
-
 import unicode
 import zone { Zone }
 import ./brackets { Brackets }
 import ./excerpts
 import ./formula { Formula }
 import ./marks { Mark, Outline, Scope }
-import ./quantity
-import ./sentences { Setting }
+import ./pieces { Piece, count_enclosed }
+import ./sentences { Reader, Setting }
+import ./tags { BadTag }
 import ./times
 import ./wording { Wording }
 
@@ -27,79 +26,69 @@ data Found { wording: Wording, formula: Formula, scope: Scope, line: Size, start
 // `plain` is the copy as readers see it.
 pub data Markup { plain: Text, tags: List<Tag>, marks: List<Mark> }
 
-pub data BadTag { line: Size, reason: Text }
-
-pub BadTag is Shown {
-  fn text(self) -> Text { "line {@line}: {@reason}" }
-}
-
-// A tag that's mistyped is refused, since its figure would otherwise go out untracked.
 pub fn parse(text: Str) -> Markup {
   claim if succeeds { result.tags.size + result.marks.size == text.count("[[") }
 
-  var plain = "", line = 1, rest = text
-  var tags = List<Found>(), reader = sentences.Reader.new()
-  var outline = Outline.new(), mark_offsets = List<Size>(), brackets = Brackets.new()
-  loop {
-    invariant tags.size + outline.marks.size + rest.count("[[") == text.count("[[")
+  var parser = Parser {}
+  all_pieces = pieces.split(text)
+  for at, piece in all_pieces {
+    invariant parser.found.size + parser.outline.marks.size == count_enclosed(all_pieces[..at])
+    invariant every done in all_pieces[..at] { done is not :unclosed(_) }
 
-    proof counts_opening(rest)
-    (prose, opened) = rest.cut_text("[[")
-    stray = brackets.find_stray(prose)
-    before = prose[..stray else prose.size]
-    check_single_brackets(before, line)
-    if stray is not none {
-      fail BadTag { line: line + before.count("\n"), reason: "this ]] has no [[ before it" }
-    }
-
-    plain.add(prose)
-    reader.add_prose(prose)
-    line += prose.count("\n")
-    (enclosed, closed) = (opened else break).cut_text("]]")
-    if enclosed.contains("[[") { fail unclosed(line) }
-    rest = closed else fail unclosed(line)
-    proof counts_past_tag(opened else "", enclosed, rest)
-
-    // In [[[, the first bracket is prose.
-    inside = enclosed.trim_prefix("[")
-    if inside.size < enclosed.size {
-      plain.add("[")
-      reader.add_prose("[")
-      brackets.open_one()
-    }
-
-    found = marks.read(inside, line) catch e { fail bad_mark(line, e) }
-    if found is some(mark) {
-      post = outline.scope.post
-      outline.add(mark) catch e { fail bad_mark(line, e) }
-      if outline.scope.post != post {
-        brackets.end_paragraph()
-        reader.end_section()
-      }
-
-      mark_offsets.push(plain.size)
-    } else {
-      (wording, parsed) = parse_tag(inside, line)
-      start = plain.size
-      plain.add(inside.cut('|').0.trim())
-      reader.add_tag(wording.written)
-      tags.push(Found {
-        wording,
-        formula: parsed,
-        scope: outline.scope,
-        line,
-        start,
-        end: plain.size,
-      })
-    }
-
-    line += inside.count("\n")
+    parser.add(piece)
   }
 
-  settings = reader.into_settings()
+  parser.finish()
+}
+
+// All that has been read of some copy so far.
+type Parser {
+  plain: Text = "",
+  found: List<Found> = [],
+  mark_offsets: List<Size> = [],  // Where each mark was, in the plain copy.
+  outline: Outline = Outline.new(),
+  sentences: Reader = Reader.new(),
+  brackets: Brackets = Brackets.new(),
+}
+
+fn Parser.add(edit self, piece: Piece) {
+  @brackets.check(piece)
+  if piece is :prose(prose, _) { @add_prose(prose) }
+  if piece is :enclosed(inside, line) {
+    as_mark = marks.read(inside, line) catch e { fail bad_mark(line, e) }
+    if as_mark is some(mark) { @add_mark(mark, line) } else { @add_tag(inside, line) }
+  }
+}
+
+fn Parser.add_prose(edit self, prose: Str) {
+  @plain.add(prose)
+  @sentences.add_prose(prose)
+}
+
+fn Parser.add_mark(edit self, mark: Mark, line: Size) {
+  post = @outline.scope.post
+  @outline.add(mark) catch e { fail bad_mark(line, e) }
+  @mark_offsets.push(@plain.size)
+  if @outline.scope.post != post {
+    @brackets.end_paragraph()
+    @sentences.end_section()
+  }
+}
+
+fn Parser.add_tag(edit self, inside: Str, line: Size) {
+  (wording, formula) = tags.read(inside, line)
+  start = @plain.size
+  @plain.add(inside.cut('|').0.trim())
+  @sentences.add_tag(wording.written)
+  @found.push(Found { wording, formula, scope: @outline.scope, line, start, end: @plain.size })
+}
+
+fn Parser.finish(take self) -> Markup {
+  Parser { plain, found, mark_offsets, outline, sentences, .. } = take self
+  settings = sentences.into_settings()
   Markup {
     plain: without_mark_lines(plain, mark_offsets),
-    tags: List.filled_by(tags.size, at => tags[at].in_copy(plain, settings[at])),
+    tags: List.filled_by(found.size, at => found[at].in_copy(plain, settings[at])),
     marks: outline.marks,
   }
 }
@@ -134,38 +123,4 @@ fn without_mark_lines(text: Str, mark_offsets: [Size]) -> Text {
   kept
 }
 
-// Brackets are prose, as in [sic], unless they'd make a tag if they were doubled.
-fn check_single_brackets(prose: Str, first_line: Size) {
-  for offset, text in prose.lines() {
-    line = first_line + offset
-    for opened in text.split('[').list()[1..] {
-      (inside, some(_)) = opened.cut(']') else continue
-      _ = parse_tag(inside, line) catch _ { continue }
-      fail BadTag { line, reason: "a tag needs double brackets, as in [[{inside}]]" }
-    }
-  }
-}
-
-fn unclosed(line: Size) -> BadTag { BadTag { line, reason: "this [[ has no ]] after it" } }
-
 fn bad_mark(line: Size, reason: marks.BadMark) -> BadTag { BadTag { line, reason: "{reason}" } }
-
-fn parse_tag(inside: Str, line: Size) -> (Wording, Formula) {
-  (words, some(source)) = inside.cut('|')
-    else fail BadTag { line, reason: "a tag has wording, a bar and a figure, as in [[12|roads]]" }
-
-  wording = Wording.read(words) else fail BadTag {
-    line,
-    reason: "can't read \"{words.trim()}\": tag just the number and any word such as nearly",
-  }
-
-  if quantity.is_ordinal(wording.written) {
-    fail BadTag { line, reason: "\"{wording}\" could be misread, so write it in digits" }
-  }
-
-  parsed = formula.parse(source) catch e {
-    fail BadTag { line, reason: "can't read \"{source.trim()}\": {e.reason}" }
-  }
-
-  (wording, parsed)
-}

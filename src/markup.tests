@@ -27,7 +27,7 @@ test "a mistyped tag is refused, with its line" {
   expect parse("[[1|a]]\n{tag}\n") fails BadTag { line: 2, .. }
 }
 
-table Piece | text: Str {
+table Token | text: Str {
   tag       | "[[1|a]]"
   open      | "[["
   close     | "]]"
@@ -37,11 +37,11 @@ table Piece | text: Str {
 }
 
 test "without single brackets, copy is only accepted if each [[ and ]] is a tag's" (
-  pieces: List<Piece>,
+  tokens: List<Token>,
 ) {
-  markup = parse(pieces.map(piece => piece.text).join("")) catch _ { return }
+  markup = parse(tokens.map(token => token.text).join("")) catch _ { return }
   expect not markup.plain.contains("[[") and not markup.plain.contains("]]")
-  expect markup.tags.size == pieces.count(piece => piece is :tag)
+  expect markup.tags.size == tokens.count(token => token is :tag)
 }
 
 table Bit | text: Str {

@@ -1,5 +1,5 @@
 // Lemmas for the claim that each [[ in the copy begins a tag or a mark.
-part of markup
+part of pieces
 
 proof fn skips_unopened(text: [u8], size: Int) {
   require 0 <= size <= text.size, every at in 0..size { not appears_at(text, "[[", at) }
