@@ -42,27 +42,31 @@ pub fn Evidence.new(mention: Mention) -> Evidence {
   }
 }
 
-// Two mentions share a clue, and some neighbours, if this is the same for both. A neighbour is none
-// if it wasn't asked for.
-pub data Likeness { own: Own, previous: Str? = none, next: Str? = none }
-
-// The part of a mention that a clue is about.
-pub type Own = excerpt(Str) | sentence(Str) | words(before: Str, after: Str) | nothing
+// Two mentions share a clue, and some neighbours, if this is the same for both. A part that wasn't
+// asked for is empty. It's hashed very often, and a variant or optionals would be slower.
+pub data Likeness {
+  text: Str = "",  // Its excerpt, its sentence or the words before it, as the clue says.
+  words_after: Str = "",
+  previous_sentence: Str = "",
+  next_sentence: Str = "",
+}
 
 // Returns none if it hasn't that many words, or those neighbours.
 pub fn Evidence.likeness(self, clue: Clue, neighbours: Neighbours?) -> Likeness? {
   setting = @mention.setting
-  own: Own = match clue {
-    :excerpt => :excerpt(@mention.excerpt)
-    :sentence => :sentence(setting.spot)
-    :words(before, after) => :words(try @before.nearest(before), try @after.nearest(after))
-    :nothing => :nothing
+  var likeness = match clue {
+    :excerpt => Likeness { text: @mention.excerpt }
+    :sentence => Likeness { text: setting.spot }
+    :words(before, after) => Likeness {
+      text: try @before.nearest(before),
+      words_after: try @after.nearest(after),
+    }
+    :nothing => Likeness {}
   }
 
-  sides = neighbours else return Likeness { own }
-  var likeness = Likeness { own }
-  if sides.previous { likeness.previous = try setting.previous }
-  if sides.next { likeness.next = try setting.next }
+  sides = neighbours else return likeness
+  if sides.previous { likeness.previous_sentence = try setting.previous }
+  if sides.next { likeness.next_sentence = try setting.next }
   likeness
 }
 

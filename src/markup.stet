@@ -86,16 +86,15 @@ fn Parser.add_tag(edit self, inside: Str, line: Size) {
 fn Parser.finish(take self) -> Markup {
   Parser { plain, found, mark_offsets, outline, sentences, .. } = take self
   settings = sentences.into_settings()
-  Markup {
-    plain: without_mark_lines(plain, mark_offsets),
-    tags: List.filled_by(found.size, at => found[at].in_copy(plain, settings[at])),
-    marks: outline.marks,
-  }
+  var all_tags = List<Tag>()
+  for at, tag in take found { all_tags.push(tag.in_copy(plain, settings[at])) }
+  Markup { plain: without_mark_lines(plain, mark_offsets), tags: all_tags, marks: outline.marks }
 }
 
-fn Found.in_copy(self, plain: Str, setting: Setting) -> Tag {
-  excerpt = excerpts.around(plain[..@start], @wording.written, plain[@end..])
-  Tag { wording: @wording, formula: @formula, scope: @scope, line: @line, excerpt, setting }
+fn Found.in_copy(take self, plain: Str, setting: Setting) -> Tag {
+  Found { wording, formula, scope, line, start, end } = take self
+  excerpt = excerpts.around(plain[..start], wording.written, plain[end..])
+  Tag { wording, formula, scope, line, excerpt, setting }
 }
 
 // Reads the time in an `as of` mark.

@@ -100,8 +100,9 @@ pub fn Filing.entries(
     any tag in @tags { @adds(spelling_of_tag(tag), article.status, passages) }
   }
 
+  twins = @twins(article.status, passages)
   var entries = @new_entries(article, ledger, rules)
-  continue_twins(edit entries, @twins(article.status, passages), passages, ledger)
+  continue_twins(edit entries, twins, passages, ledger)
   if article.status is not :draft and not @allows_untrue { check_true(entries) }
   entries
 }
