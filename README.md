@@ -1,12 +1,27 @@
 # figures
 
-Keeps track of the changing figures in a running story, and of the copy that uses them. It lists the
-articles that need a correction, the live pages that need an update and the drafts that are stale,
-and leaves alone what was right at the time and has only been overtaken by events.
+`figures` is a command for a newsroom that's covering a running story, such as a flood, whose
+figures change by the hour. It remembers which copy used which version of each figure. When a figure
+changes, it tells editors which copy was wrong, and leaves alone what was right at the time and has
+only been overtaken by events.
 
-Build it with `stet build -o figures`, and put that on your PATH.
+Editors log each figure, and say whether a new value is an **update**, because events moved on, or a
+**correction**, because the old one was wrong all along. Reporters **tag** the figures in their
+copy, as in `[[more than a third|closed / roads]]`. Each time that an article's copy is filed, it's
+a new **edition**. One tag, followed from edition to edition, is a **passage**.
+
+The command keeps three lists of passages:
+- **Corrections needed** has published wording that wasn't right at the time that it speaks of.
+- **Live updates needed** has wording that's untrue now, on a page that has to keep up with events.
+- **Stale drafts** has untrue wording that hasn't been published yet.
+
+A passage stays listed until an editor **resolves** it. They can mend the copy first, or they can
+choose to leave the wording as it is, which is called a **keep**.
 
 ## A day in a flood
+
+Build the command with `stet build -o figures`, and put that file on your PATH. Then run this in an
+empty folder. It signs each change with $USER, and keeps the story in figures.json.
 
 ```sh
 # An editor logs each figure, with its source.
@@ -56,9 +71,36 @@ listed if v1 is corrected again, even back to 75:
 echo 'We said 75 roads were shut. It was [[73|closed@1]].' | figures publish correction -
 ```
 
+## What you can rely on
+
+These guarantees are proved, which means that the compiler has shown that they always hold, and not
+just in the cases that were tried:
+- **Events that move on never bring a correction.** A passage that was right can only come to need
+  one through `correct`, or through an `update` that's dated no later than the time or the minute
+  that the passage states.
+- **Nothing untrue is missed.** Every published passage that wasn't right is listed, and so is every
+  untrue one on a live page or in a draft, unless an editor last resolved it at that very value.
+- **Nothing is listed without cause.** A passage is only put down for a correction if it was
+  published and wasn't right, and only for an update or as stale if it's untrue on a live page or in
+  a draft. Sums and percentages are worked out exactly, and rounded wording is judged by the house
+  rules.
+- **Only an editor takes a passage off a list,** by naming it in `resolve`.
+- **A keep doesn't outlast its reason.** It lapses for good as soon as its wording is true again, or
+  its passage is in another sentence.
+- **Nothing is forgotten.** The story that a command saves has every version of a figure, and every
+  use of one, that it had when it was read.
+
+These proofs start once the input has been read, and stop before anything is printed or written. So
+reading numbers, formulas and times is only tested, and so are finding sentences, the text that's
+printed, and saving the file safely. If an article has the same tag twice, which is which in its
+next edition is only tested too. Nor do the proofs rule out a panic, in which a command stops on a
+bug of its own. [The proofs and tests in detail](#the-proofs-and-tests-in-detail) has the rest,
+including a few exceptions for stories that older versions saved.
+
 ## A live blog
 
-Posts have times of their own, so old ones never need an update. This is a story of its own:
+**Marks** divide copy into **posts** and **stretches**, which have times of their own, so old ones
+never need an update. This example starts a new story:
 
 ```sh
 mkdir homes && cd homes
@@ -145,10 +187,14 @@ When copy states a time with no seconds, it means that whole minute. This goes f
   logged at 10:45:42.
 - A minute can be stated as soon as it has begun. If copy is right when it's published at 10:45:20,
   a report at 10:45:42 only overtakes it, and it needs no correction.
-- Tags that were filed before minutes counted keep their exact time. NOTES.md has the details.
 
 A time with seconds, even `10:45:00`, is exact. So is `now`, and so is `--as-of` on `add`, `update`
 and `correct`.
+
+Copy that states no time speaks of the figures that had been logged when it was published, or of the
+latest if it's a draft. An article that's published again keeps its time, unless `--as-of` gives a
+new one. A late update corrects copy that states a time which it covers: "12 roads as of 14:00"
+wasn't right if we later learn that 15 were closed from 13:30.
 
 ## Tags
 
@@ -179,7 +225,8 @@ the figure rises. NOTES.md has the finer points.
 
 Each currency sign is a **unit**, and shares such as `40%`, `a third` or `one in five` are one more.
 Any other number has none. Wording is untrue if it has one unit and a figure that it uses has
-another. `update` can't change, add or drop a figure's unit, but `correct` can. There are two limits:
+another. `update` can't change, add or drop a figure's unit, but `correct` can. There are two
+limits:
 - A formula with `*` or `/` is judged by its number alone, since it may convert, as in
   `[[about $16m|cost * 1.3]]` of a cost in pounds.
 - So is wording or a version with no unit. If a first value is logged as `30` in place of `30%`,
@@ -212,24 +259,17 @@ These rules have limits:
   listing, and isn't refused as untrue, but has no keep.
 - Mending a typo or another figure in a kept sentence ends its keep. Changing another sentence
   doesn't, even if that's the "At dawn in St." before a kept "Ives …".
-- A story from before sentences were recorded has only excerpts to go by, until the copy is filed
-  again. Filing the same copy loses no keep. NOTES.md has the details.
 
-## What's proved, and what's tested
+## The proofs and tests in detail
 
-A **passage** is one tag, followed from edition to edition. It was **right** if it was true of the
-time that it speaks of. If it went out during the minute that it states, it's enough that it was
-true at that moment. Here a live page means its copy outside posts and stretches.
+A passage was **right** if it was true of the time that it speaks of. If it went out during the
+minute that it states, it's enough that it was true at that moment. Here, and in the guarantees
+above, a live page means its copy outside posts and stretches.
 
-The proofs have two gaps that all the rules share:
-- They don't rule out a panic, in which a command stops on a bug of its own.
-- They're about passages. If an article has the same tag twice, which is which in its next edition
-  is only tested, and has the limits above.
+### What else is proved
 
-Proved, of corrections:
-- A passage that was right can only come to need a correction through `correct`, or through an
-  `update` that's dated no later than the time or the minute that the passage states.
-- If it was right as it went out during that minute, an update that's dated after that moment
+About corrections:
+- If a passage was right as it went out during its minute, an update that's dated after that moment
   doesn't list it for a correction.
 - An update puts a published post that was right on no list at all, except for a stretch whose time
   it covers.
@@ -238,74 +278,95 @@ Proved, of corrections:
   back, or has moved to other marks.
 - New wording only needs a correction as it's filed if `--anyway` let it through.
 
-Proved, of the lists:
-- A passage is only listed for a correction if it was published and wasn't right, and only for an
-  update or as stale if it's untrue on a live page or in a draft.
-- Every published passage that wasn't right is listed, and so is every untrue one on a live page or
-  in a draft, unless an editor last resolved it at that very value. A live page that's listed for a
-  correction needn't be listed for an update to the same value too.
-- A `--keep` lapses as soon as its wording is true again, or its passage is in another sentence, and
-  never comes back. Until then it stays with its passage, unless there's a later decision. A tag
-  that's filed as a new use, as under a new time or other marks, has none. Sentences are compared
-  by a digest, and finding them is only tested.
-- In an older story, an edition ends no keep of untrue wording whose passage has the same line and
-  excerpt as before. That a changed excerpt ends one is only tested.
-- So an untrue passage on a live page is on a list, unless an editor kept it at that value and it
-  hasn't been true since. That doesn't cover changes made by a version from before keeps lapsed, as
-  NOTES.md explains.
-- Only resolving takes a passage off a list, and it takes off only those that were named. Whatever
-  is listed can be resolved with `--keep`.
-- The report has an entry for every listed passage. What an entry says is only tested.
+About the lists:
+- An untrue passage on a live page is on a list, unless an editor kept it at that value and it
+  hasn't been true since. If it's listed for a correction, it needn't be listed for an update to the
+  same value too.
+- Until a keep lapses, it stays with its passage, unless there's a later decision. Sentences are
+  compared by a digest. A tag that's filed as a new use, as under a new time or other marks, has no
+  keep.
+- Whatever is listed can be resolved with `--keep`.
+- The report has an entry for every listed passage.
 
-Proved, of figures and wording:
-- Once a formula has been read, its value is worked out exactly, through any sum or percentage.
-- Once wording has been read, it's judged just as the table above says. If it has a unit, it never
-  passes as true of a figure, or a plain sum of figures, that has another.
+About figures and wording:
+- Wording is judged just as the table under "Tags" says. If it has a unit, it never passes as true
+  of a figure, or a plain sum of figures, that has another.
 - An update is refused unless it's in the unit of the figure's latest version.
 - A figure's value at a time is that of the latest report that covers it, as last corrected. A new
   value holds from its own time until the next report's, and a correction changes one report.
 - Every report that's dated within a stated minute counts for it, and the latest holds. None that's
   dated after it counts, unless the tag names that version, as `closed@2` does.
-- Filing copy changes no figure or its time.
+
+About filing copy:
+- Copy that's accepted has a tag or a mark for every `[[`, and each tag becomes a passage of its
+  own, under the same marks. A new passage records the versions that held for its time. A passage's
+  line, its sentence and the words around it follow the latest edition.
 - Copy is only refused as untrue if one of its tags is untrue of the time that it speaks of.
 - An edition speaks of the time that it states. With none, published copy speaks of the figures
   logged by then, a mended article keeps its time, and a draft follows the latest figures.
 - A new post speaks of the figures logged when it's published, or of the latest in a draft. A new
   stretch can't state a time that's still to come.
 - A published post or stretch keeps its time for as long as it stays in the copy, whatever else is
-  changed. The one exception is a mark from before minutes counted, where a new tag gets the whole
-  minute.
-
-Proved, of what's remembered:
-- Copy that's accepted has a tag or a mark for every `[[`, and each tag becomes a passage of its
-  own, under the same marks. A new passage records the versions that held for its time. Filing an
-  article moves no other's passages.
+  changed.
 - No filing takes the last tag out of an article's copy without `--untagged`, and no other filing is
   refused for want of that option.
+- Filing changes no figure, and moves no other article's passages.
 - A passage that was published stays published, even after it's taken out of the copy.
-- The story that a command saves has every version of a figure and every use that it had when it
-  was read, unaltered. A passage's line, its sentence and the words around it follow the latest
-  edition.
 
-Checked each time the story is read: that its parts agree, which some of those proofs rely on. It's
-proved that every command leaves them in agreement. A hand edit that does so too isn't detected.
+Some of these proofs rely on the story's parts agreeing with each other. That's checked each time
+the story is read, and it's proved that every command leaves them in agreement. A hand edit that
+does so too isn't detected.
 
-Only tested:
-- Reading wording, numbers, units, formulas and times, and turning a command's options into a
-  change.
-- Telling a minute from an exact time, by how it's spelled.
-- That an unchanged tag from before minutes counted stays the same passage while it's right.
-- Reading marks and their times, which marks a tag is under, and leaving marks out of `plain` and
-  excerpts.
-- That valid copy is accepted, which brackets are prose, and that a tag that's short of brackets is
+### What's only tested
+
+- Wording, numbers, units, formulas and times are read rightly, a minute is told from an exact time,
+  and a command's options become the right change.
+- Marks and their times are read rightly, each tag is under the right ones, and they're left out of
+  `plain` and of excerpts.
+- Valid copy is accepted, prose brackets are taken as prose, and a tag that's short of brackets is
   refused.
-- Finding sentences, telling apart tags that are alike, and that wrapping changes neither.
-- Whether a tag that's still true is the same use in a live page's next edition, or a new one.
-- The text that's printed, and the list of what's merely overtaken.
-- Writing the story as JSON and reading it back, and saving, which is tried with crashes, power
-  cuts, failing disks and two commands at once.
+- Sentences are found, tags that are alike are told apart, and wrapping changes neither.
+- A tag that's still true in a live page's next edition is the same use, or a new one, as NOTES.md
+  says.
+- The text that's printed is right, including each entry and the list of what's merely overtaken.
+- The story is written as JSON and read back unchanged. Saving is tried with crashes, power cuts,
+  failing disks and two commands at once.
 
 The lists and the report are also compared with a plain model's, on random stories whose articles
 and blogs go through several editions. With 20,000 passages and a few hundred reports, a command
-takes under half a second. It takes about a second to reword that many tags that are all alike, and a
-few seconds if each passage draws on thousands of reports.
+takes under half a second. It takes about a second to reword that many tags that are all alike, and
+a few seconds if each passage draws on thousands of reports.
+
+`stet prove --thorough` checks the proofs, and `stet test --thorough --scripts` runs the tests.
+
+### Stories that older versions saved
+
+Older stories still open, and NOTES.md gives their rules. The guarantees have these exceptions for
+them:
+- That nothing is missed holds from this version's first update, correction, filing or change of
+  rules.
+- In a story from before keeps lapsed, a keep can stand although its wording was true for a while
+  under the older version.
+- In a story from before minutes counted, a tag keeps its exact time, and a new tag under the same
+  mark gets the whole minute. That an unchanged tag stays the same passage while it's right is only
+  tested.
+- A story from before sentences were recorded has only the excerpts that the lists show, until its
+  copy is filed again. It's proved that this edition ends no keep of untrue wording whose passage
+  has the same line and excerpt as before. That a changed excerpt ends one, and that filing the same
+  copy loses none, are only tested.
+
+## Finding your way in the code
+
+The code is in src/. Start at story.stet, which has each change that a command can make, under the
+claims that it has to meet.
+
+| To see how | Read |
+|-|-|
+| a command runs, and the story is saved | main.stet, commands.stet and storage.stet |
+| figures and their versions are kept | ledger.stet |
+| copy is read | markup.stet |
+| wording is judged, and a passage is listed | usage.stet and passage.stet |
+| an edition is filed | edition.stet, and its steps in edition/ |
+| tags that are alike are told apart | lookalikes.stet |
+| older stories are allowed for | older/ |
+| the whole command is tested, subject by subject | scenes/ |
