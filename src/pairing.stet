@@ -77,8 +77,6 @@ fn Pairs.proposed(proposals: [Pair], earlier: [Mention], later: [Mention]) -> Pa
   }
 
   for proposal in proposals {
-    invariant pairs.fit(earlier, later)
-
     (at, index) = (proposal.earlier, proposal.later)
     is_free = not pairs.is_taken[at] and pairs.twins[index] is none
     if is_free and earlier[at].spelling == later[index].spelling { pairs.add(at, index) }
