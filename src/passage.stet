@@ -267,9 +267,18 @@ pub fn Passage.review(edit self, ledger: Ledger, rules: Rules, now: Moment) {
   claim identical(self, Passage { ..old self, flags: @flags, resolutions: @resolutions })
 
   @lapse_keeps(ledger, rules)
+  spec lapsed = self
   for need in Need.all {
     if not @is_listed(need) and @needs_editor(need, ledger, rules) {
       @flags.push(Flag { need, since: now })
+    }
+  }
+
+  // Being listed has no bearing on whether it needs an editor.
+  prove every need: Need {
+    if @needs_editor(need, ledger, rules) returns is_needed
+        and lapsed.needs_editor(need, ledger, rules) returns was_needed {
+      is_needed == was_needed
     }
   }
 }
