@@ -268,17 +268,19 @@ pub fn Passage.review(edit self, ledger: Ledger, rules: Rules, now: Moment) {
 
   @lapse_keeps(ledger, rules)
   spec lapsed = self
-  for need in Need.all {
+  for done, need in Need.all {
+    // Being listed has no bearing on whether it needs an editor.
+    invariant identical(self, Passage { ..lapsed, flags: @flags })
+    invariant every other: Need {
+      if Int(other) >= done {
+        @is_listed(other) == lapsed.is_listed(other)
+      } else if lapsed.needs_editor(other, ledger, rules) returns is_needed {
+        @is_listed(other) == (lapsed.is_listed(other) or is_needed)
+      }
+    }
+
     if not @is_listed(need) and @needs_editor(need, ledger, rules) {
       @flags.push(Flag { need, since: now })
-    }
-  }
-
-  // Being listed has no bearing on whether it needs an editor.
-  prove every need: Need {
-    if @needs_editor(need, ledger, rules) returns is_needed
-        and lapsed.needs_editor(need, ledger, rules) returns was_needed {
-      is_needed == was_needed
     }
   }
 }
